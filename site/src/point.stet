@@ -1,0 +1,18 @@
+// Places on the pixel grid. x grows to the right, and y grows downward.
+
+// A pixel's place, or the step from one place to another.
+pub data Point { x: Int, y: Int }
+
+// What "within one pixel" means in every claim: the same pixel, or one of its eight neighbors.
+pub spec fn are_near(a: Point, b: Point) -> Bool { -1 <= a.x - b.x <= 1 and -1 <= a.y - b.y <= 1 }
+
+// Each pixel of the line is a neighbor of the one before it.
+pub spec fn is_connected(line: [Point]) -> Bool {
+  every i in 1..line.size { line[i - 1] != line[i] and are_near(line[i - 1], line[i]) }
+}
+
+pub fn Point.is_near(self, other: Point) -> Bool {
+  claim result == are_near(self, other)
+
+  (@x - other.x).abs() <= 1 and (@y - other.y).abs() <= 1
+}
