@@ -16,3 +16,6 @@ pub fn Point.is_near(self, other: Point) -> Bool {
 
   (@x - other.x).abs() <= 1 and (@y - other.y).abs() <= 1
 }
+
+// Whether this is a pixel of a square grid that's `size` pixels across.
+pub fn Point.is_on_grid(self, size: Int) -> Bool { 0 <= @x < size and 0 <= @y < size }
