@@ -1,8 +1,8 @@
-import ./helpers { points, stroke }
+import ./helpers { points, through }
 
 // The rough line goes three pixels right and three down, on a grid of 8.
 fn is_accepted(proposal: [(Int, Int)], corners: [(Int, Int)] = []) -> Bool {
-  rough = stroke([(0, 0), (3, 0), (3, 3)])
+  rough = through([(0, 0), (3, 0), (3, 3)])
   cleaned = Cleaned(rough, points(corners), points(proposal), 8)
   expect cleaned.points == points(proposal) or cleaned.points == rough.points
   cleaned.points == points(proposal)

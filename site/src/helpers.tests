@@ -1,10 +1,12 @@
 // Ways to write lines in a test, and to read them back.
+import math { tau }
+import random
 import ./point { Point }
 import ./stroke { Stroke }
 
 pub fn points(pairs: [(Int, Int)]) -> List<Point> { pairs.map(((x, y)) => Point { x, y }) }
 
-pub fn stroke(pairs: [(Int, Int)]) -> Stroke { Stroke.through(points(pairs)) }
+pub fn through(pairs: [(Int, Int)]) -> Stroke { Stroke.through(points(pairs)) }
 
 // The line as rows of text, from the origin to its furthest pixel.
 pub fn drawing(line: [Point]) -> Text {
@@ -15,4 +17,38 @@ pub fn drawing(line: [Point]) -> Text {
   })
 
   rows.join("\n")
+}
+
+// A stroke along a path, by a hand that drifts and trembles in a way that `seed` decides.
+pub fn shaky(seed: Int, samples: Int, path: fn(F64) -> (F64, F64)) -> Stroke {
+  var rng = random.new(seed), places = List<Point>(), drift_x = 0.0, drift_y = 0.0
+  for sample in 0..=samples {
+    (x, y) = path(F64(sample) / F64(samples))
+    drift_x = 0.8 * drift_x + 0.6 * (rng.float() - 0.5)
+    drift_y = 0.8 * drift_y + 0.6 * (rng.float() - 0.5)
+    places.push(Point {
+      x: (x + drift_x).round().to_int_clamped(),
+      y: (y + drift_y).round().to_int_clamped(),
+    })
+  }
+
+  Stroke.through(places)
+}
+
+// Part of a circle that fits against the grid's top left corner, clockwise from its left side.
+pub fn shaky_arc(seed: Int, radius: Int, turns: F64) -> Stroke {
+  r = F64(radius)
+  shaky(seed, (12.0 * r * turns).to_int_clamped(), t => {
+    (r + 2.0 - r * (tau * turns * t).cos(), r + 2.0 - r * (tau * turns * t).sin())
+  })
+}
+
+// Straight stretches from each of these places to the next.
+pub fn shaky_sides(seed: Int, pairs: [(Int, Int)]) -> Stroke {
+  sides = pairs.size - 1
+  shaky(seed, 24 * sides, t => {
+    side = (t * F64(sides)).to_int_clamped(0, sides - 1)
+    (from, to, part) = (pairs[side], pairs[side + 1], t * F64(sides) - F64(side))
+    (F64(from.0) + F64(to.0 - from.0) * part, F64(from.1) + F64(to.1 - from.1) * part)
+  })
 }

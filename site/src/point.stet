@@ -19,3 +19,14 @@ pub fn Point.is_near(self, other: Point) -> Bool {
 
 // Whether this is a pixel of a square grid that's `size` pixels across.
 pub fn Point.is_on_grid(self, size: Int) -> Bool { 0 <= @x < size and 0 <= @y < size }
+
+pub fn Point.plus(self, step: Point) -> Point { Point { x: @x + step.x, y: @y + step.y } }
+
+pub fn Point.minus(self, other: Point) -> Point { Point { x: @x - other.x, y: @y - other.y } }
+
+pub fn Point.length(self) -> F64 { F64(@dot(self)).sqrt() }
+
+pub fn Point.dot(self, other: Point) -> Int { @x * other.x + @y * other.y }
+
+// It's positive if `other` turns clockwise from this step, and negative if it turns the other way.
+pub fn Point.cross(self, other: Point) -> Int { @x * other.y - @y * other.x }

@@ -1,7 +1,7 @@
-import ./helpers { drawing, points, stroke }
+import ./helpers { drawing, points, through }
 
 test "a quick move is filled in along a straight line" {
-  expect drawing(stroke([(0, 0), (5, 2)]).points) == """
+  expect drawing(through([(0, 0), (5, 2)]).points) == """
     ##....
     ..##..
     ....##
@@ -9,11 +9,11 @@ test "a quick move is filled in along a straight line" {
 }
 
 test "a pointer that stays on one pixel adds nothing" {
-  expect stroke([(3, 3), (3, 3), (3, 3)]).points == points([(3, 3)])
+  expect through([(3, 3), (3, 3), (3, 3)]).points == points([(3, 3)])
 }
 
 test "a move takes the fewest pixels that can join its ends" (from: (u8, u8), to: (u8, u8)) {
   (x, y, to_x, to_y) = (Int(from.0), Int(from.1), Int(to.0), Int(to.1))
-  line = stroke([(x, y), (to_x, to_y)])
+  line = through([(x, y), (to_x, to_y)])
   expect line.points.size == 1 + max((to_x - x).abs(), (to_y - y).abs())
 }

@@ -1,0 +1,100 @@
+// Tells a deliberate corner from a tight curve or a tremor.
+import ./point { Point }
+
+// The line is looked at from three distances, in pixels. The shortest is two diagonal steps.
+const tip_reach = 2.8
+const short_reach = 4.0
+const long_reach = 8.0
+
+// The turn at one pixel, between two arms that reach out from it to the positions `from` and `to`.
+data Bend { from: Int, to: Int, degrees: F64, shorter_arm: F64, is_straight: Bool }
+
+// The positions in `line` of its sharp corners, in order. Its two ends don't count.
+pub fn find_corners(line: [Point]) -> List<Int> {
+  sharpnesses = List.filled_by(line.size, at => sharpness(line, at))
+  var corners = List<Int>()
+  for at, here in sharpnesses {
+    if here == 0.0 or not is_sharpest_nearby(line, sharpnesses, at) { continue }
+    corner = outermost(line, at)
+    if corner > (corners.last() else 0) and corner < line.size - 1 { corners.push(corner) }
+  }
+
+  corners
+}
+
+// How sharply the line turns at this pixel, or 0 if that isn't a corner.
+fn sharpness(line: [Point], at: Int) -> F64 {
+  tip = bend(line, at, tip_reach)
+  if tip.shorter_arm < tip_reach { return 0.0 }
+
+  // Arms that are ruler straight show care, so they count even if they're short or the angle's
+  // wide.
+  if tip.is_straight and tip.degrees >= 89.0 { return 180.0 + tip.degrees }
+  (short, long) = (bend(line, at, short_reach), bend(line, at, long_reach))
+  is_ruled = long.is_straight and long.shorter_arm >= long_reach and long.degrees >= 44.0
+
+  // A curve turns twice as far over twice the distance, and a corner turns no further. So this is
+  // the part of the turn that happens at the pixel itself.
+  sudden = 2.0 * short.degrees - long.degrees
+  is_sudden = sudden >= 62.0 and short.degrees >= 68.0 and long.degrees >= 58.0
+
+  if is_ruled or is_sudden { (tip.degrees + short.degrees) / 2.0 } else { 0.0 }
+}
+
+// Several pixels around one corner may look sharp, and only one of them should count.
+fn is_sharpest_nearby(line: [Point], sharpnesses: [F64], at: Int) -> Bool {
+  for other in max(at - 5, 0)..min(at + 6, line.size) {
+    if line[other].minus(line[at]).length() >= 3.0 { continue }
+    if (sharpnesses[other], -other) > (sharpnesses[at], -at) { return false }
+  }
+
+  true
+}
+
+// The position of the pixel that sticks out furthest from the corner that was found at `at`.
+fn outermost(line: [Point], at: Int) -> Int {
+  tip = bend(line, at, tip_reach)
+  outward = line[at].minus(line[tip.from]).plus(line[at].minus(line[tip.to]))
+  var best = at
+  for other in tip.from..=tip.to {
+    if line[other].minus(line[best]).dot(outward) > 0 { best = other }
+  }
+
+  best
+}
+
+fn bend(line: [Point], at: Int, reach: F64) -> Bend {
+  (from, to) = (arm_end(line, at, -1, reach), arm_end(line, at, 1, reach))
+  (inward, outward) = (line[at].minus(line[from]), line[to].minus(line[at]))
+
+  Bend {
+    from,
+    to,
+    degrees: F64(inward.cross(outward).abs()).atan2(F64(inward.dot(outward))).to_degrees(),
+    shorter_arm: min(inward.length(), outward.length()),
+    is_straight: is_straight(line[from..at + 1]) and is_straight(line[at..to + 1]),
+  }
+}
+
+// The position of the first pixel that's `reach` away, going forward or backward. If the line ends
+// or curls up before then, it's the furthest pixel instead.
+fn arm_end(line: [Point], at: Int, direction: Int, reach: F64) -> Int {
+  var furthest = at, distance = 0.0
+  for steps in 1..=(3.0 * reach).to_int_clamped() {
+    end = at + direction * steps
+    point = line.get(end) else break
+    if point.minus(line[at]).length() > distance {
+      furthest = end
+      distance = point.minus(line[at]).length()
+    }
+
+    if distance >= reach { break }
+  }
+
+  furthest
+}
+
+fn is_straight(arm: [Point]) -> Bool {
+  chord = arm[arm.size - 1].minus(arm[0])
+  arm.all(point => chord.cross(point.minus(arm[0])) == 0)
+}

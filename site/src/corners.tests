@@ -1,0 +1,50 @@
+import ./helpers { points, shaky_arc, shaky_sides, through }
+import ./stroke { Stroke }
+
+fn corners_of(line: Stroke) -> List<Point> { find_corners(line.points).map(at => line.points[at]) }
+
+test "a box has a corner at each turn, however small it is" {
+  side = each(3..=12)
+  box = through([(0, 0), (side, 0), (side, side), (0, side), (0, 0)])
+  expect corners_of(box) == points([(side, 0), (side, side), (0, side)])
+}
+
+test "each tooth of a zigzag is a corner" {
+  zigzag = through([(0, 3), (3, 0), (6, 3), (9, 0), (12, 3)])
+  expect corners_of(zigzag) == points([(3, 0), (6, 3), (9, 0)])
+}
+
+test "a spike and a line that doubles back have a corner at the tip" {
+  expect corners_of(through([(0, 12), (3, 0), (6, 12)])) == points([(3, 0)])
+  expect corners_of(through([(0, 0), (9, 0), (2, 0)])) == points([(9, 0)])
+}
+
+test "a wide angle is a corner if both of its arms are ruler straight" {
+  expect corners_of(through([(0, 0), (9, 0), (16, 7)])) == points([(9, 0)])
+}
+
+test "stair steps, a tremor and a hook at the end aren't corners" {
+  expect corners_of(through([(0, 0), (2, 0), (2, 2), (4, 2), (4, 4), (6, 4), (6, 6)])).is_empty()
+  expect corners_of(through([(0, 1), (8, 1), (8, 0), (8, 1), (16, 1)])).is_empty()
+  expect corners_of(through([(0, 0), (12, 0), (12, 1)])).is_empty()
+  expect corners_of(through([(4, 4)])).is_empty()
+}
+
+// A hand's tremor can fake a corner or blunt one, so these two ask for a rate.
+test "a shaky hand's corner is found at least nine times in ten" {
+  sides = each(
+    [(2, 2), (14, 2), (14, 14)],
+    [(2, 14), (8, 2), (14, 14)],
+    [(2, 12), (12, 2), (22, 12)],
+    [(2, 2), (8, 2), (8, 8)],
+  )
+  corner = points(sides)[1]
+  found = List.filled_by(100, seed => corners_of(shaky_sides(seed, sides)))
+  expect found.count(corners => corners.size == 1 and corners[0].is_near(corner)) >= 90
+}
+
+test "a shaky circle has no corner at least nine times in ten" {
+  radius = each(6, 8, 12, 20)
+  found = List.filled_by(100, seed => corners_of(shaky_arc(seed, radius, 1.0)))
+  expect found.count(corners => corners.is_empty()) >= 90
+}
