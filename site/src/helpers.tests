@@ -52,3 +52,13 @@ pub fn shaky_sides(seed: Int, pairs: [(Int, Int)]) -> Stroke {
     (F64(from.0) + F64(to.0 - from.0) * part, F64(from.1) + F64(to.1 - from.1) * part)
   })
 }
+
+// A line that goes right and down from (1, 1), in level runs of these lengths.
+pub fn stairs(lengths: [Int]) -> List<Point> {
+  var line = List<Point>()
+  for row, length in lengths {
+    for _ in 0..length { line.push(Point { x: line.size + 1, y: row + 1 }) }
+  }
+
+  line
+}

@@ -1,0 +1,118 @@
+// A pixel artist's taste in lines, as costs. A line is a series of runs, which are level or upright
+// rows of pixels that meet at their corners. It looks clean if the runs lengthen or shorten
+// steadily.
+import ./point { Point }
+
+// These are weighed against straying from the hand's path, which costs 1 for a pixel that's a whole
+// pixel out.
+const doubled_corner_cost = 60.0
+const wobble_cost = 5.0
+const point_cost = 4.0
+const pinch_cost = 2.0
+const jump_cost = 1.2
+const change_cost = 0.25
+
+const no_step = Point { x: 0, y: 0 }
+
+// `entry` and `exit` are the diagonal steps at its two ends, and `along` is the step within it.
+data Run { entry: Point = no_step, along: Point = no_step, length: Int = 1, exit: Point = no_step }
+
+// What the eye remembers as it follows a line. `trend` is the sign of the latest turn.
+pub type Rhythm { previous: Run? = none, run: Run = Run {}, trend: Int = 0 }
+
+pub fn Rhythm.new() -> Rhythm { Rhythm {} }
+
+// Follows the line to a neighboring pixel, and returns how much uglier that makes it.
+pub fn Rhythm.step(edit self, step: Point) -> F64 {
+  is_diagonal = step.x != 0 and step.y != 0
+  if @is_doubled_by(step) {
+    self = Rhythm {}
+    return doubled_corner_cost + @step(step)
+  }
+
+  if is_diagonal { return @end_run(step) }
+  @run.along = step
+  @run.length += 1
+  0.0
+}
+
+// The cost of the last run, when the line ends here.
+pub fn Rhythm.final_cost(self) -> F64 {
+  var ending = copy self
+  ending.end_run(no_step)
+}
+
+// Whether this step would end beside the pixel before last, which leaves the last one spare.
+fn Rhythm.is_doubled_by(self, step: Point) -> Bool {
+  last_step = if @run.length > 1 { @run.along } else { @run.entry }
+  last_step != no_step and last_step.plus(step).is_near(no_step)
+}
+
+fn Rhythm.end_run(edit self, exit: Point) -> F64 {
+  run = Run { ..@run, exit }
+  var cost = if run.is_crest() and run.length == 1 { point_cost } else { 0.0 }
+  if @previous is some(previous) {
+    cost += change_between(previous, run) + @turn(previous.heading().cross(run.heading()))
+  }
+
+  cost += @turn(run.entry.cross(run.exit))
+  @previous = run
+  @run = Run { entry: exit }
+  cost
+}
+
+// Turning against the trend is what makes a line look lumpy, as in the runs 1, 3, 2, 4.
+fn Rhythm.turn(edit self, amount: Int) -> F64 {
+  if amount == 0 { return 0.0 }
+  is_wobble = amount * @trend < 0
+  @trend = amount.clamp(-1, 1)
+  if is_wobble { wobble_cost } else { 0.0 }
+}
+
+// A crest is the flat top, bottom or side of a curve, where the line stops rising and starts to
+// fall.
+fn Run.is_crest(self) -> Bool { @entry.cross(@exit) != 0 }
+
+// Where the run is going, from the middle of one diagonal step to the middle of the next, doubled.
+fn Run.heading(self) -> Point {
+  entry = if @entry == no_step { @exit } else { @entry }
+  exit = if @exit == no_step { @entry } else { @exit }
+  inside = 2 * (@length - 1)
+  Point { x: inside * @along.x, y: inside * @along.y }.plus(entry).plus(exit)
+}
+
+// The eye goes by ratios, so going from 1 to 4 is as abrupt as going from 2 to 8.
+fn change_between(a: Run, b: Run) -> F64 {
+  if a.length == b.length and a.along == b.along { return 0.0 }
+  is_same_way = a.along.cross(b.along) == 0
+  ratio = if is_same_way { F64(a.length) / F64(b.length) } else { F64(a.length * b.length) }
+  is_pinched = is_same_way
+    and ((a.is_crest() and a.length <= b.length) or (b.is_crest() and b.length <= a.length))
+
+  change_cost + jump_cost * ratio.ln().powi(2) + (if is_pinched { pinch_cost } else { 0.0 })
+}
+
+// How ugly a whole line is. It's 0 for even stair steps.
+pub fn lumpiness(line: [Point]) -> F64 {
+  var rhythm = Rhythm(), cost = 0.0
+  for i in 1..line.size { cost += rhythm.step(line[i].minus(line[i - 1])) }
+
+  cost + rhythm.final_cost()
+}
+
+// The length of each run, in order. A doubled corner counts in the run that leads to it.
+pub fn run_lengths(line: [Point]) -> List<Int> {
+  var lengths = List<Int>(), along = no_step
+  for i, point in line {
+    step = point.minus(line[max(i - 1, 0)])
+    if step.dot(step) == 1 and (along == no_step or along == step) {
+      lengths[lengths.size - 1] += 1
+      along = step
+    } else {
+      lengths.push(1)
+      along = no_step
+    }
+  }
+
+  lengths
+}
