@@ -30,3 +30,13 @@ pub fn Point.dot(self, other: Point) -> Int { @x * other.x + @y * other.y }
 
 // It's positive if `other` turns clockwise from this step, and negative if it turns the other way.
 pub fn Point.cross(self, other: Point) -> Int { @x * other.y - @y * other.x }
+
+pub const side_steps = [
+  Point { x: 1, y: 0 },
+  Point { x: 0, y: 1 },
+  Point { x: -1, y: 0 },
+  Point { x: 0, y: -1 },
+]
+
+pub const neighbor_steps: List<Point> =
+  side_steps.flat_map(step => { [step, Point { x: step.x - step.y, y: step.x + step.y }] })

@@ -8,9 +8,8 @@ import ./point { Point }
 const doubled_corner_cost = 60.0
 const wobble_cost = 5.0
 const point_cost = 4.0
-const pinch_cost = 2.0
-const jump_cost = 1.2
-const change_cost = 0.25
+const jump_cost = 1.6
+const change_cost = 0.15
 
 const no_step = Point { x: 0, y: 0 }
 
@@ -18,15 +17,19 @@ const no_step = Point { x: 0, y: 0 }
 data Run { entry: Point = no_step, along: Point = no_step, length: Int = 1, exit: Point = no_step }
 
 // What the eye remembers as it follows a line. `trend` is the sign of the latest turn.
-pub type Rhythm { previous: Run? = none, run: Run = Run {}, trend: Int = 0 }
+pub type Rhythm { seam: Point, previous: Run? = none, run: Run = Run {}, trend: Int = 0 }
 
-pub fn Rhythm.new() -> Rhythm { Rhythm {} }
+// If the line's ends meet at their corners, it's a ring, and that seam is a step like any other.
+pub fn Rhythm.new(start: Point, end: Point) -> Rhythm {
+  gap = start.minus(end)
+  Rhythm { seam: if gap.dot(gap) == 2 { gap } else { no_step } }
+}
 
 // Follows the line to a neighboring pixel, and returns how much uglier that makes it.
 pub fn Rhythm.step(edit self, step: Point) -> F64 {
   is_diagonal = step.x != 0 and step.y != 0
   if @is_doubled_by(step) {
-    self = Rhythm {}
+    self = Rhythm { seam: no_step }
     return doubled_corner_cost + @step(step)
   }
 
@@ -39,7 +42,7 @@ pub fn Rhythm.step(edit self, step: Point) -> F64 {
 // The cost of the last run, when the line ends here.
 pub fn Rhythm.final_cost(self) -> F64 {
   var ending = copy self
-  ending.end_run(no_step)
+  ending.end_run(@seam)
 }
 
 // Whether this step would end beside the pixel before last, which leaves the last one spare.
@@ -49,7 +52,7 @@ fn Rhythm.is_doubled_by(self, step: Point) -> Bool {
 }
 
 fn Rhythm.end_run(edit self, exit: Point) -> F64 {
-  run = Run { ..@run, exit }
+  run = Run { ..@run, entry: if @previous is none { @seam } else { @run.entry }, exit }
   var cost = if run.is_crest() and run.length == 1 { point_cost } else { 0.0 }
   if @previous is some(previous) {
     cost += change_between(previous, run) + @turn(previous.heading().cross(run.heading()))
@@ -81,20 +84,27 @@ fn Run.heading(self) -> Point {
   Point { x: inside * @along.x, y: inside * @along.y }.plus(entry).plus(exit)
 }
 
+// A crest spans both sides of a curve, so it should be this much longer than the runs beside it.
+// One that's any shorter makes the curve look pinched.
+fn Run.apparent_length(self) -> F64 {
+  F64(@length) / (if @is_crest() { 2.6 } else { 1.0 })
+}
+
 // The eye goes by ratios, so going from 1 to 4 is as abrupt as going from 2 to 8.
 fn change_between(a: Run, b: Run) -> F64 {
-  if a.length == b.length and a.along == b.along { return 0.0 }
-  is_same_way = a.along.cross(b.along) == 0
-  ratio = if is_same_way { F64(a.length) / F64(b.length) } else { F64(a.length * b.length) }
-  is_pinched = is_same_way
-    and ((a.is_crest() and a.length <= b.length) or (b.is_crest() and b.length <= a.length))
+  (first, second) = (a.apparent_length(), b.apparent_length())
+  ratio = if a.along.cross(b.along) == 0 {
+    first / second
+  } else {
+    max(first, 1.0) * max(second, 1.0)
+  }
 
-  change_cost + jump_cost * ratio.ln().powi(2) + (if is_pinched { pinch_cost } else { 0.0 })
+  if ratio == 1.0 { 0.0 } else { change_cost + jump_cost * ratio.ln().powi(2) }
 }
 
 // How ugly a whole line is. It's 0 for even stair steps.
 pub fn lumpiness(line: [Point]) -> F64 {
-  var rhythm = Rhythm(), cost = 0.0
+  var rhythm = Rhythm(line[0], line[line.size - 1]), cost = 0.0
   for i in 1..line.size { cost += rhythm.step(line[i].minus(line[i - 1])) }
 
   cost + rhythm.final_cost()

@@ -1,0 +1,97 @@
+import ./helpers { drawing, points, shaky, shaky_arc, shaky_sides, stairs, through }
+import ./rhythm { lumpiness, run_lengths }
+
+const size = 64
+
+fn cleaned_points(stroke: Stroke) -> List<Point> { tidy(stroke, size).points }
+
+fn doubled_corners(line: [Point]) -> List<Point> {
+  var doubled = List<Point>()
+  for i in 2..line.size {
+    if line[i - 2].is_near(line[i]) { doubled.push(line[i - 1]) }
+  }
+
+  doubled
+}
+
+fn is_rising(lengths: [Int]) -> Bool { lengths == lengths.sorted() }
+
+test "doubled corners are removed from a staircase" {
+  rough = through([(0, 0), (2, 0), (2, 1), (4, 1), (4, 2), (6, 2), (6, 3), (7, 3)])
+  expect drawing(cleaned_points(rough)) == """
+    ##......
+    ..##....
+    ....##..
+    ......##
+    """
+}
+
+test "uneven steps along a straight line become even" {
+  rough = Stroke.through(stairs([3, 2, 4, 3, 4, 2, 3]))
+  expect run_lengths(cleaned_points(rough)) == [3, 3, 3, 3, 3, 3, 3]
+}
+
+test "the runs of a lumpy curve lengthen steadily" {
+  lengths = each([1, 2, 1, 3, 2, 5, 4, 8], [2, 1, 1, 3, 2, 4, 7], [1, 1, 3, 1, 4, 3, 6])
+  expect not is_rising(lengths)
+  expect is_rising(run_lengths(cleaned_points(Stroke.through(stairs(lengths)))))
+}
+
+test "a bump on a level line is ironed out" {
+  rough = through([(0, 1), (6, 1), (7, 0), (8, 0), (9, 1), (16, 1)])
+  expect cleaned_points(rough) == through([(0, 1), (16, 1)]).points
+}
+
+test "a line that's already clean is left alone" {
+  clean = each(
+    Stroke.through(stairs([2, 2, 2, 2, 2])),
+    Stroke.through(stairs([1, 1, 2, 3, 5])),
+    through([(5, 5)]),
+    through([(5, 5), (6, 5)]),
+    through([(0, 0), (9, 9)]),
+    through([(0, 0), (5, 0), (5, 5), (0, 5), (0, 0)]),
+    through([(0, 3), (3, 0), (6, 3), (9, 0)]),
+    through([(1, 0), (2, 0), (3, 1), (3, 2), (2, 3), (1, 3), (0, 2), (0, 1)]),
+    through([(1, 0), (3, 0), (4, 1), (4, 3), (3, 4), (1, 4), (0, 3), (0, 1)]),
+    through([(2, 0), (4, 0), (6, 2), (6, 4), (4, 6), (2, 6), (0, 4), (0, 2), (1, 1)]),
+  )
+  expect drawing(cleaned_points(clean)) == drawing(clean.points)
+}
+
+test "a shaky circle comes out round" {
+  expect drawing(cleaned_points(shaky_arc(5, 5, 1.0))) == """
+    .............
+    .............
+    ......####...
+    .....#....#..
+    ....#......#.
+    ...#........#
+    ..#.........#
+    ..#.........#
+    ..#.........#
+    ...#........#
+    ....#......#.
+    .....#....#..
+    ......####...
+    """
+}
+
+test "a deliberate corner stays square while its sides are straightened" {
+  rough = through([(0, 1), (3, 1), (4, 0), (5, 1), (12, 1), (12, 6), (13, 7), (12, 8), (12, 13)])
+  expect cleaned_points(rough) == through([(0, 1), (12, 1), (12, 13)]).points
+}
+
+test "a shaky arc ends up far less lumpy, with no doubled corner" (seed: u8, radius: u8) {
+  rough = shaky_arc(seed, 6 + radius % 20, 0.75)
+  cleaned = tidy(rough, size)
+  expect doubled_corners(cleaned.points).all(point => cleaned.corners.has(point))
+  expect lumpiness(cleaned.points) < lumpiness(rough.points)
+}
+
+// A refused proposal is safe, but it would leave someone's line lumpy.
+test "even a scribble's proposal is accepted" (start: (u8, u8), moves: List<(u8, u8)>) {
+  var rough = Stroke(Point { x: start.0 % 12, y: start.1 % 12 })
+  for (x, y) in moves[..min(moves.size, 12)] { rough.extend_to(Point { x: x % 12, y: y % 12 }) }
+
+  expect tidy(rough, 12).points == propose(rough.points, find_corners(rough.points), 12)
+}
