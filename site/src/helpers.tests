@@ -1,7 +1,10 @@
 // Ways to write lines in a test, and to read them back.
 import math { tau }
 import random
+import ./color
+import ./palette { Palette }
 import ./point { Point }
+import ./sprite { Pixel, Sprite }
 import ./stroke { Stroke }
 
 pub fn points(pairs: [(Int, Int)]) -> List<Point> { pairs.map(((x, y)) => Point { x, y }) }
@@ -61,4 +64,41 @@ pub fn stairs(lengths: [Int]) -> List<Point> {
   }
 
   line
+}
+
+// Five even grays, from black as ink 1 to white as ink 5.
+pub const grays = Palette {
+  colors: [0x000000, 0x303030, 0x707070, 0xb0b0b0, 0xffffff].map(hex => color.from_hex(u32(hex))),
+}
+
+// A sprite in grays. A "#" is a black line, a digit is paint of that ink, and a "." is clear.
+pub fn sprite_of(text: Str) -> Sprite {
+  rows = text.lines()
+  var sprite = Sprite(max(rows.size, rows[0].size), grays)
+  for y, row in rows {
+    for x, mark in row.bytes {
+      pixel = if mark == '#' {
+        Pixel { ink: 1, role: :line }
+      } else {
+        Pixel { ink: mark.to_digit(10) else 0 }
+      }
+
+      sprite.set(Point { x, y }, pixel)
+    }
+  }
+
+  sprite
+}
+
+// The reverse of `sprite_of`, without the empty rows at the bottom.
+pub fn text_of(sprite: Sprite) -> Text {
+  var rows: List<Text> = List.filled(sprite.size, "")
+  for point in sprite.points() {
+    ink = sprite.at(point).ink
+    rows[point.y].add(if sprite.is_line(point) { "#" } else if ink == 0 { "." } else { "{ink}" })
+  }
+
+  while rows.last() == ".".repeat(sprite.size) { _ = rows.pop() }
+
+  rows.join("\n")
 }

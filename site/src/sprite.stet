@@ -1,0 +1,84 @@
+// A square picture whose pixels can only be inks of its own palette.
+import json { Json }
+import ./palette { Ink, Palette, clear }
+import ./point { Point }
+
+pub type Side = Int where 1 <= it <= 64
+
+// What put a pixel there. Lines are the walls of shapes, and a soft pixel smooths a line's step.
+pub type Role = paint | line | soft
+pub Role is Json
+
+pub data Pixel { ink: Ink, role: Role = :paint }
+pub Pixel is Json
+
+pub const blank = Pixel { ink: clear }
+
+pub type Sprite { pub readonly size: Side, pub readonly palette: Palette, rows: List<List<Pixel>> }
+  claim @rows.size == @size and every row in @rows { row.size == @size }
+  claim every row in @rows {
+    every pixel in row { @palette.has(pixel.ink) }
+  }
+
+pub Sprite is Json
+
+pub fn Sprite.new(size: Side, palette: Palette) -> Sprite {
+  Sprite { size, palette, rows: List.filled(size, List.filled(size, blank)) }
+}
+
+pub fn Sprite.contains(self, point: Point) -> Bool { point.is_on_grid(@size) }
+
+pub fn Sprite.at(self, point: Point) -> Pixel {
+  require @contains(point)
+  claim @palette.has(result.ink)
+
+  @rows[point.y][point.x]
+}
+
+pub fn Sprite.is_line(self, point: Point) -> Bool { @contains(point) and @at(point).role == :line }
+
+pub fn Sprite.is_blank(self) -> Bool { @rows.all(row => row.all(pixel => pixel.ink == clear)) }
+
+// Every place in it, row by row.
+pub fn Sprite.points(self) -> List<Point> {
+  List.filled_by(@size * @size, i => Point { x: i % @size, y: i / @size })
+}
+
+pub fn Sprite.set(edit self, point: Point, pixel: Pixel) {
+  require @contains(point) and @palette.has(pixel.ink)
+  claim @size == old @size and @palette == old @palette
+  claim every other: Point {
+    if @contains(other) {
+      @at(other) == (if other == point { pixel } else { (old self).at(other) })
+    }
+  }
+
+  @rows[point.y][point.x] = pixel
+}
+
+// Sets all of these places, and no others.
+pub fn Sprite.stamp(edit self, points: [Point], pixel: Pixel) {
+  require points.all(point => @contains(point)) and @palette.has(pixel.ink)
+  claim @size == old @size and @palette == old @palette
+  claim every point: Point {
+    if @contains(point) {
+      @at(point) == (if points.has(point) { pixel } else { (old self).at(point) })
+    }
+  }
+
+  for point in points { @set(point, pixel) }
+}
+
+// Keeps each pixel's ink, as when one of the palette's colors is edited or another is added.
+pub fn Sprite.with_colors(self, palette: Palette) -> Sprite {
+  require palette.colors.size >= @palette.colors.size
+
+  Sprite { size: @size, palette, rows: @rows }
+}
+
+// Gives each pixel the closest color that another palette has.
+pub fn Sprite.converted_to(self, palette: Palette) -> Sprite {
+  inks = [clear] + @palette.colors.map(color => palette.nearest(color.tone()))
+  rows = @rows.map(row => row.map(pixel => Pixel { ..pixel, ink: inks[pixel.ink] }))
+  Sprite { size: @size, palette, rows }
+}
