@@ -1,5 +1,6 @@
 // A square picture whose pixels can only be inks of its own palette.
 import json { Json }
+import ./color { Color }
 import ./palette { Ink, Palette, clear }
 import ./point { Point }
 
@@ -35,13 +36,31 @@ pub fn Sprite.at(self, point: Point) -> Pixel {
   @rows[point.y][point.x]
 }
 
+// It's none where the sprite is clear.
+pub fn Sprite.color_at(self, point: Point) -> Color? { @palette.color(@at(point).ink) }
+
 pub fn Sprite.is_line(self, point: Point) -> Bool { @contains(point) and @at(point).role == :line }
 
 pub fn Sprite.is_blank(self) -> Bool { @rows.all(row => row.all(pixel => pixel.ink == clear)) }
 
 // Every place in it, row by row.
 pub fn Sprite.points(self) -> List<Point> {
-  List.filled_by(@size * @size, i => Point { x: i % @size, y: i / @size })
+  claim every point: Point { result.has(point) == @contains(point) }
+
+  var points = List<Point>()
+  for y in 0..@size {
+    invariant every point: Point { points.has(point) == (@contains(point) and point.y < y) }
+
+    for x in 0..@size {
+      invariant every point: Point {
+        points.has(point) == (@contains(point) and (point.y < y or (point.y == y and point.x < x)))
+      }
+
+      points.push(Point { x, y })
+    }
+  }
+
+  points
 }
 
 pub fn Sprite.set(edit self, point: Point, pixel: Pixel) {
