@@ -71,13 +71,22 @@ fn Search.extended(self, way: Way, step: Point) -> Way? {
 
   var rhythm = way.tip.rhythm
   var cost = way.cost + rhythm.step(step) + @guide.squared_distance(point, progress)
-  dropped = @rough[way.tip.progress + 1..progress + 1].count(passed => passed != point)
-  added = if point == @rough[progress] { 0 } else { 1 }
-  cost += F64(dropped + added) * @changed_pixel_cost()
+  cost += F64(@changed_pixels(way.tip.progress, progress, point)) * @changed_pixel_cost()
   tip = Tip { point, progress, rhythm }
   if @is_finished(tip) { cost += rhythm.final_cost() }
 
   Way { tip, cost, parent: @followed.size - 1 }
+}
+
+// How many pixels a step to `point` adds or drops. A doubled corner has to go anyway, so it's free.
+fn Search.changed_pixels(self, from: Int, to: Int, point: Point) -> Int {
+  var count = if point == @rough[to] { 0 } else { 1 }
+  for at in from + 1..=to {
+    is_doubled = at + 1 < @rough.size and @rough[at - 1].is_near(@rough[at + 1])
+    if @rough[at] != point and not is_doubled { count += 1 }
+  }
+
+  count
 }
 
 // This breaks ties in favor of what was drawn, so that a clean line is left alone. It's much higher

@@ -26,6 +26,11 @@ test "doubled corners are removed from a staircase" {
     """
 }
 
+test "even a tiny staircase becomes a diagonal" {
+  rough = through([(0, 0), (1, 0), (1, 1), (2, 1), (2, 2)])
+  expect cleaned_points(rough) == points([(0, 0), (1, 1), (2, 2)])
+}
+
 test "uneven steps along a straight line become even" {
   rough = Stroke.through(stairs([3, 2, 4, 3, 4, 2, 3]))
   expect run_lengths(cleaned_points(rough)) == [3, 3, 3, 3, 3, 3, 3]
