@@ -19,6 +19,8 @@ pub fn Frame.contains(self, point: Point) -> Bool {
   @left <= point.x < @left + @size and @top <= point.y < @top + @size
 }
 
+pub fn whole_grid(size: Int) -> Frame { Frame { left: 0, top: 0, size } }
+
 const margin = 2
 const smallest_frame = 12
 
@@ -29,7 +31,7 @@ pub fn frame_around(points: [Point], grid_size: Int) -> Frame {
   claim every point in points { result.contains(point) }
   claim 0 <= result.left <= grid_size - result.size and 0 <= result.top <= grid_size - result.size
 
-  if points.is_empty() { return Frame { left: 0, top: 0, size: grid_size } }
+  if points.is_empty() { return whole_grid(grid_size) }
   var low = points[0], high = points[0]
   for at, point in points {
     invariant low.is_on_grid(grid_size) and high.is_on_grid(grid_size)

@@ -1,0 +1,102 @@
+// The grid that's drawn on. It turns the pointer and the arrow keys into the studio's steps.
+import ./changes { whole_grid }
+import ./pixel_canvas { GridLines, PixelCanvas }
+import ./point { Point }
+import ./studio
+
+// The pixel that the pointer is over, or that the arrow keys have reached.
+var cursor: Point? = none
+
+// The pointer that began the stroke. Others are ignored until it ends, as a resting palm should be.
+var pointer: Int? = none
+
+live size = studio.current.sprite.size
+
+// A line that leaves the grid follows its edge, and so stays in one piece.
+fn onto_grid(point: Point) -> Point {
+  Point { x: point.x.clamp(0, @size - 1), y: point.y.clamp(0, @size - 1) }
+}
+
+fn pixel_under(event: PointerEvent) -> Point {
+  Point {
+    x: (event.x / event.width * F64(@size)).floor().to_int_clamped(0, @size - 1),
+    y: (event.y / event.height * F64(@size)).floor().to_int_clamped(0, @size - 1),
+  }
+}
+
+fn is_stray(event: PointerEvent) -> Bool { studio.stroke is not none and @pointer != event.id }
+
+fn press(event: PointerEvent) {
+  if event.button != 0 or is_stray(event) { return }
+  @pointer = event.id
+  @cursor = pixel_under(event)
+  studio.press(pixel_under(event))
+}
+
+fn move_to(point: Point) {
+  if @cursor == point { return }
+  @cursor = point
+  studio.extend_stroke(point)
+}
+
+fn release(event: PointerEvent) {
+  if is_stray(event) { return }
+  move_to(pixel_under(event))
+  studio.finish_stroke()
+}
+
+fn press_key(event: KeyEvent) {
+  is_pointer_drawing = studio.stroke is not none and @pointer is not none
+  if is_pointer_drawing or event.ctrl or event.meta or event.alt { return }
+  here = onto_grid(@cursor else Point { x: @size / 2, y: @size / 2 })
+  match event.key {
+    "ArrowLeft" => move_to(onto_grid(Point { ..here, x: here.x - 1 }))
+    "ArrowRight" => move_to(onto_grid(Point { ..here, x: here.x + 1 }))
+    "ArrowUp" => move_to(onto_grid(Point { ..here, y: here.y - 1 }))
+    "ArrowDown" => move_to(onto_grid(Point { ..here, y: here.y + 1 }))
+    " " | "Enter" => if not event.repeat { raise_or_lower(here) }
+    else => return
+  }
+
+  event.prevent_default()
+}
+
+fn raise_or_lower(point: Point) {
+  @pointer = none
+  @cursor = point
+  if studio.stroke is none { studio.press(point) } else { studio.finish_stroke() }
+}
+
+pub view Board() {
+  <div class="easel">
+    <div
+      class="board paper"
+      style.--pixels={@size}
+      role="application"
+      tabindex="0"
+      aria-label="Drawing grid"
+      aria-description="The arrow keys move, and Space lowers or lifts the pen."
+      on.pointerdown={press(event)}
+      on.pointermove={if not is_stray(event) { move_to(pixel_under(event)) }}
+      on.pointerup={release(event)}
+      on.pointercancel={if not is_stray(event) { studio.cancel_stroke() }}
+      on.pointerleave={if studio.stroke is none { @cursor = none }}
+      on.keydown={press_key(event)}
+      on.blur={if @pointer is none { studio.finish_stroke() }}
+    >
+      <PixelCanvas sprite={studio.shown} frame={whole_grid(@size)} label="Your sprite"/>
+      <svg viewBox="0 0 {@size} {@size}" aria-hidden="true">
+        <GridLines frame={whole_grid(@size)}/>
+        if @cursor is some(cursor) {
+          <rect class="cursor" x={cursor.x} y={cursor.y} width="1" height="1"/>
+        }
+      </svg>
+    </div>
+  </div>
+  <p class="hint">
+    <span>{studio.tool.hint}</span>
+    <span class="number muted">
+      if @cursor is some(cursor) { "{cursor.x}, {cursor.y}" } else { "{@size} × {@size}" }
+    </span>
+  </p>
+}

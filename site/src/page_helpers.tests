@@ -1,0 +1,60 @@
+// Ways to draw on the page as a person would, and to read its canvases back.
+import test_tabs { BrowserTab, TestColor, css }
+
+pub const board = "Drawing grid"
+
+fn pixels_across(tab: BrowserTab, canvas: Str) -> Int {
+  (tab.attribute(canvas, "width") else "").to_int() else panic("the canvas has no width")
+}
+
+// Where the middle of a pixel is on the board.
+pub fn place_of(tab: BrowserTab, x: Int, y: Int) -> (F64, F64) {
+  cell = tab.bounding_box(board).width / F64(pixels_across(tab, css(".board canvas")))
+  ((F64(x) + 0.5) * cell, (F64(y) + 0.5) * cell)
+}
+
+pub fn point_at(tab: BrowserTab, x: Int, y: Int) {
+  (left, top) = place_of(tab, x, y)
+  tab.point_at(board, left, top)
+}
+
+// Drags through these pixels, and doesn't let go.
+pub fn begin_line(tab: BrowserTab, pixels: [(Int, Int)]) {
+  point_at(tab, pixels[0].0, pixels[0].1)
+  tab.pointer_down()
+  for (x, y) in pixels[1..] { point_at(tab, x, y) }
+}
+
+pub fn draw(tab: BrowserTab, pixels: [(Int, Int)]) {
+  begin_line(tab, pixels)
+  tab.pointer_up()
+}
+
+// The marks for some of the Orchard palette's colors. The reds are numbered from dark to light.
+fn mark_of(color: TestColor) -> Str {
+  if color.a == 0 { return "." }
+  match color.r * 0x10000 + color.g * 0x100 + color.b {
+    0x231a2e => "#"
+    0x8f1f40 => "1"
+    0xd1343f => "2"
+    0xf2705c => "3"
+    0x8d88a0 => "+"
+    else => "?"
+  }
+}
+
+// The top left part of a canvas, as rows of marks.
+pub fn canvas_text(tab: BrowserTab, canvas: Str, width: Int, height: Int) -> Text {
+  cell = tab.bounding_box(canvas).width / F64(pixels_across(tab, canvas))
+  rows = List.filled_by(height, y => {
+    colors =
+      List.filled_by(width, x => tab.color_at(canvas, (F64(x) + 0.5) * cell, (F64(y) + 0.5) * cell))
+    colors.map(color => Text(mark_of(color))).join("")
+  })
+
+  rows.join("\n")
+}
+
+pub fn board_text(tab: BrowserTab, width: Int, height: Int) -> Text {
+  canvas_text(tab, css(".board canvas"), width, height)
+}

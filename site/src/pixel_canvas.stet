@@ -1,0 +1,46 @@
+import browser
+import ./changes { Frame }
+import ./point { Point }
+import ./sprite { Sprite }
+
+// Part of a sprite, on a canvas that has one pixel for each of the sprite's. CSS magnifies it.
+pub view PixelCanvas(sprite: Sprite, frame: Frame, label: Str) {
+  var canvas: HTMLCanvasElement? = none
+
+  task repaint {
+    restart on sprite, frame, @canvas is none
+
+    // A new size wipes the canvas, so this waits until it has been given that.
+    await next_draw()
+    if @canvas?.get_context("2d") is some(context) { paint(context, sprite, frame) }
+  }
+
+  <canvas
+    width={frame.size}
+    height={frame.size}
+    role="img"
+    aria-label={label}
+    on.mount={@canvas = element}
+  ></canvas>
+}
+
+fn paint(context: CanvasRenderingContext2D, sprite: Sprite, frame: Frame) {
+  styles = sprite.palette.colors.map(color => color.hex())
+  context.clear_rect(0, 0, frame.size, frame.size)
+  for y in 0..frame.size {
+    for x in 0..frame.size {
+      ink = sprite.at(Point { x: frame.left + x, y: frame.top + y }).ink
+      context.fill_style = styles.get(ink - 1) else continue
+      context.fill_rect(x, y, 1, 1)
+    }
+  }
+}
+
+// Lines between the pixels of a frame, for an <svg> whose units are pixels.
+pub view GridLines(frame: Frame) {
+  <g class="grid-lines">
+    for i in 1..frame.size {
+      <path d="M{frame.left + i} {frame.top}v{frame.size}M{frame.left} {frame.top + i}h{frame.size}"/>
+    }
+  </g>
+}

@@ -1,0 +1,28 @@
+// One state of the work: the sprite, and what to compare it with. Undo goes back one revision.
+import ./cleaned { Cleaned }
+import ./palette { Ink, clear }
+import ./pen
+import ./sprite { Sprite }
+import ./stroke { Stroke }
+
+pub type Step = opened | tidied(Cleaned) | drew | erased
+
+// After a tidied line, `before` has that line as it was drawn. Otherwise it's the earlier sprite.
+pub data Revision { before: Sprite, sprite: Sprite, step: Step } where before.size == sprite.size
+
+pub fn Revision.new(sprite: Sprite) -> Revision {
+  Revision { before: sprite, sprite, step: :opened }
+}
+
+pub fn Revision.with_tidy_line(self, stroke: Stroke, ink: Ink) -> Revision {
+  var before = @sprite, sprite = @sprite
+  pen.draw_plain(edit before, stroke, ink)
+  cleaned = pen.draw_tidy(edit sprite, stroke, ink)
+  Revision { before, sprite, step: :tidied(cleaned) }
+}
+
+pub fn Revision.with_plain_line(self, stroke: Stroke, ink: Ink) -> Revision {
+  var sprite = @sprite
+  pen.draw_plain(edit sprite, stroke, ink)
+  Revision { before: @sprite, sprite, step: if ink == clear { :erased } else { :drew } }
+}

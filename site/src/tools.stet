@@ -1,0 +1,8 @@
+// The tools, and what the page says about each.
+
+pub table Tool | title: Str   | key: Str | hint: Str {
+  pen          | "Tidy pen"   | "p"      | "Draw loosely. The line is tidied when you let go."
+  pencil       | "Pencil"     | "b"      | "The pencil leaves every pixel just where you put it."
+  eraser       | "Eraser"     | "e"      | "Drag over pixels to clear them."
+  picker       | "Pick color" | "i"      | "Click a pixel to draw in its color."
+}
