@@ -5,12 +5,23 @@
 :root {
   --radius: 6px;
   --font-size: 14px;
-  --background: #17131f;
-  --card: #221c2d;
-  --popover: #2b2438;
-  --border: #373046;
   --paper: #fbf6ea;
-  --paper-shade: #f3ecdc;
+  --paper-shade: #f6f0e1;
+  --removed: #ff5470;
+  --added: #1fe0a0;
+  --corner: #2f9bff;
+}
+
+/* index.html makes the page dark on every device, so that the paper is the brightest thing on it. */
+:root {
+  --background: light-dark(#fff, #17131f);
+  --card: light-dark(#fff, #221c2d);
+  --popover: light-dark(#fff, #2b2438);
+  --secondary: light-dark(#f4f2f7, #322a42);
+  --muted: light-dark(#f4f2f7, #322a42);
+  --accent: light-dark(#f4f2f7, #3d3450);
+  --border: light-dark(#ddd8e6, #373046);
+  --muted-foreground: light-dark(#4d4560, #b9b1c9);
 }
 
 h2 { font-size: 1rem; margin: 0 }
@@ -84,3 +95,30 @@ canvas { display: block; image-rendering: pixelated }
 .swatches button[aria-pressed="true"] { box-shadow: 0 0 0 2px var(--card), 0 0 0 4px #fff; z-index: 1 }
 .chip { display: block; width: 100%; aspect-ratio: 1; border-radius: 4px; box-shadow: inset 0 0 0 1px #fff2 }
 .chip.paper { --paper-shade: #b9b2c4 }
+
+/* The comparison */
+
+.comparison { grid-area: comparison; border-left: 1px solid var(--border) }
+.comparison > header { display: grid; align-content: start; gap: 4px; min-height: 44px }
+.comparison > footer { display: flex; align-items: center; justify-content: space-between; gap: 8px; min-height: 32px }
+
+.legend { display: flex; gap: 16px; margin: 0; padding: 0; list-style: none; color: var(--muted-foreground) }
+.legend li { display: flex; align-items: center; gap: 6px; margin: 0 }
+.legend li::before { content: ""; width: 10px; height: 10px }
+.legend .removed::before { background: var(--removed) }
+.legend .added::before { background: var(--added) }
+.legend .corner::before { border: 2px solid var(--corner); border-radius: 50% }
+
+.version { display: grid; grid-template-columns: minmax(0, 1fr) 80px; gap: 12px }
+.magnified { aspect-ratio: 1; background: var(--paper) }
+.magnified .removed { fill: var(--removed) }
+.magnified .added { fill: var(--added) }
+.magnified .corner { fill: none; stroke: var(--corner); stroke-width: 2.5; vector-effect: non-scaling-stroke }
+
+.beside { display: flex; flex-direction: column; gap: 10px }
+.beside h3 { margin: 0; font-size: 1em }
+.beside figure { display: grid; gap: 4px; margin: 0 }
+.beside figcaption { margin: 0; font-size: 0.85em; color: var(--muted-foreground) }
+.real-size { display: grid; place-items: center; height: 80px; background: var(--paper) }
+.beside .runs { margin-top: auto }
+.runs svg { width: 100%; height: 40px; fill: var(--primary) }

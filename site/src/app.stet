@@ -3,6 +3,7 @@ import icons { Icon }
 import widgets/shortcuts { Command }
 import widgets/tooltips
 import ./board { Board }
+import ./comparison_panel { ComparisonPanel }
 import ./studio
 import ./swatches { Swatches }
 import ./toolbox { Toolbox }
@@ -42,6 +43,7 @@ view Page() {
       <Swatches/>
     </aside>
     <main><Board/></main>
+    <ComparisonPanel/>
     <tooltips.Tooltips/>
   </div>
 }

@@ -1,16 +1,20 @@
 // Ways to draw on the page as a person would, and to read its canvases back.
-import test_tabs { BrowserTab, TestColor, css }
+import test_tabs { BrowserTab, TestColor, css, open_tab }
 
 pub const board = "Drawing grid"
+
+pub fn open_blank_sprite() -> BrowserTab { open_tab("/") }
 
 fn pixels_across(tab: BrowserTab, canvas: Str) -> Int {
   (tab.attribute(canvas, "width") else "").to_int() else panic("the canvas has no width")
 }
 
+fn middle(pixel: Int, cell: F64) -> F64 { ((F64(pixel) + 0.5) * cell).floor() }
+
 // Where the middle of a pixel is on the board.
 pub fn place_of(tab: BrowserTab, x: Int, y: Int) -> (F64, F64) {
   cell = tab.bounding_box(board).width / F64(pixels_across(tab, css(".board canvas")))
-  ((F64(x) + 0.5) * cell, (F64(y) + 0.5) * cell)
+  (middle(x, cell), middle(y, cell))
 }
 
 pub fn point_at(tab: BrowserTab, x: Int, y: Int) {
@@ -47,8 +51,7 @@ fn mark_of(color: TestColor) -> Str {
 pub fn canvas_text(tab: BrowserTab, canvas: Str, width: Int, height: Int) -> Text {
   cell = tab.bounding_box(canvas).width / F64(pixels_across(tab, canvas))
   rows = List.filled_by(height, y => {
-    colors =
-      List.filled_by(width, x => tab.color_at(canvas, (F64(x) + 0.5) * cell, (F64(y) + 0.5) * cell))
+    colors = List.filled_by(width, x => tab.color_at(canvas, middle(x, cell), middle(y, cell)))
     colors.map(color => Text(mark_of(color))).join("")
   })
 

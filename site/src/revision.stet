@@ -5,7 +5,7 @@ import ./pen
 import ./sprite { Sprite }
 import ./stroke { Stroke }
 
-pub type Step = opened | tidied(Cleaned) | drew | erased
+pub type Step = opened | tidied(Cleaned) | untidied | drew | erased
 
 // After a tidied line, `before` has that line as it was drawn. Otherwise it's the earlier sprite.
 pub data Revision { before: Sprite, sprite: Sprite, step: Step } where before.size == sprite.size

@@ -59,6 +59,13 @@ pub fn finish_stroke() {
 
 pub fn cancel_stroke() { @stroke = none }
 
+// Swaps the line that was just tidied for the one that the hand drew.
+pub fn keep_as_drawn() {
+  if @current.step is :tidied(_) {
+    commit(Revision { before: @current.sprite, sprite: @current.before, step: :untidied })
+  }
+}
+
 // A step that changes nothing isn't worth an Undo.
 fn commit(take next: Revision) {
   cancel_stroke()

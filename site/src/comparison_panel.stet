@@ -1,0 +1,140 @@
+// The latest step, magnified before and after, with each version beside it at its real size.
+import ./changes { Frame, whole_grid }
+import ./comparison { Comparison, compare }
+import ./pixel_canvas { GridLines, PixelCanvas }
+import ./point { Point }
+import ./revision { Step }
+import ./rhythm { run_lengths }
+import ./sprite { Sprite }
+import ./studio
+
+var shows_marks = true
+
+live step = studio.current.step
+live compared = compare(studio.current)
+
+fn summary(step: Step, compared: Comparison) -> Text {
+  (removed, added) = (compared.removed.size, compared.added.size)
+  pixels = (removed + added).with_noun("pixel", "pixels")
+  match step {
+    :opened => "Draw a line, and see here what the pen changed."
+    :tidied(_) if removed + added == 0 => "That line needed no changes."
+    :tidied(_) => "The pen changed {pixels}."
+    :untidied => "Your own line is back, which changed {pixels}."
+    :drew => "You drew {pixels}."
+    :erased => "You erased {pixels}."
+  }
+}
+
+pub view ComparisonPanel() {
+  <aside class="comparison" aria-label="Comparison">
+    <header>
+      <h2 role="status">{summary(@step, @compared)}</h2>
+      <Legend/>
+    </header>
+    if @step is :tidied(cleaned) {
+      <Version
+        title="As drawn"
+        sprite={studio.current.before}
+        removed={@compared.removed}
+        line={cleaned.rough}
+      />
+      <Version
+        title="Tidied"
+        sprite={studio.current.sprite}
+        added={@compared.added}
+        corners={cleaned.corners}
+        line={cleaned.points}
+      />
+    } else {
+      if @step != :opened {
+        <Version title="Before" sprite={studio.current.before} removed={@compared.removed}/>
+      }
+      <Version title="Now" sprite={studio.current.sprite} added={@compared.added}/>
+    }
+    <footer>
+      <label>
+        <input type="checkbox" role="switch" checked={edit @shows_marks}/>"Mark changes"
+      </label>
+      if @step is :tidied(_) and studio.current.before != studio.current.sprite {
+        <button class="small" on.click={studio.keep_as_drawn()}>"Keep it as drawn"</button>
+      }
+    </footer>
+  </aside>
+}
+
+view Legend() {
+  <ul class="legend">
+    if @step is :tidied(cleaned) {
+      <li class="removed">"{@compared.removed.size} removed"</li>
+      <li class="added">"{@compared.added.size} added"</li>
+      <li class="corner">"{cleaned.corners.size.with_noun("corner", "corners")} kept"</li>
+    }
+  </ul>
+}
+
+view Version(
+  title: Str,
+  sprite: Sprite,
+  removed: [Point] = [],
+  added: [Point] = [],
+  corners: [Point] = [],
+  line: [Point] = [],
+) {
+  live frame = @compared.frame
+
+  <section class="version" aria-label={title}>
+    <div class="magnified paper">
+      <PixelCanvas sprite={sprite} frame={@frame} label="{title}, magnified"/>
+      <svg viewBox="{@frame.left} {@frame.top} {@frame.size} {@frame.size}" aria-hidden="true">
+        if @frame.size <= 32 { <GridLines frame={@frame}/> }
+        if @shows_marks {
+          <path class="removed" d={squares(removed)}/>
+          <path class="added" d={squares(added)}/>
+          for i, corner in corners key i {
+            <circle class="corner" cx={F64(corner.x) + 0.5} cy={F64(corner.y) + 0.5} r="1.3"/>
+          }
+        }
+      </svg>
+    </div>
+    <div class="beside">
+      <h3>{title}</h3>
+      <figure>
+        <div class="real-size">
+          <PixelCanvas
+            sprite={sprite}
+            frame={whole_grid(sprite.size)}
+            label="{title}, at real size"
+          />
+        </div>
+        <figcaption>"Real size"</figcaption>
+      </figure>
+      if line.size > 1 { <Runs lengths={run_lengths(line)}/> }
+    </div>
+  </section>
+}
+
+// One path for all the marks, each of which leaves a rim of its pixel's own color showing.
+fn squares(points: [Point]) -> Text {
+  points.map(point => "M{point.x}.2 {point.y}.2h.6v.6h-.6z").join("")
+}
+
+// A bar for each run along the line. Steady runs make smooth hills, and lumpy ones look like a
+// comb.
+view Runs(lengths: [Int]) {
+  tallest = 8
+
+  <figure class="runs">
+    <svg
+      viewBox="0 0 {max(lengths.size, 12)} {tallest}"
+      preserveAspectRatio="none"
+      role="img"
+      aria-label="Runs of {lengths.map(length => "{length}").join(" ")}"
+    >
+      for i, length in lengths key i {
+        <rect x={i} y={tallest - min(length, tallest)} width="0.8" height={min(length, tallest)}/>
+      }
+    </svg>
+    <figcaption>"Run lengths"</figcaption>
+  </figure>
+}

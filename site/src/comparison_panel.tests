@@ -1,0 +1,62 @@
+import test_tabs { BrowserTab, css, role }
+import ./page_helpers { board_text, canvas_text, draw, open_blank_sprite }
+
+with test_tabs
+
+// Tidying this drops (2, 0) and (4, 1), which double two corners.
+const staircase = [(0, 0), (2, 0), (2, 1), (4, 1), (4, 2), (5, 2)]
+
+fn marks(tab: BrowserTab, version: Str, kind: Str) -> Text {
+  tab.attribute(css("[aria-label='{version}'] path.{kind}"), "d") else ""
+}
+
+fn heading(tab: BrowserTab) -> List<Text> { tab.texts(css(".comparison h2")) }
+
+test "both versions of a line are shown, magnified and at real size" {
+  tab = open_blank_sprite()
+  draw(tab, staircase)
+  size = each("magnified", "at real size")
+  expect canvas_text(tab, role(:img, "As drawn, {size}"), 6, 3) == "###...\n..###.\n....##"
+  expect canvas_text(tab, role(:img, "Tidied, {size}"), 6, 3) == "##....\n..##..\n....##"
+  expect tab.bounding_box(role(:img, "Tidied, at real size")).width == 48.0
+}
+
+test "each changed pixel is counted and marked, and the runs are listed" {
+  tab = open_blank_sprite()
+  draw(tab, [(20, 31), (25, 31), (26, 30), (27, 30), (27, 31), (34, 31), (34, 37)])
+  expect heading(tab) == ["The pen changed 3 pixels."]
+  expect tab.texts(css(".legend li")) == ["2 removed", "1 added", "1 corner kept"]
+  expect marks(tab, "As drawn", "removed") == "M26.2 30.2h.6v.6h-.6zM27.2 30.2h.6v.6h-.6z"
+  expect marks(tab, "Tidied", "added") == "M26.2 31.2h.6v.6h-.6z"
+  expect tab.attribute(css("circle.corner"), "cx") == "34.5"
+  expect tab.is_visible(role(:img, "Runs of 6 2 8 6"))
+    and tab.is_visible(role(:img, "Runs of 15 6"))
+
+  // The line is 15 wide and 8 high, so the frame is 19 across, from (18, 25).
+  expect tab.attribute(css("[aria-label='Tidied'] .magnified svg"), "viewBox") == "18 25 19 19"
+  expect canvas_text(tab, role(:img, "As drawn, magnified"), 11, 7).lines()[5..]
+    == ["........##.", "..######.##"]
+
+  tab.click("Mark changes")
+  expect tab.count(css(".magnified path.removed")) == 0
+}
+
+test "a line can be kept as it was drawn, and Undo brings back its comparison" {
+  tab = open_blank_sprite()
+  draw(tab, staircase)
+  tab.click("Keep it as drawn")
+  expect board_text(tab, 6, 3) == "###...\n..###.\n....##"
+  expect not tab.is_visible("Keep it as drawn")
+  tab.click("Undo")
+  expect heading(tab) == ["The pen changed 2 pixels."]
+}
+
+test "a clean line and an eraser's stroke are described as such" {
+  tab = open_blank_sprite()
+  draw(tab, [(0, 0), (5, 0)])
+  expect heading(tab) == ["That line needed no changes."]
+  tab.click("Eraser")
+  draw(tab, [(1, 0), (1, 3)])
+  expect heading(tab) == ["You erased 1 pixel."]
+  expect marks(tab, "Before", "removed") == "M1.2 0.2h.6v.6h-.6z"
+}
