@@ -19,7 +19,8 @@
   --popover: light-dark(#fff, #2b2438);
   --secondary: light-dark(#f4f2f7, #322a42);
   --muted: light-dark(#f4f2f7, #322a42);
-  --accent: light-dark(#f4f2f7, #3d3450);
+  --accent: light-dark(#f4f2f7, #372e49);
+  --input: light-dark(#8d88a0, #8d88a0);
   --border: light-dark(#ddd8e6, #373046);
   --muted-foreground: light-dark(#4d4560, #b9b1c9);
 }

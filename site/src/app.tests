@@ -89,3 +89,15 @@ test "the arrow keys and Space draw a line" {
 
   expect board_text(tab, 4, 3) == "#...\n.#..\n..#."
 }
+
+const box = [(0, 0), (4, 0), (4, 4), (0, 4), (0, 0)]
+
+test "Fill paints just the shape that's clicked" {
+  tab = open_blank_sprite()
+  draw(tab, box)
+  tab.click("Fill")
+  tab.click("#d1343f")
+  draw(tab, [(2, 2)])
+  expect board_text(tab, 6, 5) == "#####.\n#222#.\n#222#.\n#222#.\n#####."
+  expect tab.is_visible("The fill changed 9 pixels.")
+}

@@ -22,6 +22,7 @@ fn summary(step: Step, compared: Comparison) -> Text {
     :tidied(_) => "The pen changed {pixels}."
     :untidied => "Your own line is back, which changed {pixels}."
     :drew => "You drew {pixels}."
+    :filled => "The fill changed {pixels}."
     :erased => "You erased {pixels}."
   }
 }

@@ -2,10 +2,12 @@
 import ./cleaned { Cleaned }
 import ./palette { Ink, clear }
 import ./pen
+import ./point { Point }
+import ./shapes
 import ./sprite { Sprite }
 import ./stroke { Stroke }
 
-pub type Step = opened | tidied(Cleaned) | untidied | drew | erased
+pub type Step = opened | tidied(Cleaned) | untidied | drew | erased | filled
 
 // After a tidied line, `before` has that line as it was drawn. Otherwise it's the earlier sprite.
 pub data Revision { before: Sprite, sprite: Sprite, step: Step } where before.size == sprite.size
@@ -25,4 +27,10 @@ pub fn Revision.with_plain_line(self, stroke: Stroke, ink: Ink) -> Revision {
   var sprite = @sprite
   pen.draw_plain(edit sprite, stroke, ink)
   Revision { before: @sprite, sprite, step: if ink == clear { :erased } else { :drew } }
+}
+
+pub fn Revision.with_fill(self, start: Point, ink: Ink) -> Revision {
+  var sprite = @sprite
+  shapes.fill(edit sprite, start, ink)
+  Revision { before: @sprite, sprite, step: :filled }
 }

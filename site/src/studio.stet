@@ -37,6 +37,7 @@ pub fn choose_ink(ink: Ink) {
 pub fn press(point: Point) {
   match @tool {
     :pen | :pencil | :eraser => @stroke = Stroke(point)
+    :fill => commit(@current.with_fill(point, @ink))
     :picker => {
       choose_ink(@current.sprite.at(point).ink)
       choose_tool(:pen)

@@ -22,6 +22,7 @@ pub view Toolbox() {
 view ToolIcon(tool: Tool) {
   match tool {
     :pen => <Icon name={icons.pen_tool}/>
+    :fill => <Icon name={icons.paint_bucket}/>
     :pencil => <Icon name={icons.pencil}/>
     :eraser => <Icon name={icons.eraser}/>
     :picker => <Icon name={icons.pipette}/>

@@ -1,0 +1,34 @@
+import ./helpers { sprite_of, text_of }
+
+const diamond = """
+  ...#...
+  ..#.#..
+  .#232#.
+  ..#.#..
+  ...#...
+  """
+
+test "a fill covers earlier paint, and doesn't leak through a diagonal line" {
+  var sprite = sprite_of(diamond)
+  fill(edit sprite, Point { x: 3, y: 1 }, 4)
+  expect text_of(sprite) == """
+    ...#...
+    ..#4#..
+    .#444#.
+    ..#4#..
+    ...#...
+    """
+}
+
+test "a fill on a line recolors all of that line, which is still a wall" {
+  var sprite = sprite_of("#..#\n.#.#")
+  fill(edit sprite, Point { x: 0, y: 0 }, 3)
+  expect sprite.at(Point { x: 1, y: 1 }) == Pixel { ink: 3, role: :line }
+  expect sprite.at(Point { x: 3, y: 1 }).ink == 1
+}
+
+test "one missing pixel opens a shape" {
+  middle = Point { x: 3, y: 2 }
+  expect is_enclosed(shape_at(sprite_of(diamond), middle), 7)
+  expect not is_enclosed(shape_at(sprite_of(diamond.replace("2#", "2.")), middle), 7)
+}
