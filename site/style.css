@@ -17,10 +17,10 @@
   --background: light-dark(#fff, #17131f);
   --card: light-dark(#fff, #221c2d);
   --popover: light-dark(#fff, #2b2438);
-  --secondary: light-dark(#f4f2f7, #322a42);
-  --muted: light-dark(#f4f2f7, #322a42);
-  --accent: light-dark(#f4f2f7, #372e49);
-  --input: light-dark(#8d88a0, #8d88a0);
+  --secondary: light-dark(#f4f2f7, #2e263d);
+  --muted: light-dark(#f4f2f7, #2e263d);
+  --accent: light-dark(#f4f2f7, #322a42);
+  --input: light-dark(#6f6a82, #8d88a0);
   --border: light-dark(#ddd8e6, #373046);
   --muted-foreground: light-dark(#4d4560, #b9b1c9);
 }

@@ -26,8 +26,10 @@ pub fn Color.tone(self) -> Tone {
   Tone { lightness, a, b }
 }
 
-// Hue counts double, since a green pixel in a red ramp stands out more than a slightly dark one.
+// Hue counts triple, since an orange pixel in a red ramp stands out more than a dull or a dark one.
 pub fn Tone.distance(self, other: Tone) -> F64 {
   gap = self - other
-  gap.lightness.hypot(2.0 * gap.a.hypot(gap.b))
+  chroma_gap = @a.hypot(@b) - other.a.hypot(other.b)
+  hue_gap = max(gap.a * gap.a + gap.b * gap.b - chroma_gap * chroma_gap, 0.0).sqrt()
+  gap.lightness.hypot(1.5 * chroma_gap).hypot(3.0 * hue_gap)
 }

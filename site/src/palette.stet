@@ -27,12 +27,20 @@ pub fn Palette.color(self, ink: Ink) -> Color? {
 pub fn Palette.nearest(self, tone: Tone) -> Ink {
   claim result != clear and @has(result)
 
-  var best = 0
+  @nearest_where(tone, _ => true) else panic("a palette has at least one color")
+}
+
+// The same, among the colors whose tone suits. It's none if none does.
+pub fn Palette.nearest_where(self, tone: Tone, suits: fn(Tone) -> Bool) -> Ink? {
+  claim if result is some(ink) { ink != clear and @has(ink) }
+
+  var best: Ink? = none, least = F64.infinity()
   for at, color in @colors {
-    if color.tone().distance(tone) < @colors[best].tone().distance(tone) { best = at }
+    distance = color.tone().distance(tone)
+    if distance < least and suits(color.tone()) { (best, least) = (at + 1, distance) }
   }
 
-  best + 1
+  best
 }
 
 pub table Preset | title: Str {

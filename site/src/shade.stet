@@ -1,0 +1,86 @@
+// Shades an enclosed shape in three of the palette's colors, with checkers where they meet.
+import ./color { Tone }
+import ./light { Form, Light, brightnesses }
+import ./palette { Ink, Palette }
+import ./point { Point }
+import ./shapes { has_lines_of, is_enclosed, shape_at }
+import ./sprite { Pixel, Sprite }
+
+pub table Pattern | title: Str {
+  checker         | "Checker"
+  graded          | "Graded"
+  bands           | "Bands"
+}
+
+pub data Shading { light: Light = :top_left, form: Form = :round, pattern: Pattern = :checker }
+
+pub data Ramp { shadow: Ink, base: Ink, highlight: Ink }
+
+pub type Refusal = on_line | not_enclosed | no_color
+
+// The closest darker and lighter relatives of `base`. Where the palette has none, it's `base`
+// again.
+pub fn ramp_of(palette: Palette, base: Ink) -> Ramp {
+  Ramp { shadow: relative(palette, base, -1.0), base, highlight: relative(palette, base, 1.0) }
+}
+
+fn relative(palette: Palette, base: Ink, direction: F64) -> Ink {
+  tone = palette.color(base)?.tone() else return base
+  ideal = Tone { ..tone, lightness: tone.lightness + 0.13 * direction }
+  palette.nearest_where(ideal, other => (other.lightness - tone.lightness) * direction >= 0.04)
+    else base
+}
+
+pub fn shade(edit sprite: Sprite, start: Point, base: Ink, shading: Shading) {
+  claim if fails { identical(sprite, old sprite) }
+  claim has_lines_of(sprite, old sprite) and sprite.palette == old sprite.palette
+
+  if sprite.palette.color(base) is none { fail Refusal.no_color }
+  if sprite.is_line(start) { fail Refusal.on_line }
+  shape = shape_at(sprite, start)
+  if not is_enclosed(shape, sprite.size) { fail Refusal.not_enclosed }
+
+  ramp = ramp_of(sprite.palette, base)
+  shares = ranks(brightnesses(shape, sprite.size, shading.form, shading.light))
+  for at, point in shape {
+    sprite.set(point, Pixel { ink: ramp.ink_at(point, level(shading.pattern, shares[at])) })
+  }
+}
+
+// What percentage of the values are below each one, counting half of its ties. Going by rank gives
+// every shape the same share of shadow and highlight, however thin it is.
+fn ranks(values: [F64]) -> List<Int> {
+  // Rounding makes ties of pixels that mirror each other.
+  rounded = values.map(value => (value * 10_000.0).round().to_int_clamped())
+  sorted = rounded.sorted()
+  rounded.map(value => {
+    below = sorted.partition_point(other => other < value)
+    up_to = sorted.partition_point(other => other <= value)
+    50 * (below + up_to) / sorted.size
+  })
+}
+
+// Level 0 is all shadow, 4 is all base and 8 is all highlight. Those between mix two, in quarters.
+table level(pattern: Pattern, rank: Int) -> Int {
+  :checker | 0..20  => 0
+  :checker | 20..38 => 2
+  :checker | 38..72 => 4
+  :checker | 72..89 => 6
+  :graded  | 0..12  => 0
+  :graded  | 12..22 => 1
+  :graded  | 22..34 => 2
+  :graded  | 34..45 => 3
+  :graded  | 45..62 => 4
+  :graded  | 62..73 => 5
+  :graded  | 73..84 => 6
+  :graded  | 84..93 => 7
+  :bands   | 0..30  => 0
+  :bands   | 30..82 => 4
+  _        | _      => 8
+}
+
+// The pattern is tied to the grid and not to the shape, so checkers line up across the sprite.
+fn Ramp.ink_at(self, point: Point, level: Int) -> Ink {
+  order = [[0, 2], [3, 1]]
+  [@shadow, @base, @highlight][(level + 3 - order[point.y % 2][point.x % 2]) / 4]
+}
