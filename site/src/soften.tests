@@ -1,0 +1,49 @@
+import ./helpers { sprite_of, text_of }
+import ./palette { Preset }
+import ./sprite { Role }
+
+fn softened(text: Str, scene: Scene = :light) -> Text {
+  var sprite = sprite_of(text)
+  soften(edit sprite, Point { x: 0, y: 0 }, scene)
+  text_of(sprite)
+}
+
+test "each step gets an in-between gray on both of its sides" {
+  expect softened("##5555\n55##55\n5555##") == "##3555\n53##35\n5553##"
+}
+
+test "a longer run gets a longer taper, which fades" {
+  expect softened("####5555\n5555####") == "####3455\n5543####"
+}
+
+test "diagonals, level lines and square corners are left alone" {
+  crisp = each("#555\n5#55\n55#5", "####\n5555", "#555\n#555\n#555\n####")
+  expect softened(crisp) == crisp
+}
+
+test "beside clear pixels, it depends on the scene" {
+  expect softened("##..\n..##", scene: :light) == "##3.\n.3##"
+  expect softened("##..\n..##", scene: :unknown) == "##..\n..##"
+}
+
+test "nothing changes if the palette has no color between the line and its ground" {
+  expect softened("##22\n22##") == "##22\n22##"
+
+  var sprite = sprite_of("##55\n55##").converted_to(Preset.newsprint.palette())
+  soften(edit sprite, Point { x: 0, y: 0 }, :light)
+  expect text_of(sprite) == "##22\n22##"
+}
+
+test "softening twice is the same as once" (marks: List<(u8, u8)>, scene: Scene) {
+  var sprite = sprite_of("##......\n..###...\n.....###")
+  for (place, kind) in marks {
+    role: Role = if kind % 2 == 0 { :line } else { :paint }
+    point = Point { x: place % 8, y: place / 8 % 8 }
+    sprite.set(point, Pixel { ink: if role == :line { 1 } else { kind % 6 }, role })
+  }
+
+  soften(edit sprite, Point { x: 0, y: 0 }, scene)
+  once = copy sprite
+  soften(edit sprite, Point { x: 0, y: 0 }, scene)
+  expect sprite == once
+}
