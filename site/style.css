@@ -123,3 +123,20 @@ canvas { display: block; image-rendering: pixelated }
 .real-size { display: grid; place-items: center; height: 80px; background: var(--paper) }
 .beside .runs { margin-top: auto }
 .runs svg { width: 100%; height: 40px; fill: var(--primary) }
+
+/* A tool's options */
+
+.supplies .segmented { display: flex; width: 100% }
+.supplies .segmented button { flex: 1; min-width: 0; padding-inline: 2px; font-size: 0.9em }
+.supplies p { margin: 0 }
+
+.shading { display: grid; grid-template-columns: 84px minmax(0, 1fr); gap: 6px 10px; align-items: center }
+.ramp { display: flex; gap: 3px }
+
+/* The eight suns stand around an empty middle. */
+.compass { grid-row: span 2; display: grid; grid-template: repeat(3, 26px) / repeat(3, 26px); gap: 3px }
+.compass button { min-width: 0; min-height: 0; padding: 0; color: var(--input) }
+.compass button:nth-child(5) { grid-column: 3 }
+.compass button[aria-pressed="true"] { background: var(--primary); color: var(--primary-foreground) }
+
+.toasts { --toasts-inset: auto auto 1rem 1rem }

@@ -1,11 +1,13 @@
 // The Tidy Pixel Pen: the page's frame, its top bar and its keyboard shortcuts.
 import icons { Icon }
 import widgets/shortcuts { Command }
+import widgets/toasts
 import widgets/tooltips
 import ./board { Board }
 import ./comparison_panel { ComparisonPanel }
 import ./studio
 import ./swatches { Swatches }
+import ./tool_options { ShadeOptions, SoftenOptions }
 import ./toolbox { Toolbox }
 import ./tools { Tool }
 
@@ -41,9 +43,12 @@ view Page() {
     <aside class="supplies" aria-label="Tools and colors">
       <Toolbox/>
       <Swatches/>
+      if studio.tool == :shade { <ShadeOptions/> }
+      if studio.tool == :soften { <SoftenOptions/> }
     </aside>
     <main><Board/></main>
     <ComparisonPanel/>
+    <toasts.ToastList/>
     <tooltips.Tooltips/>
   </div>
 }

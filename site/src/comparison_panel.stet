@@ -23,6 +23,8 @@ fn summary(step: Step, compared: Comparison) -> Text {
     :untidied => "Your own line is back, which changed {pixels}."
     :drew => "You drew {pixels}."
     :filled => "The fill changed {pixels}."
+    :shaded => "Shading changed {pixels}."
+    :softened => "Softening changed {pixels}."
     :erased => "You erased {pixels}."
   }
 }

@@ -4,14 +4,14 @@ import ./shapes { spread }
 
 // Where the light comes from.
 pub table Light | title: Str     | x: Int | y: Int {
-  top_left      | "Top left"     | -1     | -1
-  top           | "Top"          | 0      | -1
-  top_right     | "Top right"    | 1      | -1
-  left          | "Left"         | -1     | 0
-  right         | "Right"        | 1      | 0
-  bottom_left   | "Bottom left"  | -1     | 1
-  bottom        | "Bottom"       | 0      | 1
-  bottom_right  | "Bottom right" | 1      | 1
+  top_left      | "top left"     | -1     | -1
+  top           | "top"          | 0      | -1
+  top_right     | "top right"    | 1      | -1
+  left          | "left"         | -1     | 0
+  right         | "right"        | 1      | 0
+  bottom_left   | "bottom left"  | -1     | 1
+  bottom        | "bottom"       | 0      | 1
+  bottom_right  | "bottom right" | 1      | 1
 }
 
 pub table Form | title: Str {

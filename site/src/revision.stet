@@ -3,11 +3,13 @@ import ./cleaned { Cleaned }
 import ./palette { Ink, clear }
 import ./pen
 import ./point { Point }
+import ./shade { Shading, shade }
 import ./shapes
+import ./soften { Scene, soften }
 import ./sprite { Sprite }
 import ./stroke { Stroke }
 
-pub type Step = opened | tidied(Cleaned) | untidied | drew | erased | filled
+pub type Step = opened | tidied(Cleaned) | untidied | drew | erased | filled | shaded | softened
 
 // After a tidied line, `before` has that line as it was drawn. Otherwise it's the earlier sprite.
 pub data Revision { before: Sprite, sprite: Sprite, step: Step } where before.size == sprite.size
@@ -33,4 +35,16 @@ pub fn Revision.with_fill(self, start: Point, ink: Ink) -> Revision {
   var sprite = @sprite
   shapes.fill(edit sprite, start, ink)
   Revision { before: @sprite, sprite, step: :filled }
+}
+
+pub fn Revision.with_shading(self, start: Point, base: Ink, shading: Shading) -> Revision {
+  var sprite = @sprite
+  shade(edit sprite, start, base, shading)
+  Revision { before: @sprite, sprite, step: :shaded }
+}
+
+pub fn Revision.with_soft_line(self, start: Point, scene: Scene) -> Revision {
+  var sprite = @sprite
+  soften(edit sprite, start, scene)
+  Revision { before: @sprite, sprite, step: :softened }
 }

@@ -33,6 +33,12 @@ pub fn line_at(sprite: Sprite, start: Point) -> List<Point> {
   spread(start, neighbor_steps, point => sprite.is_line(point) and sprite.at(point).ink == ink)
 }
 
+// A pixel of a line, at `point` or next to it, since a line that's one pixel wide is easy to miss.
+pub fn line_near(sprite: Sprite, point: Point) -> Point? {
+  if sprite.is_line(point) { return point }
+  neighbor_steps.map(step => point.plus(step)).first_where(near => sprite.is_line(near))
+}
+
 // Whether lines shut the shape off from the sprite's edge.
 pub fn is_enclosed(shape: [Point], size: Int) -> Bool {
   shape.all(point => 0 < point.x < size - 1 and 0 < point.y < size - 1)

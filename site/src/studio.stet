@@ -1,8 +1,12 @@
 // The work in progress, its history, and the line that's being drawn.
 import extra/undo
+import widgets/toasts
 import ./palette { Ink, Preset, clear }
 import ./point { Point }
 import ./revision { Revision }
+import ./shade { Refusal, Shading }
+import ./shapes { line_near }
+import ./soften { Scene }
 import ./sprite { Sprite }
 import ./stroke { Stroke }
 import ./tools { Tool }
@@ -10,6 +14,8 @@ import ./tools { Tool }
 pub var current = Revision(Sprite(48, Preset.orchard.palette()))
 pub var history = undo.History<Revision>.new(max_steps: 200)
 pub var tool = Tool.pen
+pub var shading = Shading {}
+pub var scene = Scene.light
 pub var stroke: Stroke? = none
 var chosen_ink: Ink = 1
 
@@ -33,16 +39,49 @@ pub fn choose_ink(ink: Ink) {
   if @tool == :eraser { choose_tool(:pen) }
 }
 
+pub fn set_shading(shading: Shading) { @shading = shading }
+
+pub fn set_scene(scene: Scene) { @scene = scene }
+
 // Uses the current tool at this pixel.
 pub fn press(point: Point) {
   match @tool {
     :pen | :pencil | :eraser => @stroke = Stroke(point)
+    :shade => shade_at(point)
+    :soften => soften_at(point)
     :fill => commit(@current.with_fill(point, @ink))
     :picker => {
       choose_ink(@current.sprite.at(point).ink)
       choose_tool(:pen)
     }
   }
+}
+
+fn shade_at(point: Point) {
+  commit(@current.with_shading(point, @ink, @shading) catch refusal {
+    toasts.show(explanation(refusal))
+    return
+  })
+}
+
+table explanation(refusal: Refusal) -> Str {
+  :on_line      => "That's a line. Click inside a shape to shade it."
+  :not_enclosed => "That area is open to the edge. Close any gap in its outline first."
+  :no_color     => "Pick a color to shade with first."
+}
+
+fn soften_at(point: Point) {
+  start = line_near(@current.sprite, point) else {
+    toasts.show("There's no line there. Click on one to soften it.")
+    return
+  }
+
+  next = @current.with_soft_line(start, @scene)
+  if next.sprite == @current.sprite {
+    toasts.show("That line has no hard steps left that this palette can soften.")
+  }
+
+  commit(next)
 }
 
 pub fn extend_stroke(point: Point) {

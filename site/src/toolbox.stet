@@ -22,6 +22,8 @@ pub view Toolbox() {
 view ToolIcon(tool: Tool) {
   match tool {
     :pen => <Icon name={icons.pen_tool}/>
+    :shade => <Icon name={icons.contrast}/>
+    :soften => <Icon name={icons.feather}/>
     :fill => <Icon name={icons.paint_bucket}/>
     :pencil => <Icon name={icons.pencil}/>
     :eraser => <Icon name={icons.eraser}/>

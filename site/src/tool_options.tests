@@ -1,0 +1,61 @@
+import test_tabs { BrowserTab, css }
+import ./page_helpers { board_text, draw, open_blank_sprite }
+
+with test_tabs
+
+// The inside of this box is ten pixels by two.
+const box = [(0, 0), (11, 0), (11, 3), (0, 3), (0, 0)]
+
+fn ready_to_shade(outline: [(Int, Int)]) -> BrowserTab {
+  tab = open_blank_sprite()
+  tab.click("Pencil")
+  draw(tab, outline)
+  tab.click("Shade")
+  tab.click("#d1343f")
+  tab
+}
+
+test "a shape is shaded by the chosen light, form and pattern, and can be shaded again" {
+  tab = ready_to_shade(box)
+  tab.click("Flat")
+  tab.click("Light from the left")
+  draw(tab, [(5, 1)])
+  expect board_text(tab, 12, 3) == "############\n#3232222111#\n#3322221211#"
+  expect tab.is_visible("Shading changed 20 pixels.")
+
+  tab.click("Light from the right")
+  tab.click("Bands")
+  draw(tab, [(5, 1)])
+  expect board_text(tab, 12, 3) == "############\n#1112222233#\n#1112222233#"
+}
+
+test "a shape with a gap isn't shaded, and the page says why" {
+  tab = ready_to_shade([(0, 0), (11, 0), (11, 3), (0, 3), (0, 2)])
+  draw(tab, [(5, 1)])
+  expect tab.has_text(css(".toast"), "open to the edge")
+  expect board_text(tab, 4, 3) == "####\n....\n#..."
+}
+
+test "a click beside a line softens it, and a second click says there's no more to do" {
+  tab = open_blank_sprite()
+  draw(tab, [(0, 0), (3, 1)])
+  tab.click("Soften")
+  draw(tab, [(4, 2)])
+  expect board_text(tab, 4, 2) == "##+.\n.+##"
+  expect tab.is_visible("Softening changed 2 pixels.")
+  draw(tab, [(0, 0)])
+  expect tab.has_text(css(".toast"), "no hard steps left")
+  tab.click("Undo")
+  expect board_text(tab, 4, 2) == "##..\n..##"
+}
+
+test "for any scene, a line on clear pixels stays crisp" {
+  tab = open_blank_sprite()
+  draw(tab, [(0, 0), (3, 1)])
+  tab.click("Soften")
+  tab.click("Any")
+  draw(tab, [(0, 0)])
+  expect board_text(tab, 4, 2) == "##..\n..##"
+  draw(tab, [(20, 20)])
+  expect tab.has_text(css(".toast"), "no line there")
+}
