@@ -5,6 +5,7 @@ import widgets/toasts
 import widgets/tooltips
 import ./board { Board }
 import ./comparison_panel { ComparisonPanel }
+import ./save_menu { SaveMenu }
 import ./studio
 import ./swatches { Swatches }
 import ./tool_options { ShadeOptions, SoftenOptions }
@@ -64,5 +65,6 @@ view TopBar() {
       <Icon name={icons.redo_2}/>
       <span>"Redo"</span>
     </button>
+    <SaveMenu/>
   </header>
 }
