@@ -1,7 +1,7 @@
 // Puts strokes on a sprite. The claims here carry the pen's promises through to the pixels.
 import ./cleaned { Cleaned }
 import ./palette { Ink, clear }
-import ./point { Point, are_near }
+import ./point { Point, are_near, neighbor_steps }
 import ./sprite { Pixel, Sprite, blank }
 import ./stroke { Stroke }
 import ./tidy { tidy }
@@ -37,7 +37,16 @@ pub fn draw_tidy(edit sprite: Sprite, stroke: Stroke, ink: Ink) -> Cleaned {
     }
   }
 
-  cleaned = tidy(stroke, sprite.size)
+  cleaned = tidy(stroke, loose_ends(sprite), sprite.size)
   sprite.stamp(cleaned.points, line_pixel(ink))
   cleaned
+}
+
+// A line ends at a pixel whose neighbors on it are all bunched to one side.
+fn loose_ends(sprite: Sprite) -> List<Point> {
+  sprite.points().filter(point => {
+    if not sprite.is_line(point) { return false }
+    onward = neighbor_steps.filter(step => sprite.is_line(point.plus(step)))
+    onward.all(step => onward.all(other => step.dot(other) > 0))
+  })
 }

@@ -15,15 +15,18 @@ data Way { tip: Tip, cost: F64, parent: Int? }
 
 type Search {
   rough: [Point],
+  joints_at: List<List<Point>>,
   guide: Guide,
   size: Int,
   waiting: List<Heap<Way>>,
   followed: List<Way> = [],
 }
 
-pub fn best_line(rough: [Point], size: Int) -> List<Point> {
+// Wherever the rough line touches one of the `joints`, so will the result.
+pub fn best_line(rough: [Point], joints: [Point], size: Int) -> List<Point> {
   var search = Search {
     rough,
+    joints_at: rough.map(point => joints.filter(joint => joint.is_near(point))),
     guide: Guide(rough),
     size,
     waiting: List.filled_by(rough.size, _ => Heap<Way>()),
@@ -94,16 +97,22 @@ fn Search.changed_pixels(self, from: Int, to: Int, point: Point) -> Int {
 fn Search.changed_pixel_cost(self) -> F64 { 0.03 + 80.0 / F64(@rough.size).powi(2) }
 
 // The position of the rough pixel that `point` stands in for, which is the closest that it can get
-// to. A step can only pass rough pixels that are near one of its two ends.
+// to.
 fn Search.progress_after(self, tip: Tip, point: Point) -> Int? {
   var best: Int? = none, least = 2
   for at in tip.progress..@rough.size {
-    if not @rough[at].is_near(point) and not @rough[at].is_near(tip.point) { break }
+    if at > tip.progress and not @can_pass(at, tip.point, point) { break }
     offset = @rough[at].minus(point)
     if offset.dot(offset) <= least { (best, least) = (at, offset.dot(offset)) }
   }
 
   best
+}
+
+// A step can only pass a rough pixel if it comes near that pixel, and near each joint beside it.
+fn Search.can_pass(self, at: Int, from: Point, to: Point) -> Bool {
+  (@rough[at].is_near(from) or @rough[at].is_near(to))
+    and @joints_at[at].all(joint => joint.is_near(from) or joint.is_near(to))
 }
 
 fn Search.line_of(self, last: Way) -> List<Point> {

@@ -5,17 +5,21 @@ import ./point { Point }
 import ./search { best_line }
 import ./stroke { Stroke }
 
-pub fn tidy(stroke: Stroke, size: Int) -> Cleaned {
+// `loose_ends` are the ends of other lines, which this one should go on touching if it did.
+pub fn tidy(stroke: Stroke, loose_ends: [Point], size: Int) -> Cleaned {
   claim result.rough == stroke.points
 
   corners = find_corners(stroke.points)
-  Cleaned(stroke, corners.map(at => stroke.points[at]), propose(stroke.points, corners, size), size)
+  proposal = propose(stroke, corners, loose_ends, size)
+  Cleaned(stroke, corners.map(at => stroke.points[at]), proposal, size)
 }
 
-fn propose(rough: [Point], corners: [Int], size: Int) -> List<Point> {
-  var line: List<Point> = [rough[0]], from = 0
-  for to in corners + [rough.size - 1] {
-    line.extend(best_line(rough[from..to + 1], size)[1..])
+fn propose(stroke: Stroke, corners: [Int], loose_ends: [Point], size: Int) -> List<Point> {
+  // Moving away from the end of a line, even from its own, could open a shape that the hand closed.
+  joints = loose_ends + [stroke.start(), stroke.end()]
+  var line: List<Point> = [stroke.start()], from = 0
+  for to in corners + [stroke.points.size - 1] {
+    line.extend(best_line(stroke.points[from..to + 1], joints, size)[1..])
     from = to
   }
 

@@ -3,7 +3,7 @@ import ./rhythm { lumpiness, run_lengths }
 
 const size = 64
 
-fn cleaned_points(stroke: Stroke) -> List<Point> { tidy(stroke, size).points }
+fn cleaned_points(stroke: Stroke) -> List<Point> { tidy(stroke, [], size).points }
 
 fn doubled_corners(line: [Point]) -> List<Point> {
   var doubled = List<Point>()
@@ -88,15 +88,21 @@ test "a deliberate corner stays square while its sides are straightened" {
 
 test "a shaky arc ends up far less lumpy, with no doubled corner" (seed: u8, radius: u8) {
   rough = shaky_arc(seed, 6 + radius % 20, 0.75)
-  cleaned = tidy(rough, size)
+  cleaned = tidy(rough, [], size)
   expect doubled_corners(cleaned.points).all(point => cleaned.corners.has(point))
   expect lumpiness(cleaned.points) < lumpiness(rough.points)
 }
 
 // A refused proposal is safe, but it would leave someone's line lumpy.
-test "even a scribble's proposal is accepted" (start: (u8, u8), moves: List<(u8, u8)>) {
+test "even a scribble's proposal is accepted" (
+  start: (u8, u8),
+  moves: List<(u8, u8)>,
+  ends: List<(u8, u8)>,
+) {
+  loose_ends = ends.map(((x, y)) => Point { x: x % 12, y: y % 12 })
   var rough = Stroke(Point { x: start.0 % 12, y: start.1 % 12 })
   for (x, y) in moves[..min(moves.size, 12)] { rough.extend_to(Point { x: x % 12, y: y % 12 }) }
 
-  expect tidy(rough, 12).points == propose(rough.points, find_corners(rough.points), 12)
+  expect tidy(rough, loose_ends, 12).points
+    == propose(rough, find_corners(rough.points), loose_ends, 12)
 }
