@@ -114,7 +114,7 @@ canvas { display: block; image-rendering: pixelated }
 .magnified { aspect-ratio: 1; background: var(--paper) }
 .magnified .removed { fill: var(--removed) }
 .magnified .added { fill: var(--added) }
-.magnified .corner { fill: none; stroke: var(--corner); stroke-width: 2.5; vector-effect: non-scaling-stroke }
+circle.corner { fill: none; stroke: var(--corner); stroke-width: 2.5; vector-effect: non-scaling-stroke }
 
 .beside { display: flex; flex-direction: column; gap: 10px }
 .beside h3 { margin: 0; font-size: 1em }

@@ -101,3 +101,14 @@ test "Fill paints just the shape that's clicked" {
   expect board_text(tab, 6, 5) == "#####.\n#222#.\n#222#.\n#222#.\n#####."
   expect tab.is_visible("The fill changed 9 pixels.")
 }
+
+test "Shift pins a corner that the pen would have cut" {
+  tab = open_blank_sprite()
+  begin_line(tab, [(0, 0), (1, 0)])
+  tab.press("shift")
+  expect tab.attribute(css(".board circle"), "cx") == "1.5"
+  point_at(tab, 1, 1)
+  tab.pointer_up()
+  expect board_text(tab, 2, 2) == "##\n.#"
+  expect tab.is_visible("1 corner kept")
+}

@@ -1,6 +1,6 @@
 // The grid that's drawn on. It turns the pointer and the arrow keys into the studio's steps.
 import ./changes { whole_grid }
-import ./pixel_canvas { GridLines, PixelCanvas }
+import ./pixel_canvas { CornerRings, GridLines, PixelCanvas }
 import ./point { Point }
 import ./studio
 
@@ -46,6 +46,7 @@ fn release(event: PointerEvent) {
 }
 
 fn press_key(event: KeyEvent) {
+  if event.key == "Shift" and not event.repeat { studio.pin_corner() }
   is_pointer_drawing = studio.stroke is not none and @pointer is not none
   if is_pointer_drawing or event.ctrl or event.meta or event.alt { return }
   here = onto_grid(@cursor else Point { x: @size / 2, y: @size / 2 })
@@ -87,6 +88,9 @@ pub view Board() {
       <PixelCanvas sprite={studio.shown} frame={whole_grid(@size)} label="Your sprite"/>
       <svg viewBox="0 0 {@size} {@size}" aria-hidden="true">
         <GridLines frame={whole_grid(@size)}/>
+        if studio.stroke is some(stroke) {
+          <CornerRings corners={stroke.pins.map(pin => stroke.points[pin])}/>
+        }
         if @cursor is some(cursor) {
           <rect class="cursor" x={cursor.x} y={cursor.y} width="1" height="1"/>
         }

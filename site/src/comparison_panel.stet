@@ -1,7 +1,7 @@
 // The latest step, magnified before and after, with each version beside it at its real size.
 import ./changes { Frame, whole_grid }
 import ./comparison { Comparison, compare }
-import ./pixel_canvas { GridLines, PixelCanvas }
+import ./pixel_canvas { CornerRings, GridLines, PixelCanvas }
 import ./point { Point }
 import ./revision { Step }
 import ./rhythm { run_lengths }
@@ -94,9 +94,7 @@ view Version(
         if @shows_marks {
           <path class="removed" d={squares(removed)}/>
           <path class="added" d={squares(added)}/>
-          for i, corner in corners key i {
-            <circle class="corner" cx={F64(corner.x) + 0.5} cy={F64(corner.y) + 0.5} r="1.3"/>
-          }
+          <CornerRings corners={corners}/>
         }
       </svg>
     </div>

@@ -21,6 +21,7 @@ pub fn draw_plain(edit sprite: Sprite, stroke: Stroke, ink: Ink) {
 
 pub fn draw_tidy(edit sprite: Sprite, stroke: Stroke, ink: Ink) -> Cleaned {
   claim result.rough == stroke.points and sprite.size == old sprite.size
+  claim every pin in stroke.pins { result.points.has(stroke.points[pin]) }
 
   // The whole cleaned line lands on the sprite, and nothing else does.
   claim every point in result.points { sprite.contains(point) and sprite.at(point).ink == ink }

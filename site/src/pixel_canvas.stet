@@ -44,3 +44,10 @@ pub view GridLines(frame: Frame) {
     }
   </g>
 }
+
+// A ring around each of these pixels, for the same kind of <svg>.
+pub view CornerRings(corners: [Point]) {
+  for i, corner in corners key i {
+    <circle class="corner" cx={F64(corner.x) + 0.5} cy={F64(corner.y) + 0.5} r="1.3"/>
+  }
+}

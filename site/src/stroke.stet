@@ -1,9 +1,11 @@
 // A line just as the hand drew it.
 import ./point { Point, is_connected }
 
-pub type Stroke { pub readonly points: List<Point> }
+// `pins` are the positions in `points` that the hand marked as corners.
+pub type Stroke { pub readonly points: List<Point>, pub readonly pins: List<Int> = [] }
   claim @points.size >= 1
   claim is_connected(@points)
+  claim every pin in @pins { 0 <= pin < @points.size }
 
 pub fn Stroke.new(start: Point) -> Stroke { Stroke { points: [start] } }
 
@@ -21,6 +23,13 @@ pub fn Stroke.start(self) -> Point { @points[0] }
 
 pub fn Stroke.end(self) -> Point { @points[@points.size - 1] }
 
+// Marks the pixel that the stroke has reached as a corner.
+pub fn Stroke.pin(edit self) {
+  claim @points == old @points and @pins.has(@points.size - 1)
+
+  if not @pins.has(@points.size - 1) { @pins.push(@points.size - 1) }
+}
+
 // A quick pointer skips pixels, so this fills them in by Bresenham's method.
 pub fn Stroke.extend_to(edit self, target: Point) {
   claim @start() == old @start() and @end() == target
@@ -30,6 +39,7 @@ pub fn Stroke.extend_to(edit self, target: Point) {
   var error = across - down
   while here != target {
     invariant @points.size >= 1 and is_connected(@points)
+    invariant every pin in @pins { 0 <= pin < @points.size }
     invariant @points[0] == old @points[0] and @points[@points.size - 1] == here
 
     moves_across = 2 * error >= -down

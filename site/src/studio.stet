@@ -88,6 +88,11 @@ pub fn extend_stroke(point: Point) {
   if edit @stroke is some(stroke) { stroke.extend_to(point) }
 }
 
+pub fn pin_corner() {
+  if @tool != :pen { return }
+  if edit @stroke is some(stroke) { stroke.pin() }
+}
+
 pub fn finish_stroke() {
   drawn = @stroke.take() else return
   if @tool == :pen {

@@ -8,9 +8,15 @@ import ./stroke { Stroke }
 // `loose_ends` are the ends of other lines, which this one should go on touching if it did.
 pub fn tidy(stroke: Stroke, loose_ends: [Point], size: Int) -> Cleaned {
   claim result.rough == stroke.points
+  claim every pin in stroke.pins { result.corners.has(stroke.points[pin]) }
+  claim every at in find_corners(stroke.points) { result.corners.has(stroke.points[at]) }
 
-  corners = find_corners(stroke.points)
-  proposal = propose(stroke, corners, loose_ends, size)
+  var corners = find_corners(stroke.points)
+  for pin in stroke.pins {
+    if not corners.has(pin) { corners.push(pin) }
+  }
+
+  proposal = propose(stroke, corners.sorted(), loose_ends, size)
   Cleaned(stroke, corners.map(at => stroke.points[at]), proposal, size)
 }
 

@@ -86,6 +86,15 @@ test "a deliberate corner stays square while its sides are straightened" {
   expect cleaned_points(rough) == through([(0, 1), (12, 1), (12, 13)]).points
 }
 
+test "a pinned pixel is kept, even where the line would be ironed flat" {
+  var rough = through([(0, 1), (6, 1), (7, 0)])
+  rough.pin()
+  rough.extend_to(Point { x: 8, y: 1 })
+  rough.extend_to(Point { x: 14, y: 1 })
+  cleaned = tidy(rough, [], size)
+  expect cleaned.corners == points([(7, 0)]) and cleaned.points.has(Point { x: 7, y: 0 })
+}
+
 test "a shaky arc ends up far less lumpy, with no doubled corner" (seed: u8, radius: u8) {
   rough = shaky_arc(seed, 6 + radius % 20, 0.75)
   cleaned = tidy(rough, [], size)
