@@ -16,7 +16,7 @@
 :root {
   --background: light-dark(#fff, #17131f);
   --card: light-dark(#fff, #221c2d);
-  --popover: light-dark(#fff, #2b2438);
+  --popover: light-dark(#fff, #221c2d);
   --secondary: light-dark(#f4f2f7, #2e263d);
   --muted: light-dark(#f4f2f7, #2e263d);
   --accent: light-dark(#f4f2f7, #322a42);
@@ -25,7 +25,7 @@
   --muted-foreground: light-dark(#4d4560, #b9b1c9);
 }
 
-h2 { font-size: 1rem; margin: 0 }
+aside h2 { font-size: 1rem; margin: 0 }
 
 /* The frame */
 
@@ -140,3 +140,10 @@ circle.corner { fill: none; stroke: var(--corner); stroke-width: 2.5; vector-eff
 .compass button[aria-pressed="true"] { background: var(--primary); color: var(--primary-foreground) }
 
 .toasts { --toasts-inset: auto auto 1rem 1rem }
+
+/* Dialogs */
+
+dialog:has(.sizes) { width: 480px; max-width: calc(100vw - 32px) }
+.sizes { display: grid; grid-template-columns: repeat(auto-fit, minmax(76px, 1fr)); gap: 6px }
+.sizes button { flex-direction: column; justify-content: end; gap: 8px; height: 108px; padding: 8px 4px; white-space: nowrap }
+.sheet { flex: none; aspect-ratio: 1; background: var(--paper) }

@@ -5,6 +5,7 @@ import widgets/toasts
 import widgets/tooltips
 import ./board { Board }
 import ./comparison_panel { ComparisonPanel }
+import ./new_sprite { NewSpriteDialog }
 import ./save_menu { SaveMenu }
 import ./studio
 import ./swatches { Swatches }
@@ -27,6 +28,7 @@ const commands: List<Command<Shortcut>> = Tool.all.map(tool => {
     },
   ]
 
+var is_starting_over = false
 var listener = shortcuts.Listener()
 
 fn run(shortcut: Shortcut) {
@@ -49,6 +51,7 @@ view Page() {
     </aside>
     <main><Board/></main>
     <ComparisonPanel/>
+    if @is_starting_over { <NewSpriteDialog on.close={@is_starting_over = false}/> }
     <toasts.ToastList/>
     <tooltips.Tooltips/>
   </div>
@@ -64,6 +67,9 @@ view TopBar() {
     <button class="ghost" disabled={not studio.history.can_redo()} on.click={studio.step_forward()}>
       <Icon name={icons.redo_2}/>
       <span>"Redo"</span>
+    </button>
+    <button on.click={@is_starting_over = true}>
+      <Icon name={icons.file_plus}/><span>"New"</span>
     </button>
     <SaveMenu/>
   </header>

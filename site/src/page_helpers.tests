@@ -3,7 +3,12 @@ import test_tabs { BrowserTab, TestColor, css, open_tab }
 
 pub const board = "Drawing grid"
 
-pub fn open_blank_sprite() -> BrowserTab { open_tab("/") }
+pub fn open_blank_sprite() -> BrowserTab {
+  tab = open_tab("/")
+  tab.click("New")
+  tab.click("48 × 48")
+  tab
+}
 
 fn pixels_across(tab: BrowserTab, canvas: Str) -> Int {
   (tab.attribute(canvas, "width") else "").to_int() else panic("the canvas has no width")

@@ -4,14 +4,14 @@ import widgets/toasts
 import ./palette { Ink, Preset, clear }
 import ./point { Point }
 import ./revision { Revision }
+import ./sample
 import ./shade { Refusal, Shading }
 import ./shapes { line_near }
 import ./soften { Scene }
-import ./sprite { Sprite }
 import ./stroke { Stroke }
 import ./tools { Tool }
 
-pub var current = Revision(Sprite(48, Preset.orchard.palette()))
+pub var current = sample.cherries()
 pub var history = undo.History<Revision>.new(max_steps: 200)
 pub var tool = Tool.pen
 pub var shading = Shading {}
@@ -103,6 +103,12 @@ pub fn finish_stroke() {
 }
 
 pub fn cancel_stroke() { @stroke = none }
+
+// Replaces the whole sprite, as a step that can be undone.
+pub fn open(revision: Revision) {
+  commit(revision)
+  choose_tool(:pen)
+}
 
 // Swaps the line that was just tidied for the one that the hand drew.
 pub fn keep_as_drawn() {

@@ -1,0 +1,37 @@
+// The dialog that starts a new sprite.
+import widgets/dialog
+import ./revision { Revision }
+import ./sample
+import ./sprite { Side, Sprite }
+import ./studio
+
+const sizes: List<Side> = [16, 24, 32, 48, 64]
+
+pub view NewSpriteDialog(on.close) {
+  fn open(revision: Revision) {
+    studio.open(revision)
+    on.close()
+  }
+
+  <dialog.Dialog aria-label="New sprite" on.close={on.close()}>
+    <h2>"New sprite"</h2>
+    <p class="muted">
+      "Choose a size. Until you leave the page, Undo brings back the one you have."
+    </p>
+    <div class="sizes">
+      for size in sizes {
+        <button
+          autofocus={size == studio.current.sprite.size}
+          on.click={open(Revision(Sprite(size, studio.current.sprite.palette)))}
+        >
+          <span class="sheet" style.width="{size}px"></span>
+          "{size} × {size}"
+        </button>
+      }
+    </div>
+    <footer>
+      <button class="ghost" on.click={open(sample.cherries())}>"Open the cherries"</button>
+      <button on.click={on.close()}>"Cancel"</button>
+    </footer>
+  </dialog.Dialog>
+}

@@ -1,0 +1,29 @@
+import test_tabs { css, open_tab, role }
+import ./page_helpers { board_text, draw }
+
+with test_tabs
+
+test "a first visit shows the cherries, and what the pen did to their stems" {
+  tab = open_tab("/")
+  expect tab.is_visible(role(:img, "As drawn, magnified")) and tab.is_visible("1 corner kept")
+  expect tab.is_disabled("Undo")
+}
+
+test "a new sprite has the chosen size, and Undo brings back the old one" {
+  tab = open_tab("/")
+  tab.click("New")
+  tab.click("16 × 16")
+  expect tab.bounding_box(role(:img, "Now, at real size")).width == 16.0
+  draw(tab, [(1, 0), (1, 15)])
+  expect board_text(tab, 3, 1) == ".#."
+  tab.click("Undo")
+  tab.click("Undo")
+  expect tab.attribute(css(".board canvas"), "width") == "48" and tab.is_visible("1 corner kept")
+}
+
+test "canceling changes nothing" {
+  tab = open_tab("/")
+  tab.click("New")
+  tab.click("Cancel")
+  expect tab.count(role(:dialog)) == 0 and tab.is_disabled("Undo")
+}
