@@ -30,9 +30,9 @@ pub fn brightnesses(shape: [Point], size: Int, form: Form, light: Light) -> List
     slope_x = (heights[y][x + 1] - heights[y][x - 1]) / 2.0
     slope_y = (heights[y + 1][x] - heights[y - 1][x]) / 2.0
 
-    // This is Lambert's law, for a light that's 45 degrees above the page.
+    // This is Lambert's law, for a light that's high enough to leave a crescent of shadow.
     tilt = -(slope_x * F64(light.x) + slope_y * F64(light.y)) / toward_light.length()
-    (tilt + 1.0) / slope_x.hypot(slope_y).hypot(1.0)
+    (0.6 * tilt + 1.0) / slope_x.hypot(slope_y).hypot(1.0)
   })
 }
 

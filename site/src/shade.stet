@@ -62,10 +62,10 @@ fn ranks(values: [F64]) -> List<Int> {
 
 // Level 0 is all shadow, 4 is all base and 8 is all highlight. Those between mix two, in quarters.
 table level(pattern: Pattern, rank: Int) -> Int {
-  :checker | 0..20  => 0
-  :checker | 20..38 => 2
-  :checker | 38..72 => 4
-  :checker | 72..89 => 6
+  :checker | 0..17  => 0
+  :checker | 17..42 => 2
+  :checker | 42..68 => 4
+  :checker | 68..90 => 6
   :graded  | 0..12  => 0
   :graded  | 12..22 => 1
   :graded  | 22..34 => 2
