@@ -91,6 +91,13 @@ canvas { display: block; image-rendering: pixelated }
 .tools button:first-child { grid-column: 1 / -1; justify-content: center; min-height: 44px; font-size: 1.05em }
 .tools button[aria-pressed="true"] { background: var(--primary); color: var(--primary-foreground) }
 
+.supplies header { display: flex; align-items: center; justify-content: space-between }
+.color-buttons { display: grid; grid-template-columns: 1fr 1fr; gap: 6px }
+.color-buttons label { position: relative; display: flex; gap: 5px; padding-inline: 4px; white-space: nowrap }
+.color-buttons label:has(:focus-visible) { outline: 2px solid var(--primary) }
+.color-buttons label:has(:disabled) { opacity: 0.5 }
+.color-buttons input { position: absolute; inset: 0; width: 100%; height: 100%; min-height: 0; opacity: 0 }
+
 .swatches { display: grid; grid-template-columns: repeat(6, 1fr); gap: 4px }
 .swatches button { padding: 0; border-radius: 4px }
 .swatches button[aria-pressed="true"] { box-shadow: 0 0 0 2px var(--card), 0 0 0 4px #fff; z-index: 1 }

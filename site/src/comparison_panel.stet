@@ -25,6 +25,7 @@ fn summary(step: Step, compared: Comparison) -> Text {
     :filled => "The fill changed {pixels}."
     :shaded => "Shading changed {pixels}."
     :softened => "Softening changed {pixels}."
+    :recolored => "The new colors changed {pixels}."
     :erased => "You erased {pixels}."
   }
 }

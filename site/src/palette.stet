@@ -7,7 +7,7 @@ pub type Ink = Size
 
 // As on old consoles, every palette's first entry is see-through.
 pub const clear: Ink = 0
-pub const max_colors = 31
+pub const max_colors = 35
 
 pub data Palette { colors: List<Color> } where 1 <= colors.size <= max_colors
 pub Palette is Json

@@ -9,7 +9,16 @@ import ./soften { Scene, soften }
 import ./sprite { Sprite }
 import ./stroke { Stroke }
 
-pub type Step = opened | tidied(Cleaned) | untidied | drew | erased | filled | shaded | softened
+pub type Step =
+  | opened
+  | tidied(Cleaned)
+  | untidied
+  | drew
+  | erased
+  | filled
+  | shaded
+  | softened
+  | recolored
 
 // After a tidied line, `before` has that line as it was drawn. Otherwise it's the earlier sprite.
 pub data Revision { before: Sprite, sprite: Sprite, step: Step } where before.size == sprite.size

@@ -1,13 +1,15 @@
 // The work in progress, its history, and the line that's being drawn.
 import extra/undo
 import widgets/toasts
-import ./palette { Ink, Preset, clear }
+import ./color { Color }
+import ./palette { Ink, Palette, Preset, clear }
 import ./point { Point }
 import ./revision { Revision }
 import ./sample
 import ./shade { Refusal, Shading }
 import ./shapes { line_near }
 import ./soften { Scene }
+import ./sprite { Sprite }
 import ./stroke { Stroke }
 import ./tools { Tool }
 
@@ -103,6 +105,31 @@ pub fn finish_stroke() {
 }
 
 pub fn cancel_stroke() { @stroke = none }
+
+pub fn use_preset(preset: Preset) {
+  palette = preset.palette()
+  held = @current.sprite.palette.color(@ink)
+  recolor(@current.sprite.converted_to(palette))
+  if held is some(color) { @chosen_ink = palette.nearest(color.tone()) }
+}
+
+// Changes the chosen color, in the palette and so in every pixel that has it.
+pub fn edit_color(color: Color) {
+  if @ink == clear { return }
+  var colors = @current.sprite.palette.colors
+  colors[@ink - 1] = color
+  recolor(@current.sprite.with_colors(Palette { colors }))
+}
+
+pub fn add_color(color: Color) {
+  colors = @current.sprite.palette.colors + [color]
+  recolor(@current.sprite.with_colors(Palette { colors }))
+  choose_ink(colors.size)
+}
+
+fn recolor(sprite: Sprite) {
+  commit(Revision { before: @current.sprite, sprite, step: :recolored })
+}
 
 // Replaces the whole sprite, as a step that can be undone.
 pub fn open(revision: Revision) {

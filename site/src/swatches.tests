@@ -1,0 +1,54 @@
+import test_tabs { BrowserTab, TestColor, css }
+import ./page_helpers { board_text, draw, open_blank_sprite, place_of }
+
+with test_tabs
+
+fn first_pixel(tab: BrowserTab) -> TestColor {
+  (x, y) = place_of(tab, 0, 0)
+  tab.color_at(css(".board canvas"), x, y)
+}
+
+fn chosen_color(tab: BrowserTab) -> Text { tab.name_of(css(".swatches [aria-pressed=true]")) }
+
+fn pick(tab: BrowserTab, field: Str, hex: Str) {
+  tab.type(field, hex)
+  tab.press("tab")
+}
+
+test "another palette recolors the sprite and the pen, until it's undone" {
+  tab = open_blank_sprite()
+  tab.click("#d1343f")
+  draw(tab, [(0, 0), (2, 0)])
+  tab.click("Orchard")
+  tab.click("Arcade, 16 colors")
+  expect first_pixel(tab) == TestColor { r: 0xff, g: 0x00, b: 0x4d, a: 255 }
+  expect chosen_color(tab) == "#ff004d" and tab.count(css(".swatches button")) == 17
+  expect tab.is_visible("The new colors changed 3 pixels.")
+  tab.click("Undo")
+  expect board_text(tab, 4, 1) == "222."
+}
+
+test "editing a color changes the pixels that have it" {
+  tab = open_blank_sprite()
+  draw(tab, [(0, 0)])
+  pick(tab, "Edit color", "#102030")
+  expect first_pixel(tab) == TestColor { r: 0x10, g: 0x20, b: 0x30, a: 255 }
+  expect tab.is_visible("Your own")
+  tab.click("Clear")
+  expect tab.is_disabled("Edit color")
+}
+
+test "an added color is chosen, and the pen still works once Undo has taken that color away" {
+  tab = open_blank_sprite()
+  pick(tab, "Add color", "#102030")
+  expect chosen_color(tab) == "#102030"
+  tab.click("Undo")
+  draw(tab, [(0, 0)])
+  expect chosen_color(tab) == "#231a2e" and board_text(tab, 2, 1) == "#."
+}
+
+test "a full palette takes no more colors" {
+  tab = open_blank_sprite()
+  for i in 0..6 { pick(tab, "Add color", "#10203{i}") }
+  expect tab.count(css(".swatches button")) == 36 and tab.is_disabled("Add color")
+}
