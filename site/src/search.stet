@@ -94,7 +94,7 @@ fn Search.changed_pixels(self, from: Int, to: Int, point: Point) -> Int {
 
 // This breaks ties in favor of what was drawn, so that a clean line is left alone. It's much higher
 // in a tiny mark, such as an eye, where each pixel was probably meant.
-fn Search.changed_pixel_cost(self) -> F64 { 0.03 + 80.0 / F64(@rough.size).powi(2) }
+fn Search.changed_pixel_cost(self) -> F64 { 0.03 + min((13.0 / F64(@rough.size)).powi(4), 20.0) }
 
 // The position of the rough pixel that `point` stands in for, which is the closest that it can get
 // to.

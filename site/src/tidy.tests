@@ -56,11 +56,17 @@ test "a line that's already clean is left alone" {
     through([(0, 0), (9, 9)]),
     through([(0, 0), (5, 0), (5, 5), (0, 5), (0, 0)]),
     through([(0, 3), (3, 0), (6, 3), (9, 0)]),
+    through([(1, 0), (2, 1), (1, 2), (0, 1)]),
     through([(1, 0), (2, 0), (3, 1), (3, 2), (2, 3), (1, 3), (0, 2), (0, 1)]),
     through([(1, 0), (3, 0), (4, 1), (4, 3), (3, 4), (1, 4), (0, 3), (0, 1)]),
     through([(2, 0), (4, 0), (6, 2), (6, 4), (4, 6), (2, 6), (0, 4), (0, 2), (1, 1)]),
   )
   expect drawing(cleaned_points(clean)) == drawing(clean.points)
+}
+
+test "the smallest ring keeps its hole" {
+  rough = through([(1, 0), (2, 0), (2, 2), (0, 2), (0, 0), (1, 0)])
+  expect drawing(cleaned_points(rough)) == ".#.\n#.#\n.#."
 }
 
 test "a shaky circle comes out round" {
