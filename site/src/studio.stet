@@ -1,4 +1,5 @@
 // The work in progress, its history, and the line that's being drawn.
+import storage
 import extra/undo
 import widgets/toasts
 import ./color { Color }
@@ -13,7 +14,9 @@ import ./sprite { Sprite }
 import ./stroke { Stroke }
 import ./tools { Tool }
 
-pub var current = sample.cherries()
+live saved = storage.slot("sprite", sample.blank_sheet().sprite, on.outside_change: adopt_saved())
+
+pub var current = @saved.found.map(sprite => Revision(sprite)) else sample.cherries()
 pub var history = undo.History<Revision>.new(max_steps: 200)
 pub var tool = Tool.pen
 pub var shading = Shading {}
@@ -147,15 +150,25 @@ pub fn keep_as_drawn() {
 // A step that changes nothing isn't worth an Undo.
 fn commit(take next: Revision) {
   cancel_stroke()
-  if next.sprite != @current.sprite { @history.record(replace(edit @current, next)) }
+  if next.sprite == @current.sprite { return }
+  @history.record(replace(edit @current, next))
+  @saved.set(@current.sprite)
 }
 
 pub fn step_back() {
   cancel_stroke()
-  @history.undo(edit @current)
+  if @history.undo(edit @current) { @saved.set(@current.sprite) }
 }
 
 pub fn step_forward() {
   cancel_stroke()
-  @history.redo(edit @current)
+  if @history.redo(edit @current) { @saved.set(@current.sprite) }
+}
+
+// Another tab has drawn. This one's history goes, or its Undo would wipe out that work.
+fn adopt_saved() {
+  sprite = @saved.found else return
+  cancel_stroke()
+  @history.clear()
+  @current = Revision(sprite)
 }
