@@ -65,7 +65,7 @@ canvas { display: block; image-rendering: pixelated }
 }
 
 .paper > canvas, .paper > svg { position: absolute; inset: 0; width: 100%; height: 100%; pointer-events: none }
-.grid-lines path { fill: none; stroke: #231a2e14; stroke-width: 1; vector-effect: non-scaling-stroke; shape-rendering: crispEdges }
+.grid-lines { fill: none; stroke: #231a2e14; stroke-width: 1; vector-effect: non-scaling-stroke; shape-rendering: crispEdges }
 
 .easel { container-type: size; display: grid; place-items: center }
 
@@ -82,7 +82,7 @@ canvas { display: block; image-rendering: pixelated }
 
 .cursor { fill: #fff3; stroke: #d1343f; stroke-width: 2; vector-effect: non-scaling-stroke }
 .hint { display: flex; justify-content: space-between; gap: 16px; min-height: 3em; margin: 0 }
-.hint .number { white-space: nowrap }
+.hint .number { flex: none; width: 7ch; height: 1.5em; contain: strict; text-align: right; white-space: nowrap }
 
 /* Tools and colors */
 

@@ -30,7 +30,7 @@ pub view NewSpriteDialog(on.close) {
       }
     </div>
     <footer>
-      <button class="ghost" on.click={open(sample.cherries())}>"Open the cherries"</button>
+      <button class="ghost" on.click={open(sample.cherries)}>"Open the cherries"</button>
       <button on.click={on.close()}>"Cancel"</button>
     </footer>
   </dialog.Dialog>

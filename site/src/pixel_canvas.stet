@@ -38,11 +38,10 @@ fn paint(context: CanvasRenderingContext2D, sprite: Sprite, frame: Frame) {
 
 // Lines between the pixels of a frame, for an <svg> whose units are pixels.
 pub view GridLines(frame: Frame) {
-  <g class="grid-lines">
-    for i in 1..frame.size {
-      <path d="M{frame.left + i} {frame.top}v{frame.size}M{frame.left} {frame.top + i}h{frame.size}"/>
-    }
-  </g>
+  (left, top, size) = (frame.left, frame.top, frame.size)
+  lines = List.filled_by(size, i => "M{left + i} {top}v{size}M{left} {top + i}h{size}")
+
+  <path class="grid-lines" d={lines.join("")}/>
 }
 
 // A ring around each of these pixels, for the same kind of <svg>.

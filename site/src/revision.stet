@@ -28,32 +28,32 @@ pub fn Revision.new(sprite: Sprite) -> Revision {
 }
 
 pub fn Revision.with_tidy_line(self, stroke: Stroke, ink: Ink) -> Revision {
-  var before = @sprite, sprite = @sprite
+  var before = copy @sprite, sprite = copy @sprite
   pen.draw_plain(edit before, stroke, ink)
   cleaned = pen.draw_tidy(edit sprite, stroke, ink)
   Revision { before, sprite, step: :tidied(cleaned) }
 }
 
 pub fn Revision.with_plain_line(self, stroke: Stroke, ink: Ink) -> Revision {
-  var sprite = @sprite
+  var sprite = copy @sprite
   pen.draw_plain(edit sprite, stroke, ink)
-  Revision { before: @sprite, sprite, step: if ink == clear { :erased } else { :drew } }
+  Revision { before: copy @sprite, sprite, step: if ink == clear { :erased } else { :drew } }
 }
 
 pub fn Revision.with_fill(self, start: Point, ink: Ink) -> Revision {
-  var sprite = @sprite
+  var sprite = copy @sprite
   shapes.fill(edit sprite, start, ink)
-  Revision { before: @sprite, sprite, step: :filled }
+  Revision { before: copy @sprite, sprite, step: :filled }
 }
 
 pub fn Revision.with_shading(self, start: Point, base: Ink, shading: Shading) -> Revision {
-  var sprite = @sprite
+  var sprite = copy @sprite
   shade(edit sprite, start, base, shading)
-  Revision { before: @sprite, sprite, step: :shaded }
+  Revision { before: copy @sprite, sprite, step: :shaded }
 }
 
 pub fn Revision.with_soft_line(self, start: Point, scene: Scene) -> Revision {
-  var sprite = @sprite
+  var sprite = copy @sprite
   soften(edit sprite, start, scene)
-  Revision { before: @sprite, sprite, step: :softened }
+  Revision { before: copy @sprite, sprite, step: :softened }
 }

@@ -79,7 +79,10 @@ pub fn play(revision: Revision, move: Move) -> Revision {
   }
 }
 
-pub fn cherries() -> Revision {
+// This is worked out when the page is built.
+pub const cherries = played_through()
+
+fn played_through() -> Revision {
   var revision = blank_sheet()
   for move in moves() { revision = play(revision, move) }
 

@@ -16,7 +16,7 @@ import ./tools { Tool }
 
 live saved = storage.slot("sprite", sample.blank_sheet().sprite, on.outside_change: adopt_saved())
 
-pub var current = @saved.found.map(sprite => Revision(sprite)) else sample.cherries()
+pub var current = @saved.found.map(sprite => Revision(sprite)) else sample.cherries
 pub var history = undo.History<Revision>.new(max_steps: 200)
 pub var tool = Tool.pen
 pub var shading = Shading {}
