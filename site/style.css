@@ -154,3 +154,10 @@ dialog:has(.sizes) { width: 480px; max-width: calc(100vw - 32px) }
 .sizes { display: grid; grid-template-columns: repeat(auto-fit, minmax(76px, 1fr)); gap: 6px }
 .sizes button { flex-direction: column; justify-content: end; gap: 8px; height: 108px; padding: 8px 4px; white-space: nowrap }
 .sheet { flex: none; aspect-ratio: 1; background: var(--paper) }
+
+dialog.help { width: 720px; max-width: calc(100vw - 32px) }
+.lesson { display: flex; flex-wrap: wrap; justify-content: center; gap: 8px 24px }
+.lesson figure { margin: 0; text-align: center }
+.lesson ol { flex: 1 1 260px; display: grid; align-content: start; gap: 14px; margin: 0; font-size: 1.05em }
+.lesson strong { color: var(--primary) }
+.replay { width: 288px; aspect-ratio: 1; background: var(--paper) }

@@ -5,6 +5,7 @@ import widgets/toasts
 import widgets/tooltips
 import ./board { Board }
 import ./comparison_panel { ComparisonPanel }
+import ./help { HelpDialog }
 import ./new_sprite { NewSpriteDialog }
 import ./save_menu { SaveMenu }
 import ./studio
@@ -29,6 +30,7 @@ const commands: List<Command<Shortcut>> = Tool.all.map(tool => {
   ]
 
 var is_starting_over = false
+var shows_help = false
 var listener = shortcuts.Listener()
 
 fn run(shortcut: Shortcut) {
@@ -52,6 +54,9 @@ view Page() {
     <main><Board/></main>
     <ComparisonPanel/>
     if @is_starting_over { <NewSpriteDialog on.close={@is_starting_over = false}/> }
+    if @shows_help {
+      <HelpDialog on.close={@shows_help = false}><shortcuts.Sheet commands={commands}/></HelpDialog>
+    }
     <toasts.ToastList/>
     <tooltips.Tooltips/>
   </div>
@@ -60,6 +65,10 @@ view Page() {
 view TopBar() {
   <header class="top-bar">
     <h1><img src="/icon.svg" alt=""/>"The Tidy Pixel Pen"</h1>
+    <button class="ghost" on.click={@shows_help = true}>
+      <Icon name={icons.circle_play}/>
+      <span>"How it works"</span>
+    </button>
     <button class="ghost" disabled={not studio.history.can_undo()} on.click={studio.step_back()}>
       <Icon name={icons.undo_2}/>
       <span>"Undo"</span>
