@@ -101,7 +101,7 @@ canvas { display: block; image-rendering: pixelated }
 .swatches { display: grid; grid-template-columns: repeat(6, 1fr); gap: 4px }
 .swatches button { padding: 0; border-radius: 4px }
 .swatches button[aria-pressed="true"] { box-shadow: 0 0 0 2px var(--card), 0 0 0 4px #fff; z-index: 1 }
-.chip { display: block; width: 100%; aspect-ratio: 1; border-radius: 4px; box-shadow: inset 0 0 0 1px #fff2 }
+.chip { display: block; width: 100%; aspect-ratio: 1; border-radius: 4px; box-shadow: inset 0 0 0 1px #fff3 }
 .chip.paper { --paper-shade: #b9b2c4 }
 
 /* The comparison */
@@ -139,6 +139,7 @@ circle.corner { fill: none; stroke: var(--corner); stroke-width: 2.5; vector-eff
 
 .shading { display: grid; grid-template-columns: 84px minmax(0, 1fr); gap: 6px 10px; align-items: center }
 .ramp { display: flex; gap: 3px }
+.ramp .chip { height: 32px; aspect-ratio: auto }
 
 /* The eight suns stand around an empty middle. */
 .compass { grid-row: span 2; display: grid; grid-template: repeat(3, 26px) / repeat(3, 26px); gap: 3px }
@@ -161,3 +162,36 @@ dialog.help { width: 720px; max-width: calc(100vw - 32px) }
 .lesson ol { flex: 1 1 260px; display: grid; align-content: start; gap: 14px; margin: 0; font-size: 1.05em }
 .lesson strong { color: var(--primary) }
 .replay { width: 288px; aspect-ratio: 1; background: var(--paper) }
+
+/* Smaller windows */
+
+@media (max-width: 1100px) {
+  .studio {
+    grid-template: "bar bar" auto "supplies main" auto "comparison comparison" 1fr / 232px minmax(0, 1fr);
+    height: auto;
+    min-height: 100dvh;
+  }
+
+  .easel { width: 100%; max-height: calc(100dvh - 140px); aspect-ratio: 1 }
+  .studio > main { grid-template-rows: auto auto; align-content: start }
+  .studio > .comparison { display: grid; grid-template-columns: 1fr 1fr; align-content: start; border: 0; border-top: 1px solid var(--border) }
+  .comparison > :is(header, footer) { grid-column: 1 / -1 }
+}
+
+@media (max-width: 720px) {
+  .studio { grid-template: "bar" auto "main" auto "supplies" auto "comparison" 1fr / minmax(0, 1fr) }
+  .studio > main { padding: 3px 3px 0 }
+  .studio > .comparison { grid-template-columns: minmax(0, 1fr) }
+  .supplies { border: 0 }
+  .supplies > .tools { grid-template-columns: repeat(4, 1fr) }
+  .tools button:first-child { grid-column: span 2; min-height: 0 }
+  .tools button { justify-content: center; padding-inline: 2px; gap: 4px; font-size: 0.85em }
+  .swatches { grid-template-columns: repeat(12, 1fr) }
+  .hint { padding-inline: 12px }
+
+  /* The top bar keeps its icons, and its words are left for screen readers. */
+  .top-bar { gap: 2px; padding-inline: 8px }
+  .top-bar h1 { gap: 6px; font-size: 0.95rem; line-height: 1.1; white-space: normal }
+  .top-bar > button { padding-inline: 10px }
+  .top-bar > button > span { position: absolute; width: 1px; height: 1px; overflow: hidden; clip-path: inset(50%) }
+}

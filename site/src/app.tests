@@ -112,3 +112,11 @@ test "Shift pins a corner that the pen would have cut" {
   expect board_text(tab, 2, 2) == "##\n.#"
   expect tab.is_visible("1 corner kept")
 }
+
+test "the page fits a phone and a tablet" {
+  tab = open_blank_sprite()
+  tab.resize(each(360, 800), 800)
+  tab.click("Shade")
+  expect not tab.overflows_horizontally(css("html"))
+  expect tab.bounding_box(board).width >= 336.0
+}
