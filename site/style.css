@@ -82,6 +82,7 @@ canvas { display: block; image-rendering: pixelated }
 
 .cursor { fill: #fff3; stroke: #d1343f; stroke-width: 2; vector-effect: non-scaling-stroke }
 .hint { display: flex; justify-content: space-between; gap: 16px; min-height: 3em; margin: 0 }
+.hint span span { display: block }
 .hint .number { flex: none; width: 7ch; height: 1.5em; contain: strict; text-align: right; white-space: nowrap }
 
 /* Tools and colors */
@@ -128,6 +129,7 @@ circle.corner { fill: none; stroke: var(--corner); stroke-width: 2.5; vector-eff
 .beside figure { display: grid; gap: 4px; margin: 0 }
 .beside figcaption { margin: 0; font-size: 0.85em; color: var(--muted-foreground) }
 .real-size { display: grid; place-items: center; height: 80px; background: var(--paper) }
+.real-size.night { background: #0c0a12 }
 .beside .runs { margin-top: auto }
 .runs svg { width: 100%; height: 40px; fill: var(--primary) }
 
@@ -146,8 +148,6 @@ circle.corner { fill: none; stroke: var(--corner); stroke-width: 2.5; vector-eff
 .compass button { min-width: 0; min-height: 0; padding: 0; color: var(--input) }
 .compass button:nth-child(5) { grid-column: 3 }
 .compass button[aria-pressed="true"] { background: var(--primary); color: var(--primary-foreground) }
-
-.toasts { --toasts-inset: auto auto 1rem 1rem }
 
 /* Dialogs */
 

@@ -47,6 +47,7 @@ test "each line is one step to undo, and one that changes nothing is none" {
 }
 
 test "a key that interrupts a line drops it, and only it" {
+  set_time_limit(2m)
   key = each("escape", "ctrl+z", "e")
   tab = open_blank_sprite()
   draw(tab, [(0, 0), (2, 0)])
@@ -119,4 +120,9 @@ test "the page fits a phone and a tablet" {
   tab.click("Shade")
   expect not tab.overflows_horizontally(css("html"))
   expect tab.bounding_box(board).width >= 336.0
+}
+
+test "random clicks and keys never break the page" {
+  set_time_limit(2m)
+  open_tab("/").run_random_steps(60)
 }

@@ -98,7 +98,12 @@ pub view Board() {
     </div>
   </div>
   <p class="hint">
-    <span>{studio.tool.hint}</span>
+    <span>
+      {studio.tool.hint}
+      if studio.is_first_visit {
+        <span class="muted">" Draw right on the cherries, or press New for a blank sheet."</span>
+      }
+    </span>
     <span class="number muted">
       if @cursor is some(cursor) { "{cursor.x}, {cursor.y}" } else { "{@size} × {@size}" }
     </span>

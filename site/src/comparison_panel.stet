@@ -72,7 +72,12 @@ view Legend() {
     if @step is :tidied(cleaned) {
       <li class="removed">"{@compared.removed.size} removed"</li>
       <li class="added">"{@compared.added.size} added"</li>
-      <li class="corner">"{cleaned.corners.size.with_noun("corner", "corners")} kept"</li>
+      if not cleaned.corners.is_empty() {
+        <li class="corner">"{cleaned.corners.size.with_noun("corner", "corners")} kept"</li>
+      }
+    } else {
+      if not @compared.removed.is_empty() { <li class="removed">"Erased"</li> }
+      if not @compared.added.is_empty() { <li class="added">"Changed"</li> }
     }
   </ul>
 }
@@ -102,7 +107,7 @@ view Version(
     <div class="beside">
       <h3>{title}</h3>
       <figure>
-        <div class="real-size">
+        <div class="real-size" class.night={studio.scene == :dark}>
           <PixelCanvas
             sprite={sprite}
             frame={whole_grid(sprite.size)}

@@ -40,10 +40,10 @@ pub view HelpDialog(on.close, children: view()) {
 }
 
 table caption_of(move: Move) -> Str {
-  :tidy(_, _)  => "…and the pen tidies it."
-  :plain(_, _) => "The pencil adds a glint."
-  :shade(_, _) => "One click shades a shape."
-  :soften(_)   => "One click softens an outline."
+  :tidy(_, _)     => "…and the pen tidies it."
+  :plain(_, _)    => "The pencil adds a glint."
+  :shade(_, _, _) => "One click shades a shape."
+  :soften(_)      => "One click softens an outline."
 }
 
 view Replay() {

@@ -6,7 +6,9 @@ with test_tabs
 test "a first visit shows the cherries, and what the pen did to their stems" {
   tab = open_tab("/")
   expect tab.is_visible(role(:img, "As drawn, magnified")) and tab.is_visible("1 corner kept")
-  expect tab.is_disabled("Undo")
+  expect tab.is_disabled("Undo") and tab.has_text(css(".hint"), "press New")
+  draw(tab, [(0, 0)])
+  expect not tab.has_text(css(".hint"), "press New")
 }
 
 test "a new sprite has the chosen size, and Undo brings back the old one" {

@@ -6,7 +6,7 @@ import ./shade { Shading }
 import ./sprite { Sprite }
 import ./stroke { Stroke }
 
-pub type Move = tidy(Stroke, Ink) | plain(Stroke, Ink) | shade(Point, Ink) | soften(Point)
+pub type Move = tidy(Stroke, Ink) | plain(Stroke, Ink) | shade(Point, Ink, Shading) | soften(Point)
 
 // These are inks of the Orchard palette.
 const black: Ink = 1
@@ -54,9 +54,9 @@ pub fn moves() -> List<Move> {
     :tidy(stroke_of(left_cherry), wine),
     :tidy(stroke_of(right_cherry), wine),
     :tidy(stroke_of(leaf), pine),
-    :shade(Point { x: 13, y: 34 }, red),
-    :shade(Point { x: 35, y: 36 }, red),
-    :shade(Point { x: 36, y: 6 }, green),
+    :shade(Point { x: 13, y: 34 }, red, Shading {}),
+    :shade(Point { x: 35, y: 36 }, red, Shading {}),
+    :shade(Point { x: 36, y: 6 }, green, Shading { pattern: :bands }),
     :tidy(stroke_of(vein), pine),
     :plain(stroke_of("8,31 8,30 9,29 10,29"), white),
     :plain(stroke_of("30,34 30,33 31,32 32,32"), white),
@@ -72,7 +72,7 @@ pub fn play(revision: Revision, move: Move) -> Revision {
   match move {
     :tidy(stroke, ink) => revision.with_tidy_line(stroke, ink)
     :plain(stroke, ink) => revision.with_plain_line(stroke, ink)
-    :shade(start, ink) => revision.with_shading(start, ink, Shading {}) catch _ {
+    :shade(start, ink, shading) => revision.with_shading(start, ink, shading) catch _ {
       panic("the sample's shapes are closed")
     }
     :soften(start) => revision.with_soft_line(start, :unknown)

@@ -16,6 +16,10 @@ test "a longer run gets a longer taper, which fades" {
   expect softened("####5555\n5555####") == "####3455\n5543####"
 }
 
+test "an arch is softened under both of its ends" {
+  expect softened("##5555555##\n55#######55").lines()[0] == "##3455543##"
+}
+
 test "diagonals, level lines and square corners are left alone" {
   crisp = each("#555\n5#55\n55#5", "####\n5555", "#555\n#555\n#555\n####")
   expect softened(crisp) == crisp

@@ -24,6 +24,8 @@ pub var scene = Scene.light
 pub var stroke: Stroke? = none
 var chosen_ink: Ink = 1
 
+pub live is_first_visit = @saved.found is none
+
 // Undo can bring back a palette that lacks the chosen ink.
 pub live ink: Ink = if @current.sprite.palette.has(@chosen_ink) { @chosen_ink } else { 1 }
 live stroke_ink: Ink = if @tool == :eraser { clear } else { @ink }
