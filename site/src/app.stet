@@ -16,18 +16,17 @@ import ./tools { Tool }
 
 type Shortcut = choose(Tool) | undo | redo | cancel_line
 
-const commands: List<Command<Shortcut>> = Tool.all.map(tool => {
+const tool_commands: List<Command<Shortcut>> = Tool.all.map(tool => {
   Command { id: Shortcut.choose(tool), label: tool.title, keys: tool.key }
 })
-  + [
-    Command { id: Shortcut.undo, label: "Undo", keys: "mod+z" },
-    Command { id: Shortcut.redo, label: "Redo", keys: "mod+shift+z" },
-    Command {
-      id: Shortcut.cancel_line,
-      label: "Drop the line that you're drawing",
-      keys: "escape",
-    },
-  ]
+
+const editing_commands: List<Command<Shortcut>> = [
+  Command { id: :undo, label: "Undo", keys: "mod+z" },
+  Command { id: :redo, label: "Redo", keys: "mod+shift+z" },
+  Command { id: :cancel_line, label: "Drop the line that you're drawing", keys: "escape" },
+]
+
+const commands = tool_commands + editing_commands
 
 var is_starting_over = false
 var shows_help = false

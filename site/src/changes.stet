@@ -24,8 +24,7 @@ pub fn whole_grid(size: Int) -> Frame { Frame { left: 0, top: 0, size } }
 const margin = 2
 const smallest_frame = 12
 
-// A frame that shows all of `points` with some room around them, or the whole grid if there are
-// none.
+// A frame with room to spare around `points`, or the whole grid if there are none.
 pub fn frame_around(points: [Point], grid_size: Int) -> Frame {
   require points.all(point => point.is_on_grid(grid_size))
   claim every point in points { result.contains(point) }

@@ -126,8 +126,7 @@ fn squares(points: [Point]) -> Text {
   points.map(point => "M{point.x}.2 {point.y}.2h.6v.6h-.6z").join("")
 }
 
-// A bar for each run along the line. Steady runs make smooth hills, and lumpy ones look like a
-// comb.
+// It has a bar for each run. Steady runs make smooth hills, and lumpy ones look like a comb.
 view Runs(lengths: [Int]) {
   tallest = 8
 

@@ -4,6 +4,7 @@ import random
 import ./color
 import ./palette { Palette }
 import ./point { Point }
+import ./rhythm { Rhythm }
 import ./sprite { Pixel, Sprite }
 import ./stroke { Stroke }
 
@@ -101,4 +102,12 @@ pub fn text_of(sprite: Sprite) -> Text {
   while rows.last() == ".".repeat(sprite.size) { _ = rows.pop() }
 
   rows.join("\n")
+}
+
+// How ugly a whole line is. It's 0 for even stair steps.
+pub fn lumpiness(line: [Point]) -> F64 {
+  var rhythm = Rhythm(line[0], line[line.size - 1]), cost = 0.0
+  for i in 1..line.size { cost += rhythm.step(line[i].minus(line[i - 1])) }
+
+  cost + rhythm.final_cost()
 }

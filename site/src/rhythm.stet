@@ -72,8 +72,7 @@ fn Rhythm.turn(edit self, amount: Int) -> F64 {
   if is_wobble { wobble_cost } else { 0.0 }
 }
 
-// A crest is the flat top, bottom or side of a curve, where the line stops rising and starts to
-// fall.
+// A crest is the flat top, bottom or side of a curve, where the line turns back.
 fn Run.is_crest(self) -> Bool { @entry.cross(@exit) != 0 }
 
 // Where the run is going, from the middle of one diagonal step to the middle of the next, doubled.
@@ -100,14 +99,6 @@ fn change_between(a: Run, b: Run) -> F64 {
   }
 
   if ratio == 1.0 { 0.0 } else { change_cost + jump_cost * ratio.ln().powi(2) }
-}
-
-// How ugly a whole line is. It's 0 for even stair steps.
-pub fn lumpiness(line: [Point]) -> F64 {
-  var rhythm = Rhythm(line[0], line[line.size - 1]), cost = 0.0
-  for i in 1..line.size { cost += rhythm.step(line[i].minus(line[i - 1])) }
-
-  cost + rhythm.final_cost()
 }
 
 // The length of each run, in order. A doubled corner counts in the run that leads to it.

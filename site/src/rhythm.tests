@@ -1,4 +1,4 @@
-import ./helpers { points, stairs, through }
+import ./helpers { lumpiness, points, stairs, through }
 
 test "even stair steps cost nothing" {
   length = each(1..=5)

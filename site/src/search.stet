@@ -49,8 +49,7 @@ fn Search.is_finished(self, tip: Tip) -> Bool {
   tip.progress == @rough.size - 1 and tip.point == @rough[tip.progress]
 }
 
-// Extends the cheapest ways that have come this far. It stops at one that's finished, and returns
-// it.
+// Extends the cheapest ways that have come this far. If one is finished, it returns that.
 fn Search.follow_ways_at(edit self, progress: Int) -> Way? {
   var seen = Set<Tip>()
   while @waiting[progress].pop(is_cheaper) is some(way) {
@@ -96,8 +95,7 @@ fn Search.changed_pixels(self, from: Int, to: Int, point: Point) -> Int {
 // in a tiny mark, such as an eye, where each pixel was probably meant.
 fn Search.changed_pixel_cost(self) -> F64 { 0.03 + min((13.0 / F64(@rough.size)).powi(4), 20.0) }
 
-// The position of the rough pixel that `point` stands in for, which is the closest that it can get
-// to.
+// The position of the rough pixel that `point` stands in for, which is the closest in reach.
 fn Search.progress_after(self, tip: Tip, point: Point) -> Int? {
   var best: Int? = none, least = 2
   for at in tip.progress..@rough.size {

@@ -18,8 +18,7 @@ pub data Ramp { shadow: Ink, base: Ink, highlight: Ink }
 
 pub type Refusal = on_line | not_enclosed | no_color
 
-// The closest darker and lighter relatives of `base`. Where the palette has none, it's `base`
-// again.
+// The closest darker and lighter relatives of `base`. If there's none, it's `base` again.
 pub fn ramp_of(palette: Palette, base: Ink) -> Ramp {
   Ramp { shadow: relative(palette, base, -1.0), base, highlight: relative(palette, base, 1.0) }
 }

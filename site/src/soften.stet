@@ -6,8 +6,7 @@ import ./point { Point, side_steps }
 import ./shapes { has_lines_of, line_at }
 import ./sprite { Pixel, Sprite }
 
-// What a game will show through the clear pixels. If that isn't known, edges beside them stay
-// crisp.
+// What a game will show through the clear pixels. If it's unknown, edges there stay crisp.
 pub table Scene | title: Str | lightness: F64? {
   light         | "Light"    | 0.97
   dark          | "Dark"     | 0.15

@@ -41,8 +41,6 @@ pub fn Sprite.color_at(self, point: Point) -> Color? { @palette.color(@at(point)
 
 pub fn Sprite.is_line(self, point: Point) -> Bool { @contains(point) and @at(point).role == :line }
 
-pub fn Sprite.is_blank(self) -> Bool { @rows.all(row => row.all(pixel => pixel.ink == clear)) }
-
 // Every place in it, row by row.
 pub fn Sprite.points(self) -> List<Point> {
   claim every point: Point { result.has(point) == @contains(point) }

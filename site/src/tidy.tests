@@ -1,5 +1,5 @@
-import ./helpers { drawing, points, shaky, shaky_arc, shaky_sides, stairs, through }
-import ./rhythm { lumpiness, run_lengths }
+import ./helpers { drawing, lumpiness, points, shaky, shaky_arc, shaky_sides, stairs, through }
+import ./rhythm { run_lengths }
 
 const size = 64
 
