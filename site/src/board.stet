@@ -12,6 +12,13 @@ var pointer: Int? = none
 
 live size = studio.current.sprite.size
 
+// A new sprite may be too small to have that pixel.
+task forget_cursor {
+  restart on @size
+
+  @cursor = none
+}
+
 // A line that leaves the grid follows its edge, and so stays in one piece.
 fn onto_grid(point: Point) -> Point {
   Point { x: point.x.clamp(0, @size - 1), y: point.y.clamp(0, @size - 1) }

@@ -1,5 +1,5 @@
 import test_tabs { css, open_tab, role }
-import ./page_helpers { board_text, draw }
+import ./page_helpers { board, board_text, draw }
 
 with test_tabs
 
@@ -28,4 +28,15 @@ test "canceling changes nothing" {
   tab.click("New")
   tab.click("Cancel")
   expect tab.count(role(:dialog)) == 0 and tab.is_disabled("Undo")
+}
+
+test "the cursor isn't left outside a smaller sprite" {
+  tab = open_tab("/")
+  tab.click("New")
+  tab.click("16 × 16")
+  tab.click("Undo")
+  tab.press_in(board, "right")
+  expect tab.texts(css(".hint .number")) == ["25, 24"]
+  tab.press("ctrl+shift+z")
+  expect tab.texts(css(".hint .number")) == ["16 × 16"]
 }
