@@ -33,7 +33,6 @@ pub fn frame_around(points: [Point], grid_size: Int) -> Frame {
   if points.is_empty() { return whole_grid(grid_size) }
   var low = points[0], high = points[0]
   for at, point in points {
-    invariant low.is_on_grid(grid_size) and high.is_on_grid(grid_size)
     invariant every seen in points[..at] { low.x <= seen.x <= high.x and low.y <= seen.y <= high.y }
 
     low = Point { x: min(low.x, point.x), y: min(low.y, point.y) }

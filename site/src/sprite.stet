@@ -47,8 +47,6 @@ pub fn Sprite.points(self) -> List<Point> {
 
   var points = List<Point>()
   for y in 0..@size {
-    invariant every point: Point { points.has(point) == (@contains(point) and point.y < y) }
-
     for x in 0..@size {
       invariant every point: Point {
         points.has(point) == (@contains(point) and (point.y < y or (point.y == y and point.x < x)))

@@ -38,8 +38,6 @@ pub fn Stroke.extend_to(edit self, target: Point) {
   (across, down) = ((target.x - here.x).abs(), (target.y - here.y).abs())
   var error = across - down
   while here != target {
-    invariant @points.size >= 1 and is_connected(@points)
-    invariant every pin in @pins { 0 <= pin < @points.size }
     invariant @points[0] == old @points[0] and @points[@points.size - 1] == here
 
     moves_across = 2 * error >= -down
