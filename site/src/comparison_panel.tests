@@ -32,6 +32,9 @@ test "each changed pixel is counted and marked, and the runs are listed" {
   expect tab.is_visible(role(:img, "Runs of 6 2 8 6"))
     and tab.is_visible(role(:img, "Runs of 15 6"))
 
+  bars = tab.bounding_boxes(css("[aria-label='As drawn'] .runs rect"))
+  expect bars.map(bar => bar.height.round()) == [30.0, 10.0, 40.0, 30.0]  // A pixel is 5 high.
+
   // The line is 15 wide and 8 high, so the frame is 19 across, from (18, 25).
   expect tab.attribute(css("[aria-label='Tidied'] .magnified svg"), "viewBox") == "18 25 19 19"
   expect canvas_text(tab, role(:img, "As drawn, magnified"), 11, 7).lines()[5..]
@@ -58,5 +61,7 @@ test "a clean line and an eraser's stroke are described as such" {
   tab.click("Eraser")
   draw(tab, [(1, 0), (1, 3)])
   expect heading(tab) == ["You erased 1 pixel."]
+  expect canvas_text(tab, role(:img, "Before, magnified"), 3, 1) == "###"
+  expect canvas_text(tab, role(:img, "Now, magnified"), 3, 1) == "#.#"
   expect marks(tab, "Before", "removed") == "M1.2 0.2h.6v.6h-.6z"
 }

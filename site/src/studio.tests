@@ -15,6 +15,15 @@ test "a reload keeps the sprite as Undo left it, and its lines are still walls" 
   expect board_text(tab, 4, 3) == ".#..\n#2#.\n.#.."
 }
 
+test "a reload keeps what Redo brought back" {
+  tab = open_blank_sprite()
+  draw(tab, [(0, 0), (2, 0)])
+  tab.click("Undo")
+  tab.click("Redo")
+  tab.reload()
+  expect board_text(tab, 4, 1) == "###."
+}
+
 test "a second tab's work shows in the first, and interrupts a line that no longer fits" {
   first = open_blank_sprite()
   begin_line(first, [(30, 30), (40, 40)])

@@ -29,6 +29,14 @@ test "a shape is shaded by the chosen light, form and pattern, and can be shaded
   expect board_text(tab, 12, 3) == "############\n#1112222233#\n#1112222233#"
 }
 
+test "the ramp shows the three colors that shading will use" {
+  tab = ready_to_shade(box)
+  for at, color in ["143, 31, 64", "209, 52, 63", "242, 112, 92"] {
+    style = tab.attribute(css(".ramp .chip:nth-child({at + 1})"), "style") else ""
+    expect style.contains("rgb({color})")
+  }
+}
+
 test "a shape with a gap isn't shaded, and the page says why" {
   tab = ready_to_shade([(0, 0), (11, 0), (11, 3), (0, 3), (0, 2)])
   draw(tab, [(5, 1)])
