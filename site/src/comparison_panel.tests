@@ -65,3 +65,12 @@ test "a clean line and an eraser's stroke are described as such" {
   expect canvas_text(tab, role(:img, "Now, magnified"), 3, 1) == "#.#"
   expect marks(tab, "Before", "removed") == "M1.2 0.2h.6v.6h-.6z"
 }
+
+test "a corner at the join of a closed outline is ringed and counted once" {
+  tab = open_blank_sprite()
+  draw(tab, [(3, 2), (12, 2), (12, 10), (2, 10), (2, 2), (each(3, 8), 2)])
+  expect heading(tab) == ["That line needed no changes."]
+  expect tab.texts(css(".legend li")) == ["0 removed", "0 added", "4 corners kept"]
+  expect tab.count(css("circle.corner")) == 4
+  expect tab.count(css("circle.corner[cx='2.5'][cy='2.5']")) == 1
+}

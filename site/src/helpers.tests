@@ -12,6 +12,17 @@ pub fn points(pairs: [(Int, Int)]) -> List<Point> { pairs.map(((x, y)) => Point 
 
 pub fn through(pairs: [(Int, Int)]) -> Stroke { Stroke.through(points(pairs)) }
 
+// The pixels of a closed shape with straight sides between these places, each of them once.
+pub fn ring_through(pairs: [(Int, Int)]) -> List<Point> {
+  line = through(pairs + [pairs[0]]).points
+  line[..line.size - 1]
+}
+
+// A stroke round the ring that ends `past` pixels past its start, or with -1, one short of it.
+pub fn round_from(ring: [Point], start: Int, past: Int) -> Stroke {
+  Stroke.through(List.filled_by(ring.size + 1 + past, i => ring[(start + i) % ring.size]))
+}
+
 // The line as rows of text, from the origin to its furthest pixel.
 pub fn drawing(line: [Point]) -> Text {
   width = 1 + (line.map(point => point.x).max() else 0)

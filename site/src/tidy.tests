@@ -1,4 +1,7 @@
-import ./helpers { drawing, lumpiness, points, shaky, shaky_arc, shaky_sides, stairs, through }
+import ./helpers {
+  drawing, lumpiness, points, ring_through, round_from, shaky, shaky_arc, shaky_sides, stairs,
+  through,
+}
 import ./rhythm { run_lengths }
 
 const size = 64
@@ -120,4 +123,31 @@ test "even a scribble's proposal is accepted" (
 
   expect tidy(rough, loose_ends, 12).points
     == propose(rough, find_corners(rough.points), loose_ends, 12)
+}
+
+test "a box stays as drawn, wherever it's begun and ended" {
+  box = ring_through([(2, 2), (12, 2), (12, 10), (2, 10)])
+  ring = if each(true, false) { box } else { box.reversed() }
+  cleaned = tidy(round_from(ring, each(0..36), each(-1..=5)), [], 16)
+  expect drawing(cleaned.points) == drawing(box)
+  expect cleaned.corners.size == 4
+}
+
+test "a triangle that's begun beside its tip keeps the tip" {
+  rough = through([(13, 7), (14, 8), (2, 8), (8, 2), (13, 7)])
+  expect drawing(cleaned_points(rough)) == drawing(rough.points)
+}
+
+test "a pin beside the join is kept as a corner" {
+  var rough =
+    through([(4, 2), (8, 2), (10, 4), (10, 8), (8, 10), (4, 10), (2, 8), (2, 4), (3, 3), (3, 2)])
+  rough.pin()
+  rough.extend_to(Point { x: 4, y: 2 })
+  cleaned = tidy(rough, [], 16)
+  expect cleaned.corners == points([(3, 2)]) and cleaned.points.has(Point { x: 3, y: 2 })
+}
+
+test "a hook at the end of an open line is ironed out" {
+  rough = through([(2, 2), (14, 2), (14, 3)])
+  expect cleaned_points(rough) == through([(2, 2), (12, 2), (13, 3), (14, 3)]).points
 }
