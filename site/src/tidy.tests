@@ -151,3 +151,31 @@ test "a hook at the end of an open line is ironed out" {
   rough = through([(2, 2), (14, 2), (14, 3)])
   expect cleaned_points(rough) == through([(2, 2), (12, 2), (13, 3), (14, 3)]).points
 }
+
+type Side = Int where 8 <= it <= 14
+
+// A box, or a triangle whose tip is anywhere above its base.
+fn vertices_of(width: Side, height: Side, tip: u8?) -> List<(Int, Int)> {
+  base: List<(Int, Int)> = [(width, height), (0, height)]
+  match tip {
+    some(x) => base + [(x % (width + 1), 0)]
+    none => base + [(0, 0), (width, 0)]
+  }
+}
+
+test "a closed outline has the same corners, wherever it's begun and however far it runs on" (
+  width: Side,
+  height: Side,
+  tip: u8?,
+  is_reversed: Bool,
+  start: u8,
+  past: u8,
+) {
+  vertices = vertices_of(width, height, tip)
+  ring = ring_through(if is_reversed { vertices.reversed() } else { vertices })
+  cleaned = tidy(round_from(ring, start, Int(past % 80) - 1), [], 16)
+  expect points(vertices).all(vertex => cleaned.corners.count(corner => corner == vertex) == 1)
+
+  usual = tidy(round_from(ring, 0, 0), [], 16).corners
+  expect cleaned.corners.size == usual.size and usual.all(corner => cleaned.corners.has(corner))
+}
