@@ -26,6 +26,8 @@ pub fn Point.minus(self, other: Point) -> Point { Point { x: @x - other.x, y: @y
 
 pub fn Point.length(self) -> F64 { F64(@dot(self)).sqrt() }
 
+pub fn Point.distance_to(self, other: Point) -> F64 { @minus(other).length() }
+
 pub fn Point.dot(self, other: Point) -> Int { @x * other.x + @y * other.y }
 
 // It's positive if `other` turns clockwise from this step, and negative if it turns the other way.

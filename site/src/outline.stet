@@ -1,0 +1,92 @@
+// A stroke that goes round and comes back to its start, seen as a ring that has no ends.
+import ./point { Point, side_steps }
+import ./shapes { spread }
+
+// A line goes round if it encloses a pixel for this many of its own. One that only goes out and
+// back may leave a sliver between its two ways, but seldom that much.
+const length_per_inside_pixel = 12
+
+// `ring` has the drawn pixels, in order round the outline from the first. Where the hand went over
+// a stretch again, the pixels of both passes are mingled. `places` says where in `ring` each pixel
+// of the stroke is, and `lap_size` is how many pixels it takes to go round once.
+pub type Outline {
+  pub readonly ring: List<Point>,
+  pub readonly places: List<Int>,
+  pub readonly lap_size: Int,
+}
+
+// It's none unless the line goes round, comes back onto or beside its first pixel, and then either
+// ends or runs on within a pixel of its own beginning.
+pub fn find_outline(line: [Point]) -> Outline? {
+  for at in 1..line.size {
+    is_return = line[at].is_near(line[0]) and not line[at - 1].is_near(line[0])
+    if not is_return { continue }
+    lap = line[..at + 1]
+    retraced = retraced_positions(lap, line[at + 1..]) else continue
+    if inside_of(line).size * length_per_inside_pixel < lap.size { return none }
+    return mingled(line, lap, retraced)
+  }
+
+  none
+}
+
+// For each pixel of `rest`, the position of the closest one in the beginning of `lap`. It's none if
+// `rest` strays from that.
+fn retraced_positions(lap: [Point], rest: [Point]) -> List<Int>? {
+  var positions = List<Int>(), reach = 1
+  for point in rest {
+    // The beginning grows as the hand follows it, and far enough ahead to get past a bump.
+    while reach < lap.size and lap[reach].distance_to(point) < 4.0 { reach += 1 }
+
+    closest = try List.filled_by(reach, at => at).min_by(at => lap[at].distance_to(point))
+    if not lap[closest].is_near(point) { return none }
+    positions.push(closest)
+  }
+
+  positions
+}
+
+// Each pixel of the lap has three slots, for what's drawn behind it, on it and ahead of it.
+fn mingled(line: [Point], lap: [Point], retraced: [Int]) -> Outline {
+  slots = List.filled_by(line.size, i => {
+    at = if i < lap.size { i } else { retraced[i - lap.size] }
+    heading = lap[min(at + 1, lap.size - 1)].minus(lap[max(at - 1, 0)])
+    is_ahead = line[i].minus(lap[at]).dot(heading) > 0
+    side = if line[i] == lap[at] { 0 } else if is_ahead { 1 } else { -1 }
+    (3 * at + side).floor_mod(3 * lap.size)
+  })
+
+  var ring = List<Point>(), places = List.filled(line.size, 0)
+  var placed = Map<(Int, Point), Int>()
+  for i in List.filled_by(line.size, i => i).sorted_by(i => slots[i]) {
+    places[i] = placed.get_or_insert((slots[i], line[i]), ring.size)
+    if places[i] == ring.size { ring.push(line[i]) }
+  }
+
+  // The lap stopped beside the first pixel, and whatever lies behind that completes it.
+  Outline { ring, places, lap_size: lap.size + placed.count((key, _) => key.0 == 3 * lap.size - 1) }
+}
+
+// The place where the hand let go.
+pub fn Outline.end(self) -> Int { @places[@places.size - 1] }
+
+// The pixels that the line shuts off from the outside, so that a fill couldn't leak out of them.
+pub fn inside_of(line: [Point]) -> List<Point> {
+  (xs, ys) = (line.map(point => point.x), line.map(point => point.y))
+  (left, right) = ((xs.min() else 0) - 1, (xs.max() else 0) + 1)
+  (top, bottom) = ((ys.min() else 0) - 1, (ys.max() else 0) + 1)
+  walls = Set.of(line)
+  outside = Set.of(spread(Point { x: left, y: top }, side_steps, point => {
+    left <= point.x <= right and top <= point.y <= bottom and not walls.has(point)
+  }))
+
+  var inside = List<Point>()
+  for y in top..bottom {
+    for x in left..right {
+      point = Point { x, y }
+      if not walls.has(point) and not outside.has(point) { inside.push(point) }
+    }
+  }
+
+  inside
+}
