@@ -1,4 +1,5 @@
 // Tells a deliberate corner from a tight curve or a tremor.
+import ./outline { Outline, find_outline }
 import ./point { Point }
 
 // The line is looked at from three distances, in pixels. The shortest is two diagonal steps.
@@ -6,12 +7,62 @@ const tip_reach = 2.8
 const short_reach = 4.0
 const long_reach = 8.0
 
+// Sharp pixels that are closer together than this belong to one corner.
+const corner_width = 3.0
+
 // The turn at one pixel, between two arms that reach out from it to the positions `from` and `to`.
 data Bend { from: Int, to: Int, degrees: F64, shorter_arm: F64, is_straight: Bool }
 
-// The positions in `line` of its sharp corners, in order. Its two ends don't count.
+// The positions in `line` of its sharp corners, in order. An open line's two ends don't count, and
+// each corner of a closed outline counts once, however often the hand went over it.
 pub fn find_corners(line: [Point]) -> List<Int> {
-  sharpnesses = List.filled_by(line.size, at => sharpness(line, at))
+  match find_outline(line) {
+    some(outline) => corners_around(outline)
+    none => corners_along(line, line.size)
+  }
+}
+
+fn corners_around(outline: Outline) -> List<Int> {
+  // The stroke is continued round the ring at both ends, further than any arm reaches. No arm goes
+  // more than halfway round, so each pixel is judged as if the join were on the far side.
+  (extra, max_steps) = (40, outline.lap_size / 2)
+  places = outline.places_from(-extra, extra)
+    + outline.places
+    + outline.places_from(outline.end() + 1, extra)
+  line = places.map(place => outline.ring[place])
+
+  // An arm that bends round one corner can miss the next, which beginning at the first would have
+  // kept. So each stretch between two corners gets a second look.
+  var found = List<Int>(), from = 0
+  for to in corners_along(line, max_steps) + [line.size - 1] {
+    found.extend(corners_along(line[from..to + 1], max_steps).map(at => from + at) + [to])
+    from = to
+  }
+
+  // A corner at the join may be found just beyond either end. Of several sightings of one corner,
+  // the sharpest counts.
+  found.retain(at => extra - 3 <= at < line.size - extra + 3)
+  var corners = List<Int>()
+  for at in found.sorted_by(
+    at => (-sharpness_within(line, at, max_steps), line[at].y, line[at].x)
+  ) {
+    if not corners.any(other => is_one_corner(outline, other, places[at])) {
+      corners.push(places[at])
+    }
+  }
+
+  corners.filter_map(place => outline.places.find(place)).sorted()
+}
+
+fn is_one_corner(outline: Outline, place: Int, other: Int) -> Bool {
+  tip = outline.ring[place]
+  tip == outline.ring[other]
+    or outline.between(place, other).all(point => point.distance_to(tip) < corner_width)
+}
+
+// No arm is longer than `max_steps`.
+fn corners_along(line: [Point], max_steps: Int) -> List<Int> {
+  sharpnesses = List.filled_by(line.size, at => sharpness_within(line, at, max_steps))
   var corners = List<Int>()
   for at, here in sharpnesses {
     if here == 0.0 or not is_sharpest_nearby(line, sharpnesses, at) { continue }
@@ -20,6 +71,11 @@ pub fn find_corners(line: [Point]) -> List<Int> {
   }
 
   corners
+}
+
+fn sharpness_within(line: [Point], at: Int, max_steps: Int) -> F64 {
+  from = max(at - max_steps, 0)
+  sharpness(line[from..min(at + max_steps + 1, line.size)], at - from)
 }
 
 // How sharply the line turns at this pixel, or 0 if that isn't a corner.
@@ -44,7 +100,7 @@ fn sharpness(line: [Point], at: Int) -> F64 {
 // Several pixels around one corner may look sharp, and only one of them should count.
 fn is_sharpest_nearby(line: [Point], sharpnesses: [F64], at: Int) -> Bool {
   for other in max(at - 5, 0)..min(at + 6, line.size) {
-    if line[other].minus(line[at]).length() >= 3.0 { continue }
+    if line[other].minus(line[at]).length() >= corner_width { continue }
     if (sharpnesses[other], -other) > (sharpnesses[at], -at) { return false }
   }
 

@@ -1,4 +1,4 @@
-import ./helpers { points, shaky_arc, shaky_sides, through }
+import ./helpers { points, ring_through, round_from, shaky_arc, shaky_sides, through }
 import ./stroke { Stroke }
 
 fn corners_of(line: Stroke) -> List<Point> { find_corners(line.points).map(at => line.points[at]) }
@@ -6,7 +6,18 @@ fn corners_of(line: Stroke) -> List<Point> { find_corners(line.points).map(at =>
 test "a box has a corner at each turn, however small it is" {
   side = each(3..=12)
   box = through([(0, 0), (side, 0), (side, side), (0, side), (0, 0)])
-  expect corners_of(box) == points([(side, 0), (side, side), (0, side)])
+  expect corners_of(box) == points([(0, 0), (side, 0), (side, side), (0, side)])
+}
+
+test "a narrow triangle has its three corners, even where an arm would bend round the next" {
+  vertices = [(2, 2), (5, 2), (2, 9)]
+  found = corners_of(round_from(ring_through(vertices), each(0..17), 0))
+  expect found.size == 3 and points(vertices).all(vertex => found.has(vertex))
+}
+
+test "the sharper of two passes over a corner is the one that counts" {
+  box = through([(2, 3), (3, 2), (12, 2), (12, 10), (2, 10), (2, 2), (6, 2)])
+  expect corners_of(box) == points([(12, 2), (12, 10), (2, 10), (2, 2)])
 }
 
 test "each tooth of a zigzag is a corner" {
@@ -41,6 +52,17 @@ test "a shaky hand's corner is found at least nine times in ten" {
   corner = points(sides)[1]
   found = List.filled_by(100, seed => corners_of(shaky_sides(seed, sides)))
   expect found.count(corners => corners.size == 1 and corners[0].is_near(corner)) >= 90
+}
+
+test "a shaky hand's corner at the join is found once, at least nine times in ten" {
+  sides = each(
+    [(3, 2), (14, 2), (14, 14), (2, 14), (2, 2), (3, 2)],
+    [(2, 4), (2, 2), (14, 2), (14, 14), (2, 14), (2, 2), (6, 2)],
+  )
+  found = List.filled_by(100, seed => corners_of(shaky_sides(seed, sides)))
+  expect found.count(
+    corners => corners.count(at => at.distance_to(Point { x: 2, y: 2 }) < 3.0) == 1
+  ) >= 90
 }
 
 test "a shaky circle has no corner at least nine times in ten" {

@@ -70,6 +70,18 @@ fn mingled(line: [Point], lap: [Point], retraced: [Int]) -> Outline {
 // The place where the hand let go.
 pub fn Outline.end(self) -> Int { @places[@places.size - 1] }
 
+// The `count` places that follow one another round the ring, from `first` on.
+pub fn Outline.places_from(self, first: Int, count: Int) -> List<Int> {
+  List.filled_by(count, i => (first + i).floor_mod(@ring.size))
+}
+
+// The pixels from one place to another, the shorter way round.
+pub fn Outline.between(self, a: Int, b: Int) -> List<Point> {
+  (ahead, behind) = ((b - a).floor_mod(@ring.size), (a - b).floor_mod(@ring.size))
+  first = if ahead <= behind { a } else { b }
+  @places_from(first, min(ahead, behind) + 1).map(place => @ring[place])
+}
+
 // The pixels that the line shuts off from the outside, so that a fill couldn't leak out of them.
 pub fn inside_of(line: [Point]) -> List<Point> {
   (xs, ys) = (line.map(point => point.x), line.map(point => point.y))

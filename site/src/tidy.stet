@@ -1,6 +1,7 @@
 // Cleans a stroke: its corners stay put, and each stretch between them is drawn afresh.
 import ./cleaned { Cleaned }
 import ./corners { find_corners }
+import ./outline { Outline, find_outline }
 import ./point { Point }
 import ./search { best_line }
 import ./stroke { Stroke }
@@ -11,16 +12,33 @@ pub fn tidy(stroke: Stroke, loose_ends: [Point], size: Int) -> Cleaned {
   claim every pin in stroke.pins { result.corners.has(stroke.points[pin]) }
   claim every at in find_corners(stroke.points) { result.corners.has(stroke.points[at]) }
 
-  var corners = find_corners(stroke.points)
-  for pin in stroke.pins {
-    if not corners.has(pin) { corners.push(pin) }
-  }
-
+  corners = with_pins(find_corners(stroke.points), stroke)
   proposal = propose(stroke, corners.sorted(), loose_ends, size)
   Cleaned(stroke, corners.map(at => stroke.points[at]), proposal, size)
 }
 
+fn with_pins(found: [Int], stroke: Stroke) -> List<Int> {
+  claim every at in found { result.has(at) }
+  claim every pin in stroke.pins {
+    any at in result { stroke.points.get(at) == stroke.points[pin] }
+  }
+
+  var corners: List<Int> = found
+  for pin in stroke.pins {
+    // On a closed outline, a pixel is one corner even if the hand went over it twice.
+    is_repeat = corners.any(at => stroke.points[at] == stroke.points[pin])
+      and find_outline(stroke.points) is not none
+    if not corners.has(pin) and not is_repeat { corners.push(pin) }
+  }
+
+  corners
+}
+
 fn propose(stroke: Stroke, corners: [Int], loose_ends: [Point], size: Int) -> List<Point> {
+  if find_outline(stroke.points) is some(outline) {
+    return propose_outline(outline, corners.map(at => outline.places[at]), loose_ends, size)
+  }
+
   // Moving away from the end of a line, even from its own, could open a shape that the hand closed.
   joints = loose_ends + [stroke.start(), stroke.end()]
   var line: List<Point> = [stroke.start()], from = 0
@@ -30,4 +48,28 @@ fn propose(stroke: Stroke, corners: [Int], loose_ends: [Point], size: Int) -> Li
   }
 
   line
+}
+
+// The line goes once round the tidied ring, and then on over the same pixels to where the hand let
+// go. `corners` are places in the outline.
+fn propose_outline(outline: Outline, corners: [Int], joints: [Point], size: Int) -> List<Point> {
+  ring = tidy_ring(outline, corners, joints, size)
+  first = ring.find(outline.ring[0]) else panic("the ring keeps the first pixel")
+  lap = ring[first..] + ring[..first]
+  last = lap.find(outline.ring[outline.end()]) else panic("the ring keeps the last pixel")
+  if last == lap.size - 1 { lap } else { lap + lap[..last + 1] }
+}
+
+fn tidy_ring(outline: Outline, corners: [Int], joints: [Point], size: Int) -> List<Point> {
+  (rough, ends) = (outline.ring, [0, outline.end()])
+  stops = outline.places_from(0, rough.size).filter(place => corners.has(place) or ends.has(place))
+
+  var ring = List<Point>()
+  for i, from in stops {
+    to = stops.get(i + 1) else stops[0] + rough.size
+    places = outline.places_from(from, to - from + 1)
+    ring.extend(best_line(places.map(at => rough[at]), joints, size)[1..])
+  }
+
+  ring
 }

@@ -147,6 +147,13 @@ test "a pin beside the join is kept as a corner" {
   expect cleaned.corners == points([(3, 2)]) and cleaned.points.has(Point { x: 3, y: 2 })
 }
 
+test "a pin on a corner that's gone over twice counts once" {
+  var rough = through([(2, 2), (12, 2), (12, 10), (2, 10), (2, 2)])
+  rough.pin()
+  rough.extend_to(Point { x: 6, y: 2 })
+  expect tidy(rough, [], 16).corners == points([(2, 2), (12, 2), (12, 10), (2, 10)])
+}
+
 test "a hook at the end of an open line is ironed out" {
   rough = through([(2, 2), (14, 2), (14, 3)])
   expect cleaned_points(rough) == through([(2, 2), (12, 2), (13, 3), (14, 3)]).points
