@@ -1,8 +1,10 @@
 import ./helpers {
-  drawing, lumpiness, points, ring_through, round_from, shaky, shaky_arc, shaky_sides, stairs,
-  through,
+  drawing, grays, lumpiness, points, ring_through, round_from, shaky, shaky_arc, shaky_sides,
+  stairs, through,
 }
 import ./rhythm { run_lengths }
+import ./shapes { is_enclosed, shape_at }
+import ./sprite { Pixel, Sprite }
 
 const size = 64
 
@@ -15,6 +17,22 @@ fn doubled_corners(line: [Point]) -> List<Point> {
   }
 
   doubled
+}
+
+// Unlike `doubled_corners`, this goes by the picture alone, whatever order it was drawn in.
+fn doubled_pixels(line: [Point]) -> List<Point> {
+  line.filter(point => {
+    line.any(other => other.y == point.y and (other.x - point.x).abs() == 1)
+      and line.any(other => other.x == point.x and (other.y - point.y).abs() == 1)
+  })
+}
+
+// Whether a fill at this pixel would stay inside the line.
+fn encloses(line: [Point], x: Int, y: Int) -> Bool {
+  var sprite = Sprite(32, grays)
+  sprite.stamp(line, Pixel { ink: 1, role: :line })
+  shape = shape_at(sprite, Point { x, y })
+  not shape.is_empty() and is_enclosed(shape, 32)
 }
 
 fn is_rising(lengths: [Int]) -> Bool { lengths == lengths.sorted() }
@@ -185,4 +203,28 @@ test "a closed outline has the same corners, wherever it's begun and however far
 
   usual = tidy(round_from(ring, 0, 0), [], 16).corners
   expect cleaned.corners.size == usual.size and usual.all(corner => cleaned.corners.has(corner))
+}
+
+test "a clean ring stays as drawn when the hand runs on past its start" {
+  ring = ring_through([(7, 3), (8, 4), (8, 6), (6, 8), (4, 8), (2, 6), (2, 4), (4, 2), (6, 2)])
+  expect drawing(tidy(round_from(ring, 0, each(0..=5)), [], 16).points) == drawing(ring)
+}
+
+test "an octagon has no doubled corner, wherever it's begun and ended" {
+  octagon =
+    ring_through([(9, 3), (10, 4), (10, 8), (8, 10), (4, 10), (2, 8), (2, 4), (4, 2), (8, 2)])
+  ring = if each(true, false) { octagon } else { octagon.reversed() }
+  line = tidy(round_from(ring, each(0..24), each(-1..=5)), [], 16).points
+  expect doubled_pixels(line) == [] and encloses(line, 6, 6)
+}
+
+test "a stretch that's gone over again a pixel away leaves one line" {
+  first_half = [
+    (6, 2), (9, 2), (9, 3), (11, 3), (11, 5), (12, 5), (12, 9), (11, 9), (11, 11), (9, 11),
+  ]
+  second_half = [(9, 12), (5, 12), (5, 11), (3, 11), (3, 9), (2, 9), (2, 5), (3, 5), (3, 3), (9, 3)]
+  line = tidy(through(first_half[..] + second_half), [], 16).points
+  expect line.has(Point { x: 6, y: 2 }) and line.has(Point { x: 9, y: 3 })
+  expect doubled_pixels(line) == [] and encloses(line, 7, 7)
+  expect line.all(point => Set.of(line.filter(other => other.is_near(point))).size == 3)
 }
