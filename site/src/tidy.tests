@@ -228,3 +228,24 @@ test "a stretch that's gone over again a pixel away leaves one line" {
   expect doubled_pixels(line) == [] and encloses(line, 7, 7)
   expect line.all(point => Set.of(line.filter(other => other.is_near(point))).size == 3)
 }
+
+type Slip = Int where -1 <= it <= 1
+
+// The hand begins anywhere, and may run on for up to a lap, a pixel to any side of the first.
+test "a shaky closed circle has no doubled corner, and keeps its inside" (
+  seed: u8,
+  radius: u8,
+  start: u8,
+  past: u8,
+  slip: (Slip, Slip),
+) {
+  r = 4 + Int(radius) % 8
+  circle = shaky_arc(seed, r, 1.0).points.map(point => point.plus(Point { x: 2, y: 2 }))
+  lap = round_from(circle, start, 0).points
+  again = lap[..past % lap.size + 1].map(point => point.plus(Point { x: slip.0, y: slip.1 }))
+  cleaned = tidy(Stroke.through(lap[..lap.size - 1] + again), [], 32)
+
+  doubled = doubled_pixels(cleaned.points)
+  expect doubled.all(point => cleaned.corners.any(corner => corner.distance_to(point) < 3.0))
+  expect encloses(cleaned.points, r + 4, r + 4)
+}
