@@ -18,9 +18,9 @@ pub type Outline {
 // It's none unless the line goes round, comes back onto or beside its first pixel, and then either
 // ends or runs on within a pixel of its own beginning.
 pub fn find_outline(line: [Point]) -> Outline? {
-  for at in 1..line.size {
-    is_return = line[at].is_near(line[0]) and not line[at - 1].is_near(line[0])
-    if not is_return { continue }
+  away = try line.find_where(point => not point.is_near(line[0]))
+  for at in away..line.size {
+    if not line[at].is_near(line[0]) { continue }
     lap = line[..at + 1]
     retraced = retraced_positions(lap, line[at + 1..]) else continue
     if inside_of(line).size * length_per_inside_pixel < lap.size { return none }

@@ -14,6 +14,7 @@ test "a line that runs on is closed so long as it keeps within a pixel of its be
   lap = most_of_box + [(2, 2), (6, 2)]
   expect is_closed(lap + [(7, 3), (11, 3), (11, 7)])
   expect is_closed(lap + lap + lap)
+  expect is_closed(most_of_box + [(2, 2), (4, 2), (5, 3), (6, 3)] + lap + [(7, 4)])
   expect not is_closed(lap + [(8, 4), (10, 2)])
 }
 

@@ -5,7 +5,7 @@ import ./point { Point }
 
 // These are weighed against straying from the hand's path, which costs 1 for a pixel that's a whole
 // pixel out.
-const doubled_corner_cost = 60.0
+pub const doubled_corner_cost = 60.0
 const wobble_cost = 5.0
 const point_cost = 4.0
 const jump_cost = 1.6

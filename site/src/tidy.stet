@@ -3,7 +3,7 @@ import ./cleaned { Cleaned }
 import ./corners { find_corners }
 import ./outline { Outline, find_outline }
 import ./point { Point }
-import ./search { best_line }
+import ./search { best_line, best_ring }
 import ./stroke { Stroke }
 
 // `loose_ends` are the ends of other lines, which this one should go on touching if it did.
@@ -62,13 +62,19 @@ fn propose_outline(outline: Outline, corners: [Int], joints: [Point], size: Int)
 
 fn tidy_ring(outline: Outline, corners: [Int], joints: [Point], size: Int) -> List<Point> {
   (rough, ends) = (outline.ring, [0, outline.end()])
-  stops = outline.places_from(0, rough.size).filter(place => corners.has(place) or ends.has(place))
+  if corners.is_empty() { return best_ring(rough, joints, size, outline.end()) }
+
+  // An end that's beside a corner is a part of it, and not worth bending a side for.
+  stops = outline.places_from(0, rough.size).filter(place => {
+    corners.has(place) or (ends.has(place) and corners.any(at => rough[at].is_near(rough[place])))
+  })
 
   var ring = List<Point>()
   for i, from in stops {
     to = stops.get(i + 1) else stops[0] + rough.size
     places = outline.places_from(from, to - from + 1)
-    ring.extend(best_line(places.map(at => rough[at]), joints, size)[1..])
+    kept = ends.filter_map(end => places.find(end))
+    ring.extend(best_line(places.map(at => rough[at]), joints, size, kept: kept)[1..])
   }
 
   ring

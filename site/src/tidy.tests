@@ -249,3 +249,37 @@ test "a shaky closed circle has no doubled corner, and keeps its inside" (
   expect doubled.all(point => cleaned.corners.any(corner => corner.distance_to(point) < 3.0))
   expect encloses(cleaned.points, r + 4, r + 4)
 }
+
+test "an end that sticks out on the far side from the start is no doubled corner" {
+  circle = shaky_arc(156, 7, 1.0).points.map(point => point.plus(Point { x: 2, y: 2 }))
+  lap = round_from(circle, 187, -1).points
+  again = lap[..23].map(point => point.plus(Point { x: 1, y: -1 }))
+  line = tidy(Stroke.through(lap + again), [], 32).points
+  expect line.last() == Point { x: 11, y: 2 } and doubled_pixels(line) == []
+}
+
+test "the largest circle is one line, however far the hand runs on" {
+  circle = shaky_arc(1, 29, 1.0).points
+  cleaned = tidy(round_from(circle, 40, each(3, 50, 110, 500)), [], size)
+  expect cleaned.corners == [] and doubled_pixels(cleaned.points) == []
+}
+
+test "ends that lie side by side across the line both stay, and the line swerves through them" {
+  rough = through(wide_octagon(3) + [(9, 3), (9, each(2, 4))])
+  line = tidy(rough, [], 20).points
+  expect line.has(rough.start()) and line.has(rough.end())
+  expect doubled_pixels(line) == [] and encloses(line, 9, 9)
+}
+
+test "at the grid's edge there's no room to swerve, so one doubled corner stays" {
+  rough = through(wide_octagon(0) + [(9, 0), (9, 1)])
+  line = tidy(rough, [], 20).points
+  expect line.has(rough.start()) and line.has(rough.end())
+  expect Set.of(doubled_pixels(line)).size == 1 and encloses(line, 9, 6)
+}
+
+// From the middle of its top, which is in this row, round to the left end of its top.
+fn wide_octagon(top: Int) -> List<(Int, Int)> {
+  vertices = [(9, 0), (12, 0), (16, 4), (16, 8), (12, 12), (6, 12), (2, 8), (2, 4), (6, 0)]
+  vertices.map(((x, y)) => (x, top + y))
+}
