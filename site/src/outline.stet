@@ -1,5 +1,5 @@
 // A stroke that goes round and comes back to its start, seen as a ring that has no ends.
-import ./point { Point, side_steps }
+import ./point { Point, are_near, side_steps }
 import ./shapes { spread }
 
 // A line goes round if it encloses a pixel for this many of its own. One that only goes out and
@@ -18,6 +18,8 @@ pub type Outline {
 // It's none unless the line goes round, comes back onto or beside its first pixel, and then either
 // ends or runs on within a pixel of its own beginning.
 pub fn find_outline(line: [Point]) -> Outline? {
+  claim if result is not none { keeps_inside(line, line) }
+
   away = try line.find_where(point => not point.is_near(line[0]))
   for at in away..line.size {
     if not line[at].is_near(line[0]) { continue }
@@ -101,4 +103,21 @@ pub fn inside_of(line: [Point]) -> List<Point> {
   }
 
   inside
+}
+
+// The line still encloses what the rough one did. It may give up pixels beside that, but not all.
+pub spec fn keeps_inside(line: [Point], rough: [Point]) -> Bool {
+  opaque
+  (any point in inside_of(rough) { inside_of(line).has(point) })
+    and every point in inside_of(rough) {
+      inside_of(line).has(point) or any drawn in rough { are_near(point, drawn) }
+    }
+}
+
+pub fn check_inside(line: [Point], rough: [Point]) -> Bool {
+  claim result == keeps_inside(line, rough)
+
+  (before, after) = (inside_of(rough), Set.of(inside_of(line)))
+  before.any(point => after.has(point))
+    and before.all(point => after.has(point) or rough.any(drawn => point.is_near(drawn)))
 }

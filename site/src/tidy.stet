@@ -1,7 +1,7 @@
 // Cleans a stroke: its corners stay put, and each stretch between them is drawn afresh.
 import ./cleaned { Cleaned }
 import ./corners { find_corners }
-import ./outline { Outline, find_outline }
+import ./outline { Outline, check_inside, find_outline, keeps_inside }
 import ./point { Point }
 import ./search { best_line, best_ring }
 import ./stroke { Stroke }
@@ -11,6 +11,7 @@ pub fn tidy(stroke: Stroke, loose_ends: [Point], size: Int) -> Cleaned {
   claim result.rough == stroke.points
   claim every pin in stroke.pins { result.corners.has(stroke.points[pin]) }
   claim every at in find_corners(stroke.points) { result.corners.has(stroke.points[at]) }
+  claim if find_outline(stroke.points) is not none { keeps_inside(result.points, stroke.points) }
 
   corners = with_pins(find_corners(stroke.points), stroke)
   proposal = propose(stroke, corners.sorted(), loose_ends, size)
@@ -35,8 +36,11 @@ fn with_pins(found: [Int], stroke: Stroke) -> List<Int> {
 }
 
 fn propose(stroke: Stroke, corners: [Int], loose_ends: [Point], size: Int) -> List<Point> {
+  claim if find_outline(stroke.points) is not none { keeps_inside(result, stroke.points) }
+
   if find_outline(stroke.points) is some(outline) {
-    return propose_outline(outline, corners.map(at => outline.places[at]), loose_ends, size)
+    line = propose_outline(outline, corners.map(at => outline.places[at]), loose_ends, size)
+    return if check_inside(line, stroke.points) { line } else { stroke.points }
   }
 
   // Moving away from the end of a line, even from its own, could open a shape that the hand closed.

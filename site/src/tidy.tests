@@ -283,3 +283,8 @@ fn wide_octagon(top: Int) -> List<(Int, Int)> {
   vertices = [(9, 0), (12, 0), (16, 4), (16, 8), (12, 12), (6, 12), (2, 8), (2, 4), (6, 0)]
   vertices.map(((x, y)) => (x, top + y))
 }
+
+test "a tiny outline keeps its hole, even where a smoother line would cover it" {
+  ring = ring_through([(2, 4), (5, 4), (5, 3), (4, 2)])
+  expect encloses(tidy(round_from(ring, each(0..7), 0), [], 16).points, 4, 3)
+}
