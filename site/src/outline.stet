@@ -4,7 +4,7 @@ import ./shapes { spread }
 
 // A line goes round if it encloses a pixel for this many of its own. One that only goes out and
 // back may leave a sliver between its two ways, but seldom that much.
-const length_per_inside_pixel = 12
+const length_per_inside_pixel = 20
 
 // `ring` has the drawn pixels, in order round the outline from the first. Where the hand went over
 // a stretch again, the pixels of both passes are mingled. `places` says where in `ring` each pixel

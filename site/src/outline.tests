@@ -30,7 +30,8 @@ test "a line that only goes out and back isn't closed, even if it leaves a slive
   expect not is_closed([(2, 2)])
 }
 
-test "the smallest ring is closed, and so is a shape that passes its start on the way" {
+test "the smallest ring is closed, and so are a thin fin and a shape that passes its start" {
+  expect is_closed([(2, 2), (9, 4), (2, 4), (2, 2)])
   expect is_closed([(1, 0), (2, 1), (1, 2), (0, 1)])
   expect is_closed([(6, 4), (10, 0), (10, 9), (6, 5), (2, 9), (2, 0), (6, 4)])
 }
