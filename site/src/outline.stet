@@ -20,29 +20,43 @@ pub type Outline {
 pub fn find_outline(line: [Point]) -> Outline? {
   claim if result is not none { keeps_inside(line, line) }
 
-  away = try line.find_where(point => not point.is_near(line[0]))
-  for at in away..line.size {
-    if not line[at].is_near(line[0]) { continue }
-    lap = line[..at + 1]
-    retraced = retraced_positions(lap, line[at + 1..]) else continue
-    if inside_of(line).size * length_per_inside_pixel < lap.size { return none }
-    return mingled(line, lap, retraced)
+  var followed = 0
+  while followed < line.size {
+    lap = line[..1 + try next_return(line, followed)]
+    retraced = retraced_positions(lap, line[lap.size..])
+    followed = lap.size + retraced.size
+    if followed == line.size and inside_of(line).size * length_per_inside_pixel >= lap.size {
+      return mingled(line, lap, retraced)
+    }
   }
 
   none
 }
 
-// For each pixel of `rest`, the position of the closest one in the beginning of `lap`. It's none if
-// `rest` strays from that.
-fn retraced_positions(lap: [Point], rest: [Point]) -> List<Int>? {
+// Where the next lap ends. The line has left its first pixel and come back beside it, and has yet
+// to step onto it or past it.
+fn next_return(line: [Point], from: Int) -> Int? {
+  onward = try line.first_where(point => not point.is_near(line[0]))
+  away = from + try line[from..].find_where(point => not point.is_near(line[0]))
+  var back = away + try line[away..].find_where(point => point.is_near(line[0]))
+  for point in line[back + 1..] {
+    if point == line[0] or not point.is_near(line[0]) or point.is_near(onward) { break }
+    back += 1
+  }
+
+  back
+}
+
+// For each pixel of `rest`, the position of the closest one in the beginning of `lap`. It stops
+// where `rest` strays from that.
+fn retraced_positions(lap: [Point], rest: [Point]) -> List<Int> {
   var positions = List<Int>(), reach = 1
   for point in rest {
     // The beginning grows as the hand follows it, and far enough ahead to get past a bump.
     while reach < lap.size and lap[reach].distance_to(point) < 4.0 { reach += 1 }
 
-    closest = try List.filled_by(reach, at => at).min_by(at => lap[at].distance_to(point))
-    if not lap[closest].is_near(point) { return none }
-    positions.push(closest)
+    near = List.filled_by(reach, at => at).filter(at => lap[at].is_near(point))
+    positions.push(near.min_by(at => lap[at].distance_to(point)) else break)
   }
 
   positions

@@ -15,6 +15,7 @@ test "a line that runs on is closed so long as it keeps within a pixel of its be
   expect is_closed(lap + [(7, 3), (11, 3), (11, 7)])
   expect is_closed(lap + lap + lap)
   expect is_closed(most_of_box + [(2, 2), (4, 2), (5, 3), (6, 3)] + lap + [(7, 4)])
+  expect is_closed(most_of_box + [(2, 2), (5, 2), (5, 3)] + lap + [(4, 4)])
   expect not is_closed(lap + [(8, 4), (10, 2)])
 }
 
@@ -58,4 +59,9 @@ test "a line may give up the inside that's beside the rough one, but no more, an
 
   diamond = ring_through([(1, 0), (2, 1), (1, 2), (0, 1)])
   expect not check_inside(diamond.map(point => point.plus(Point { x: 1, y: 0 })), diamond)
+}
+
+test "hatching over the start many times is soon found not to be closed" {
+  hatching = List.filled_by(800, i => (4 * (i % 2), 0))
+  expect not is_closed(hatching + [(4, 30)])
 }
