@@ -98,12 +98,16 @@ fn Search.follow_ways_at(edit self, progress: Int) -> Way? {
   while @waiting[progress].pop(is_cheaper) is some(way) {
     if @is_finished(way.tip) { return way }
     if seen.has(way.tip) or (seen.size >= beam_width and not may_swerve) { continue }
-    trail = if may_swerve { @tips_of(way, count: 1 + swerve_reach).map(tip => tip.point) } else { List<Point>() }
+    trail = if may_swerve {
+      @tips_of(way, count: 1 + swerve_reach).map(tip => tip.point)
+    } else {
+      List<Point>()
+    }
 
     // A swerve is costly before it pays, so the cheapest way of each kind is followed too. Its kind
     // is its last step, and how many kept pixels it has just been through.
-    is_new_kind = may_swerve
-      and kinds.add((trail.get(1), trail[0], @kept.count(at => trail.has(@rough[at]))))
+    is_new_kind =
+      may_swerve and kinds.add((trail.get(1), trail[0], @kept.count(at => trail.has(@rough[at]))))
     if seen.size >= beam_width and not is_new_kind { continue }
     seen.add(way.tip)
     @followed.push(way)

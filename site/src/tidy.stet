@@ -1,7 +1,7 @@
 // Cleans a stroke: its corners stay put, and each stretch between them is drawn afresh.
 import ./cleaned { Cleaned }
 import ./corners { find_corners }
-import ./outline { Outline, check_inside, find_outline, keeps_inside }
+import ./outline { Outline, check_inside, find_outline, inside_of, keeps_inside }
 import ./point { Point }
 import ./search { best_line, best_ring }
 import ./stroke { Stroke }
@@ -39,8 +39,15 @@ fn propose(stroke: Stroke, corners: [Int], loose_ends: [Point], size: Int) -> Li
   claim if find_outline(stroke.points) is not none { keeps_inside(result, stroke.points) }
 
   if find_outline(stroke.points) is some(outline) {
-    line = propose_outline(outline, corners.map(at => outline.places[at]), loose_ends, size)
-    return if check_inside(line, stroke.points) { line } else { stroke.points }
+    places = corners.map(at => outline.places[at])
+    line = propose_outline(outline, places, loose_ends, size)
+    if check_inside(line, stroke.points) { return line }
+
+    // A thin inside was smoothed over, so this time the pixels around it stay put.
+    inside = inside_of(stroke.points)
+    walls = outline.places.filter(at => inside.any(point => point.is_near(outline.ring[at])))
+    careful = propose_outline(outline, places + walls, loose_ends, size)
+    return if check_inside(careful, stroke.points) { careful } else { stroke.points }
   }
 
   // Moving away from the end of a line, even from its own, could open a shape that the hand closed.

@@ -288,3 +288,9 @@ test "a tiny outline keeps its hole, even where a smoother line would cover it" 
   ring = ring_through([(2, 4), (5, 4), (5, 3), (4, 2)])
   expect encloses(tidy(round_from(ring, each(0..7), 0), [], 16).points, 4, 3)
 }
+
+test "an outline whose hole had to be saved is still tidied elsewhere" {
+  out = [(3, 5), (4, 5), (5, 6), (7, 6), (9, 8), (10, 7), (11, 7)]
+  line = tidy(through(out[..] + [(11, 6), (4, 6), (4, 5)]), [], 16).points
+  expect encloses(line, 9, 7) and not line.has(Point { x: 11, y: 6 })
+}
