@@ -40,12 +40,11 @@ fn corners_around(outline: Outline) -> List<Int> {
   }
 
   // A corner at the join may be found just beyond either end. Of several sightings of one corner,
-  // the sharpest counts.
+  // the sharpest counts, and a tie goes by place so that the start can't decide it.
   found.retain(at => extra - 3 <= at < line.size - extra + 3)
+  found.sort_by(at => (-sharpness_within(line, at, max_steps), line[at].y, line[at].x))
   var corners = List<Int>()
-  for at in found.sorted_by(
-    at => (-sharpness_within(line, at, max_steps), line[at].y, line[at].x)
-  ) {
+  for at in found {
     if not corners.any(other => is_one_corner(outline, other, places[at])) {
       corners.push(places[at])
     }

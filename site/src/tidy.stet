@@ -39,15 +39,7 @@ fn propose(stroke: Stroke, corners: [Int], loose_ends: [Point], size: Int) -> Li
   claim if find_outline(stroke.points) is not none { keeps_inside(result, stroke.points) }
 
   if find_outline(stroke.points) is some(outline) {
-    places = corners.map(at => outline.places[at])
-    line = propose_outline(outline, places, loose_ends, size)
-    if check_inside(line, stroke.points) { return line }
-
-    // A thin inside was smoothed over, so this time the pixels around it stay put.
-    inside = inside_of(stroke.points)
-    walls = outline.places.filter(at => inside.any(point => point.is_near(outline.ring[at])))
-    careful = propose_outline(outline, places + walls, loose_ends, size)
-    return if check_inside(careful, stroke.points) { careful } else { stroke.points }
+    return propose_closed(stroke, outline, corners, loose_ends, size)
   }
 
   // Moving away from the end of a line, even from its own, could open a shape that the hand closed.
@@ -61,9 +53,29 @@ fn propose(stroke: Stroke, corners: [Int], loose_ends: [Point], size: Int) -> Li
   line
 }
 
+fn propose_closed(
+  stroke: Stroke,
+  outline: Outline,
+  corners: [Int],
+  joints: [Point],
+  size: Int,
+) -> List<Point> {
+  claim result == stroke.points or keeps_inside(result, stroke.points)
+
+  places = corners.map(at => outline.places[at])
+  line = line_round(outline, places, joints, size)
+  if check_inside(line, stroke.points) { return line }
+
+  // A thin inside was smoothed over, so this time the pixels around it stay put.
+  inside = inside_of(stroke.points)
+  walls = outline.places.filter(at => inside.any(point => point.is_near(outline.ring[at])))
+  careful = line_round(outline, places + walls, joints, size)
+  if check_inside(careful, stroke.points) { careful } else { stroke.points }
+}
+
 // The line goes once round the tidied ring, and then on over the same pixels to where the hand let
 // go. `corners` are places in the outline.
-fn propose_outline(outline: Outline, corners: [Int], joints: [Point], size: Int) -> List<Point> {
+fn line_round(outline: Outline, corners: [Int], joints: [Point], size: Int) -> List<Point> {
   ring = tidy_ring(outline, corners, joints, size)
   first = ring.find(outline.ring[0]) else panic("the ring keeps the first pixel")
   lap = ring[first..] + ring[..first]
