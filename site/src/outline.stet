@@ -25,17 +25,23 @@ pub fn find_outline(line: [Point]) -> Outline? {
     lap = line[..1 + try next_return(line, followed)]
     retraced = retraced_positions(lap, line[lap.size..])
     followed = lap.size + retraced.size
-    if followed == line.size and inside_of(line).size * length_per_inside_pixel >= lap.size {
-      return mingled(line, lap, retraced)
-    }
+    if followed == line.size and goes_round(line, lap.size) { return mingled(line, lap, retraced) }
   }
 
   none
 }
 
+fn goes_round(line: [Point], lap_size: Int) -> Bool {
+  claim if result and lap_size > 0 { keeps_inside(line, line) }
+
+  inside_of(line).size * length_per_inside_pixel >= lap_size
+}
+
 // Where the next lap ends. The line has left its first pixel and come back beside it, and has yet
 // to step onto it or past it.
 fn next_return(line: [Point], from: Int) -> Int? {
+  claim if result is some(at) { at >= from }
+
   onward = try line.first_where(point => not point.is_near(line[0]))
   away = from + try line[from..].find_where(point => not point.is_near(line[0]))
   var back = away + try line[away..].find_where(point => point.is_near(line[0]))
