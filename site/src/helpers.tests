@@ -23,6 +23,26 @@ pub fn round_from(ring: [Point], start: Int, past: Int) -> Stroke {
   Stroke.through(List.filled_by(ring.size + 1 + past, i => ring[(start + i) % ring.size]))
 }
 
+// A circle by the midpoint method, in order round it, a pixel from the grid's top and left edges.
+pub fn midpoint_circle(radius: Int) -> List<Point> {
+  var eighth = List<Point>(), y = radius
+  for x in 0..=radius {
+    if x * x + y * y - y >= radius * radius { y -= 1 }
+    if x > y { break }
+    eighth.push(Point { x, y })
+  }
+
+  quarter = eighth + eighth.reversed().map(point => Point { x: point.y, y: point.x })
+  half = quarter + quarter.reversed().map(point => Point { x: point.x, y: -point.y })
+  whole = half + half.map(point => Point { x: -point.x, y: -point.y })
+  var ring = List<Point>()
+  for point in whole.map(point => point.plus(Point { x: radius + 1, y: radius + 1 })) {
+    if not ring.has(point) { ring.push(point) }
+  }
+
+  ring
+}
+
 // The line as rows of text, from the origin to its furthest pixel.
 pub fn drawing(line: [Point]) -> Text {
   width = 1 + (line.map(point => point.x).max() else 0)

@@ -4,6 +4,7 @@ import ./corners { find_corners }
 import ./outline { Outline, check_inside, find_outline, inside_of, keeps_inside }
 import ./point { Point }
 import ./search { best_line, best_ring }
+import ./steady { is_clean }
 import ./stroke { Stroke }
 
 // `loose_ends` are the ends of other lines, which this one should go on touching if it did.
@@ -13,18 +14,22 @@ pub fn tidy(stroke: Stroke, loose_ends: [Point], size: Int) -> Cleaned {
   claim every at in find_corners(stroke.points) { result.corners.has(stroke.points[at]) }
   claim if find_outline(stroke.points) is not none { keeps_inside(result.points, stroke.points) }
 
-  corners = with_pins(find_corners(stroke.points), stroke)
+  // A clean line is left alone.
+  claim if is_clean(stroke.points, corners_of(stroke).sorted()) { result.points == stroke.points }
+
+  corners = corners_of(stroke)
   proposal = propose(stroke, corners.sorted(), loose_ends, size)
   Cleaned(stroke, corners.map(at => stroke.points[at]), proposal, size)
 }
 
-fn with_pins(found: [Int], stroke: Stroke) -> List<Int> {
-  claim every at in found { result.has(at) }
+// The positions of the corners that were found or pinned.
+fn corners_of(stroke: Stroke) -> List<Int> {
+  claim every at in find_corners(stroke.points) { result.has(at) }
   claim every pin in stroke.pins {
     any at in result { stroke.points.get(at) == stroke.points[pin] }
   }
 
-  var corners: List<Int> = found
+  var corners = find_corners(stroke.points)
   for pin in stroke.pins {
     // On a closed outline, a pixel is one corner even if the hand went over it twice.
     is_repeat = corners.any(at => stroke.points[at] == stroke.points[pin])
@@ -37,7 +42,9 @@ fn with_pins(found: [Int], stroke: Stroke) -> List<Int> {
 
 fn propose(stroke: Stroke, corners: [Int], loose_ends: [Point], size: Int) -> List<Point> {
   claim if find_outline(stroke.points) is not none { keeps_inside(result, stroke.points) }
+  claim if is_clean(stroke.points, corners) { result == stroke.points }
 
+  if is_clean(stroke.points, corners) { return stroke.points }
   if find_outline(stroke.points) is some(outline) {
     return propose_closed(stroke, outline, corners, loose_ends, size)
   }

@@ -1,6 +1,6 @@
 import ./helpers {
-  drawing, grays, lumpiness, points, ring_through, round_from, shaky, shaky_arc, shaky_sides,
-  stairs, through,
+  drawing, grays, lumpiness, midpoint_circle, points, ring_through, round_from, shaky, shaky_arc,
+  shaky_sides, stairs, through,
 }
 import ./rhythm { run_lengths }
 import ./shapes { is_enclosed, shape_at }
@@ -83,6 +83,22 @@ test "a line that's already clean is left alone" {
     through([(2, 0), (4, 0), (6, 2), (6, 4), (4, 6), (2, 6), (0, 4), (0, 2), (1, 1)]),
   )
   expect drawing(cleaned_points(clean)) == drawing(clean.points)
+}
+
+// The other radii up to 20 have doubled corners or uneven runs.
+test "an exact circle is left alone, wherever it's begun and ended" {
+  circle = midpoint_circle(each(2, 3, 5, 6, 7, 8, 9, 10, 12, 13, 15, 17, 18, 20))
+  ring = if each(true, false) { circle } else { circle.reversed() }
+  past = each(-1, 0, 5)
+  for start in 0..ring.size {
+    stroke = round_from(ring, start, past)
+    expect cleaned_points(stroke) == stroke.points
+  }
+}
+
+test "an exact circle whose runs go 2, 1, 2, 1 is still evened out" {
+  circle = midpoint_circle(14)
+  expect lumpiness(cleaned_points(round_from(circle, 0, -1))) < lumpiness(circle)
 }
 
 test "the smallest ring keeps its hole" {

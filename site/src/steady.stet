@@ -1,0 +1,86 @@
+// Tells a line that's already clean, which the pen has no reason to touch. The search can't be
+// trusted with one, since it would trade a good curve for another that scores a little better.
+import ./outline { Outline, find_outline }
+import ./point { Point, side_steps }
+
+// A level or upright row of pixels. `entry` and `exit` are the diagonal steps at its two ends.
+data Run { entry: Point?, along: Point? = none, length: Int = 1, exit: Point? = none }
+
+// A line is clean if it's steady as a whole, or else from each of its corners to the next.
+// `corners` are positions in the line, in order.
+pub fn is_clean(line: [Point], corners: [Int]) -> Bool {
+  if find_outline(line) is some(outline) {
+    return is_clean_ring(outline, corners.map(at => outline.places[at]).sorted())
+  }
+
+  stops = [0] + corners + [line.size - 1]
+  is_steady(line) or every i in 1..stops.size { is_steady(line[stops[i - 1]..stops[i] + 1]) }
+}
+
+fn is_clean_ring(outline: Outline, corners: [Int]) -> Bool {
+  // In three laps, each run is seen whole beside the next, wherever the hand began.
+  laps = outline.ring + outline.ring + outline.ring
+  if runs_of(laps) is some(runs) and are_steady(runs[1..runs.size - 1]) { return true }
+
+  first = corners.first() else return false
+  stops = corners + [first + outline.ring.size]
+  every i in 1..stops.size { is_steady(laps[stops[i - 1]..stops[i] + 1]) }
+}
+
+fn is_steady(line: [Point]) -> Bool { runs_of(line) is some(runs) and are_steady(runs) }
+
+// It's none if the line has a gap or a doubled corner.
+fn runs_of(line: [Point]) -> List<Run>? {
+  var runs = List<Run>(), run = Run { entry: none }
+  for i in 1..line.size {
+    if not line[i].is_near(line[i - 1]) or (i >= 2 and line[i].is_near(line[i - 2])) { return none }
+    step = line[i].minus(line[i - 1])
+    if side_steps.has(step) {
+      run = Run { ..run, along: step, length: run.length + 1 }
+    } else {
+      runs.push(Run { ..run, exit: step })
+      run = Run { entry: step }
+    }
+  }
+
+  runs + [run]
+}
+
+// The runs bend only one way, and never abruptly.
+fn are_steady(runs: [Run]) -> Bool {
+  slopes = runs.flat_map(slopes_of)
+  var bends_left = false, bends_right = false
+  for i in 1..slopes.size {
+    if is_abrupt(slopes[i - 1], slopes[i]) { return false }
+    turn = slopes[i - 1].cross(slopes[i])
+    if turn < 0 { bends_left = true }
+    if turn > 0 { bends_right = true }
+  }
+
+  not (bends_left and bends_right)
+}
+
+// How far a run goes, in half pixels. A crest, where the line turns back, counts as two halves.
+fn slopes_of(run: Run) -> List<Point> {
+  entry = run.entry else run.exit else return []
+  exit = run.exit else entry
+  along = run.along else Point { x: (entry.x + exit.x) / 2, y: (entry.y + exit.y) / 2 }
+  (ends, halves): (List<Point>, Int) = if entry == exit {
+    ([entry], 2 * run.length)
+  } else {
+    ([entry, exit], run.length)
+  }
+
+  ends.map(end => Point {
+    x: 2 * end.x + (halves - 2) * along.x,
+    y: 2 * end.y + (halves - 2) * along.y,
+  })
+}
+
+// A run may be twice as long as its neighbor, and one more. Where a level run meets an upright one,
+// neither may be longer than two.
+fn is_abrupt(a: Point, b: Point) -> Bool {
+  (first, second) = (max(a.x.abs(), a.y.abs()), max(b.x.abs(), b.y.abs()))
+  is_crosswise = (a.x.abs() - a.y.abs()) * (b.x.abs() - b.y.abs()) < 0
+  max(first, second) > (if is_crosswise { 4 } else { 2 * min(first, second) + 2 })
+}
