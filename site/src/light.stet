@@ -1,6 +1,6 @@
 // Works out how brightly each pixel of a shape is lit.
 import ./point { Point, neighbor_steps, side_steps }
-import ./shapes { spread }
+import ./spread { spread }
 
 // Where the light comes from.
 pub table Light | title: Str     | x: Int | y: Int {

@@ -1,6 +1,6 @@
 // A stroke that goes round and comes back to its start, seen as a ring that has no ends.
 import ./point { Point, are_near, side_steps }
-import ./shapes { spread }
+import ./spread { spread }
 
 // A line goes round if it encloses a pixel for this many of its own. One that only goes out and
 // back may leave a sliver between its two ways, but seldom that much.

@@ -6,6 +6,9 @@ pub data Point { x: Int, y: Int }
 // What "within one pixel" means in every claim: the same pixel, or one of its eight neighbors.
 pub spec fn are_near(a: Point, b: Point) -> Bool { -1 <= a.x - b.x <= 1 and -1 <= a.y - b.y <= 1 }
 
+// They share a side, which is the only way that a fill can go from one pixel to another.
+pub spec fn share_a_side(a: Point, b: Point) -> Bool { (a.x - b.x).abs() + (a.y - b.y).abs() == 1 }
+
 // Each pixel of the line is a neighbor of the one before it.
 pub spec fn is_connected(line: [Point]) -> Bool {
   every i in 1..line.size { line[i - 1] != line[i] and are_near(line[i - 1], line[i]) }

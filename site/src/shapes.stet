@@ -1,35 +1,76 @@
 // Finds the shape or the line that a pixel belongs to. Only lines divide one shape from another, so
 // a shape that's been shaded in several colors is still one shape.
-import ./palette { Ink }
+import ./palette { Ink, clear }
 import ./pen { line_pixel }
-import ./point { Point, neighbor_steps, side_steps }
+import ./point { Point, are_near, neighbor_steps, share_a_side, side_steps }
+import ./spread {
+  grows_from, neighbor_steps_are_near, side_steps_share_a_side, spread, stays_on_one_side,
+}
 import ./sprite { Pixel, Sprite }
 
-// The places that `steps` can reach from `start`, by way of allowed places alone.
-pub fn spread(start: Point, steps: [Point], is_allowed: pure fn(Point) -> Bool) -> List<Point> {
-  claim every point in result { is_allowed(point) }
+// A pixel of the sprite that isn't a wall.
+pub spec fn is_open(sprite: Sprite, point: Point) -> Bool {
+  sprite.contains(point) and not sprite.is_line(point)
+}
 
-  var found = List<Point>(), seen = Set<Point>(), waiting: List<Point> = [start]
-  while waiting.pop() is some(point) {
-    if seen.has(point) or not is_allowed(point) { continue }
-    seen.add(point)
-    found.push(point)
-    for step in steps { waiting.push(point.plus(step)) }
+// There's no way into or out of `area` through the side of a pixel, without crossing a line.
+pub spec fn is_walled_off(sprite: Sprite, area: [Point]) -> Bool {
+  every a: Point {
+    every b: Point {
+      if share_a_side(a, b) and is_open(sprite, a) and is_open(sprite, b) {
+        area.has(a) == area.has(b)
+      }
+    }
   }
+}
 
-  found
+// What "shape" means in every claim. Two pixels are in the same one if no lines wall them apart.
+pub spec fn in_same_shape(sprite: Sprite, a: Point, b: Point) -> Bool {
+  is_open(sprite, a) and is_open(sprite, b) and every area: List<Point> {
+    if is_walled_off(sprite, area) { area.has(a) == area.has(b) }
+  }
 }
 
 // It spreads only through sides, so it can't slip between the corners of a diagonal line.
 pub fn shape_at(sprite: Sprite, start: Point) -> List<Point> {
-  claim every point in result { sprite.contains(point) and not sprite.is_line(point) }
+  claim every point: Point { result.has(point) == in_same_shape(sprite, start, point) }
 
-  spread(start, side_steps, point => sprite.contains(point) and not sprite.is_line(point))
+  shape = spread(start, side_steps, point => sprite.contains(point) and not sprite.is_line(point))
+  proof side_steps_share_a_side()
+  prove is_walled_off(sprite, shape)
+  prove every area: List<Point> {
+    if is_walled_off(sprite, area) {
+      every point in shape { area.has(point) == area.has(start) }
+    }
+  } by {
+    stays_on_one_side(start, shape, side_steps, area)
+  }
+
+  shape
 }
 
 // The pixels of one color that join up with the line at `start`.
 pub fn line_at(sprite: Sprite, start: Point) -> List<Point> {
+  claim every point in result {
+    sprite.is_line(point) and sprite.at(point).ink == sprite.at(start).ink
+  }
+
+  claim grows_from(start, result, neighbor_steps)
+
+  // It's the whole line.
+  claim result.has(start) == sprite.is_line(start)
+  claim every point in result {
+    every next: Point {
+      if are_near(point, next)
+          and sprite.is_line(next)
+          and sprite.at(next).ink == sprite.at(start).ink {
+        result.has(next)
+      }
+    }
+  }
+
   ink = sprite.at(start).ink
+  proof neighbor_steps_are_near()
   spread(start, neighbor_steps, point => sprite.is_line(point) and sprite.at(point).ink == ink)
 }
 
@@ -47,6 +88,18 @@ pub fn is_enclosed(shape: [Point], size: Int) -> Bool {
 // Paints the shape at `start`, or recolors the line there.
 pub fn fill(edit sprite: Sprite, start: Point, ink: Ink) {
   claim if not old sprite.is_line(start) { has_lines_of(sprite, old sprite) }
+  claim sprite.size == old sprite.size and sprite.palette == old sprite.palette
+
+  // All of that shape or line takes the ink, and no other pixel changes.
+  claim every point: Point {
+    if in_same_shape(old sprite, start, point) {
+      sprite.at(point) == Pixel { ink }
+    } else if old sprite.is_line(start) and line_at(old sprite, start).has(point) {
+      sprite.at(point).ink == ink and sprite.is_line(point) == (ink != clear)
+    } else if sprite.contains(point) {
+      sprite.at(point) == (old sprite).at(point)
+    }
+  }
 
   if sprite.is_line(start) {
     sprite.stamp(line_at(sprite, start), line_pixel(ink))

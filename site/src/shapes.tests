@@ -32,3 +32,10 @@ test "one missing pixel opens a shape" {
   expect is_enclosed(shape_at(sprite_of(diamond), middle), 7)
   expect not is_enclosed(shape_at(sprite_of(diamond.replace("2#", "2.")), middle), 7)
 }
+
+test "a fill on a line stops where another color begins, and the clear ink takes the wall away" {
+  var sprite = sprite_of("####\n....")
+  sprite.set(Point { x: 2, y: 0 }, Pixel { ink: 3, role: :line })
+  fill(edit sprite, Point { x: 0, y: 0 }, clear)
+  expect text_of(sprite) == "..##"
+}
