@@ -1,6 +1,6 @@
 // A stroke that goes round and comes back to its start, seen as a ring that has no ends.
-import ./point { Point, are_near, side_steps }
-import ./spread { spread }
+import ./inside { inside_of, keeps_inside }
+import ./point { Point }
 
 // A line goes round if it encloses a pixel for this many of its own. One that only goes out and
 // back may leave a sliver between its two ways, but seldom that much.
@@ -102,42 +102,4 @@ pub fn Outline.between(self, a: Int, b: Int) -> List<Point> {
   (ahead, behind) = ((b - a).floor_mod(@ring.size), (a - b).floor_mod(@ring.size))
   first = if ahead <= behind { a } else { b }
   @places_from(first, min(ahead, behind) + 1).map(place => @ring[place])
-}
-
-// The pixels that the line shuts off from the outside, so that a fill couldn't leak out of them.
-pub fn inside_of(line: [Point]) -> List<Point> {
-  (xs, ys) = (line.map(point => point.x), line.map(point => point.y))
-  (left, right) = ((xs.min() else 0) - 1, (xs.max() else 0) + 1)
-  (top, bottom) = ((ys.min() else 0) - 1, (ys.max() else 0) + 1)
-  walls = Set.of(line)
-  outside = Set.of(spread(Point { x: left, y: top }, side_steps, point => {
-    left <= point.x <= right and top <= point.y <= bottom and not walls.has(point)
-  }))
-
-  var inside = List<Point>()
-  for y in top..bottom {
-    for x in left..right {
-      point = Point { x, y }
-      if not walls.has(point) and not outside.has(point) { inside.push(point) }
-    }
-  }
-
-  inside
-}
-
-// The line still encloses what the rough one did. It may give up pixels beside that, but not all.
-pub spec fn keeps_inside(line: [Point], rough: [Point]) -> Bool {
-  opaque
-  (any point in inside_of(rough) { inside_of(line).has(point) })
-    and every point in inside_of(rough) {
-      inside_of(line).has(point) or any drawn in rough { are_near(point, drawn) }
-    }
-}
-
-pub fn check_inside(line: [Point], rough: [Point]) -> Bool {
-  claim result == keeps_inside(line, rough)
-
-  (before, after) = (inside_of(rough), Set.of(inside_of(line)))
-  before.any(point => after.has(point))
-    and before.all(point => after.has(point) or rough.any(drawn => point.is_near(drawn)))
 }

@@ -51,16 +51,6 @@ test "a second pass beside the first is mingled with it" {
   expect outline.ring.last() == Point { x: 6, y: 3 } and outline.end() == 3
 }
 
-test "a line may give up the inside that's beside the rough one, but no more, and not all of it" {
-  box = ring_through([(0, 0), (6, 0), (6, 6), (0, 6)])
-  expect check_inside(ring_through([(1, 1), (5, 1), (5, 5), (1, 5)]), box)
-  expect not check_inside(ring_through([(0, 0), (4, 0), (4, 6), (0, 6)]), box)
-  expect not check_inside(box[2..], box)
-
-  diamond = ring_through([(1, 0), (2, 1), (1, 2), (0, 1)])
-  expect not check_inside(diamond.map(point => point.plus(Point { x: 1, y: 0 })), diamond)
-}
-
 test "hatching over the start many times is soon found not to be closed" {
   hatching = List.filled_by(800, i => (4 * (i % 2), 0))
   expect not is_closed(hatching + [(4, 30)])

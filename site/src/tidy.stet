@@ -1,7 +1,8 @@
 // Cleans a stroke: its corners stay put, and each stretch between them is drawn afresh.
 import ./cleaned { Cleaned }
 import ./corners { find_corners }
-import ./outline { Outline, check_inside, find_outline, inside_of, keeps_inside }
+import ./inside { check_inside, inside_of, keeps_inside }
+import ./outline { Outline, find_outline }
 import ./point { Point }
 import ./search { best_line, best_ring }
 import ./steady { is_clean }
