@@ -8,11 +8,11 @@ pub type Cleaned {
   pub readonly corners: List<Point>,
   pub readonly points: List<Point>,
 }
-  claim is_connected(@points)
+  claim is_connected(@points) and is_connected(@rough)
   claim has_same_ends(@points, @rough)
   // No pixel strays from the rough line, and no part of the rough line is cut off.
   claim stays_near(@points, @rough) and stays_near(@rough, @points)
-  claim every corner in @corners { @points.has(corner) }
+  claim every corner in @corners { @points.has(corner) and @rough.has(corner) }
 
 spec fn has_same_ends(line: [Point], other: [Point]) -> Bool {
   line.size >= 1 and line.first() == other.first() and line.last() == other.last()
@@ -47,6 +47,13 @@ pub fn Cleaned.new(stroke: Stroke, corners: [Point], proposal: [Point], size: In
     and proposal.all(point => point.is_on_grid(size))
 
   Cleaned { rough, corners, points: if is_accepted { proposal } else { rough } }
+}
+
+// The same line with the tidying given up.
+pub fn Cleaned.as_drawn(self) -> Cleaned {
+  claim result.points == @rough and result.rough == @rough and result.corners == @corners
+
+  Cleaned { rough: @rough, corners: @corners, points: @rough }
 }
 
 fn check_connected(line: [Point]) -> Bool {

@@ -1,16 +1,39 @@
 // Puts strokes on a sprite. The claims here carry the pen's promises through to the pixels.
 import ./cleaned { Cleaned }
+import ./corners { find_corners }
+import ./inside { keeps_inside }
+import ./leaks { check_shapes_closed, drawn_keeps_its_shapes, keeps_shapes_closed }
+import ./outline { find_outline }
 import ./palette { Ink, clear }
 import ./point { Point, are_near, neighbor_steps }
 import ./sprite { Pixel, Sprite, blank }
+import ./steady { is_clean }
 import ./stroke { Stroke }
-import ./tidy { tidy }
+import ./tidy { corners_of, tidy }
 
 // A line in the clear ink rubs out what it crosses, and isn't a wall.
 pub fn line_pixel(ink: Ink) -> Pixel {
   claim result.ink == ink
 
   if ink == clear { blank } else { Pixel { ink, role: :line } }
+}
+
+// A copy of the sprite with this line on it.
+pub fn with_line(sprite: Sprite, line: [Point], ink: Ink) -> Sprite {
+  claim result.size == sprite.size and result.palette == sprite.palette
+  claim every point in line {
+    result.contains(point)
+      and result.at(point).ink == ink
+      and result.is_line(point) == (ink != clear)
+  }
+
+  claim every point: Point {
+    if sprite.contains(point) and not line.has(point) { result.at(point) == sprite.at(point) }
+  }
+
+  var result = copy sprite
+  result.stamp(line, line_pixel(ink))
+  result
 }
 
 pub fn draw_plain(edit sprite: Sprite, stroke: Stroke, ink: Ink) {
@@ -22,6 +45,9 @@ pub fn draw_plain(edit sprite: Sprite, stroke: Stroke, ink: Ink) {
 pub fn draw_tidy(edit sprite: Sprite, stroke: Stroke, ink: Ink) -> Cleaned {
   claim result.rough == stroke.points and sprite.size == old sprite.size
   claim every pin in stroke.pins { result.points.has(stroke.points[pin]) }
+  claim every at in find_corners(stroke.points) { result.points.has(stroke.points[at]) }
+  claim if find_outline(stroke.points) is not none { keeps_inside(result.points, stroke.points) }
+  claim if is_clean(stroke.points, corners_of(stroke).sorted()) { result.points == stroke.points }
 
   // The whole cleaned line lands on the sprite, and nothing else does.
   claim every point in result.points { sprite.contains(point) and sprite.at(point).ink == ink }
@@ -38,9 +64,30 @@ pub fn draw_tidy(edit sprite: Sprite, stroke: Stroke, ink: Ink) -> Cleaned {
     }
   }
 
-  cleaned = tidy(stroke, loose_ends(sprite), sprite.size)
-  sprite.stamp(cleaned.points, line_pixel(ink))
+  // A shape that the hand closed stays closed.
+  claim keeps_shapes_closed(sprite, with_line(old sprite, stroke.points, ink), stroke.points)
+
+  cleaned = tidy_without_leaks(sprite, stroke, ink)
+  sprite = with_line(sprite, cleaned.points, ink)
   cleaned
+}
+
+fn tidy_without_leaks(sprite: Sprite, stroke: Stroke, ink: Ink) -> Cleaned {
+  (rough, drawn) = (stroke.points, with_line(sprite, stroke.points, ink))
+  free = tidy(stroke, loose_ends(sprite), sprite.size)
+  if check_shapes_closed(with_line(sprite, free.points, ink), drawn, rough) { return free }
+
+  // The line moved off something that it only grazed, so this time it keeps to all that it touched.
+  held = tidy_holding_on(sprite, stroke)
+  if check_shapes_closed(with_line(sprite, held.points, ink), drawn, rough) { return held }
+
+  proof drawn_keeps_its_shapes(drawn, rough)
+  held.as_drawn()
+}
+
+fn tidy_holding_on(sprite: Sprite, stroke: Stroke) -> Cleaned {
+  walls = sprite.points().filter(point => sprite.is_line(point))
+  tidy(stroke, walls, sprite.size, holds_contacts: true)
 }
 
 // A line ends at a pixel whose neighbors on it are all bunched to one side.

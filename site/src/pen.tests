@@ -1,4 +1,4 @@
-import ./helpers { grays, shaky_sides, sprite_of, text_of, through }
+import ./helpers { grays, lumpiness, shaky_sides, sprite_of, text_of, through }
 import ./shapes { is_enclosed, shape_at }
 
 test "a pixel that's tidied away leaves what was under it" {
@@ -31,4 +31,88 @@ test "a loop that was closed against its own side stays closed" (seed: u8) {
   var sprite = Sprite(24, grays)
   _ = draw_tidy(edit sprite, rough, 1)
   expect is_enclosed(shape_at(sprite, Point { x: 10, y: 7 }), 24)
+}
+
+test "a line that closed a shape by grazing the side of another goes on touching it" {
+  var sprite = Sprite(16, grays)
+  draw_plain(edit sprite, through([(0, 1), (15, 1)]), 1)
+  draw_plain(edit sprite, through([(1, 1), (1, 12), (14, 12), (14, 4)]), 1)
+  draw_plain(edit sprite, through([(1, 12), (4, 12), (4, 4)]), 1)
+  cleaned = draw_tidy(
+    edit sprite,
+    through([(4, 3), (8, 3), (9, 2), (10, 3), (11, 3), (11, 4), (12, 3), (14, 3)]),
+    1,
+  )
+  expect is_enclosed(shape_at(sprite, Point { x: 2, y: 7 }), 16)
+  expect not cleaned.points.has(Point { x: 11, y: 4 })
+}
+
+test "a line with nothing to close still moves off the side that it grazed" {
+  var sprite = sprite_of("..............\n##############")
+  expect draw_tidy(edit sprite, through(bulge), 1).points == through([(0, 3), (13, 3)]).points
+}
+
+test "a line that divides a closed shape by grazing its wall goes on dividing it" {
+  var sprite = Sprite(16, grays)
+  draw_plain(edit sprite, through([(0, 1), (15, 1), (15, 9), (0, 9), (0, 1)]), 1)
+  draw_plain(edit sprite, through([(13, 3), (13, 9)]), 1)
+  _ = draw_tidy(edit sprite, through([(2, 3), (6, 3), (7, 2), (8, 3), (13, 3)]), 1)
+  expect not shape_at(sprite, Point { x: 6, y: 6 }).has(Point { x: 14, y: 6 })
+}
+
+// Each of these shuts in the pixel at (16, 15), unless the hand shakes too much.
+table Figure | strokes: List<List<(Int, Int)>> {
+  halves     | [[(8, 8), (22, 8), (22, 22)], [(22, 22), (8, 22), (8, 8)]]
+  crossed    | [[(4, 8), (27, 8)], [(22, 4), (22, 27)], [(27, 22), (4, 22)], [(8, 27), (8, 4)]]
+  lidded     | [[(8, 8), (24, 15), (8, 22)], [(7, 3), (7, 28)]]
+  leaning    | [[(2, 8), (29, 8)], [(5, 3), (10, 25), (22, 25), (22, 9), (29, 10)]]
+  curled     | [[(2, 8), (25, 8), (25, 25), (10, 25), (10, 12), (8, 10), (2, 10)]]
+  waisted    | [[(12, 9), (22, 9), (22, 22), (8, 22), (8, 11), (3, 10), (3, 3), (8, 3), (8, 9), (12, 9)]]
+}
+
+test "a shape that the hand closed stays closed and no larger, and its lines are still tidied" {
+  set_time_limit(2m)
+  figure = each(Figure.all)
+  var closed = 0
+  for seed in 0..40 {
+    var sprite = Sprite(32, grays)
+    for i, places in figure.strokes {
+      stroke = shaky_sides(100 * i + seed, places)
+      drawn = shape_at(with_line(sprite, stroke.points, 1), Point { x: 16, y: 15 })
+      cleaned = draw_tidy(edit sprite, stroke, 1)
+      expect lumpiness(cleaned.points) < lumpiness(stroke.points)
+        or is_clean(stroke.points, corners_of(stroke).sorted())
+      if not is_enclosed(drawn, 32) { continue }
+
+      closed += 1
+      shape = shape_at(sprite, Point { x: 16, y: 15 })
+      expect is_enclosed(shape, 32)
+      expect shape.all(point => drawn.has(point) or stroke.points.any(at => at.is_near(point)))
+    }
+  }
+
+  expect closed >= 10
+}
+
+type Coordinate = Int where 0 <= it < 16
+type Scribble = List<(Coordinate, Coordinate)> where 1 <= it.size <= 8
+
+// Giving up is safe, but it would leave someone's line lumpy.
+test "a scribble that keeps to all that it touched opens no shape" (
+  earlier: Scribble,
+  scribble: Scribble,
+) {
+  sprite =
+    with_line(Sprite(16, grays), through(earlier.map(((x, y)) => (Int(x), Int(y)))).points, 1)
+  stroke = through(scribble.map(((x, y)) => (Int(x), Int(y))))
+  tidied = with_line(sprite, tidy_holding_on(sprite, stroke).points, 1)
+  expect check_shapes_closed(tidied, with_line(sprite, stroke.points, 1), stroke.points)
+}
+
+test "a clear line stays as drawn if tidying it would cut a wall that the hand missed" {
+  var sprite = Sprite(16, grays)
+  draw_plain(edit sprite, through([(6, 3), (10, 7), (6, 11), (2, 7), (6, 3)]), 1)
+  stroke = through([(0, 3), (5, 3), (6, 2), (7, 3), (13, 3)])
+  expect draw_tidy(edit sprite, stroke, clear).points == stroke.points
+  expect is_enclosed(shape_at(sprite, Point { x: 6, y: 7 }), 16)
 }

@@ -31,6 +31,15 @@ pub spec fn in_same_shape(sprite: Sprite, a: Point, b: Point) -> Bool {
   }
 }
 
+// The pixel is in a closed shape, which is one that doesn't reach the sprite's edge.
+pub spec fn is_shut_in(sprite: Sprite, start: Point) -> Bool {
+  is_open(sprite, start) and every point: Point {
+    if in_same_shape(sprite, start, point) {
+      0 < point.x < sprite.size - 1 and 0 < point.y < sprite.size - 1
+    }
+  }
+}
+
 // It spreads only through sides, so it can't slip between the corners of a diagonal line.
 pub fn shape_at(sprite: Sprite, start: Point) -> List<Point> {
   claim every point: Point { result.has(point) == in_same_shape(sprite, start, point) }

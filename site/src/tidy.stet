@@ -8,8 +8,9 @@ import ./search { best_line, best_ring }
 import ./steady { is_clean }
 import ./stroke { Stroke }
 
-// `loose_ends` are the ends of other lines, which this one should go on touching if it did.
-pub fn tidy(stroke: Stroke, loose_ends: [Point], size: Int) -> Cleaned {
+// `joints` are pixels of other lines, which this one should go on touching if it did. If it
+// `holds_contacts`, it also stays put wherever it touches another part of itself.
+pub fn tidy(stroke: Stroke, joints: [Point], size: Int, holds_contacts: Bool = false) -> Cleaned {
   claim result.rough == stroke.points
   claim every pin in stroke.pins { result.corners.has(stroke.points[pin]) }
   claim every at in find_corners(stroke.points) { result.corners.has(stroke.points[at]) }
@@ -19,12 +20,12 @@ pub fn tidy(stroke: Stroke, loose_ends: [Point], size: Int) -> Cleaned {
   claim if is_clean(stroke.points, corners_of(stroke).sorted()) { result.points == stroke.points }
 
   corners = corners_of(stroke)
-  proposal = propose(stroke, corners.sorted(), loose_ends, size)
+  proposal = propose(stroke, corners.sorted(), joints, size, holds_contacts: holds_contacts)
   Cleaned(stroke, corners.map(at => stroke.points[at]), proposal, size)
 }
 
 // The positions of the corners that were found or pinned.
-fn corners_of(stroke: Stroke) -> List<Int> {
+pub fn corners_of(stroke: Stroke) -> List<Int> {
   claim every at in find_corners(stroke.points) { result.has(at) }
   claim every pin in stroke.pins {
     any at in result { stroke.points.get(at) == stroke.points[pin] }
@@ -41,19 +42,51 @@ fn corners_of(stroke: Stroke) -> List<Int> {
   corners
 }
 
-fn propose(stroke: Stroke, corners: [Int], loose_ends: [Point], size: Int) -> List<Point> {
+fn propose(
+  stroke: Stroke,
+  corners: [Int],
+  joints: [Point],
+  size: Int,
+  holds_contacts: Bool = false,
+) -> List<Point> {
   claim if find_outline(stroke.points) is not none { keeps_inside(result, stroke.points) }
   claim if is_clean(stroke.points, corners) { result == stroke.points }
 
   if is_clean(stroke.points, corners) { return stroke.points }
   if find_outline(stroke.points) is some(outline) {
-    return propose_closed(stroke, outline, corners, loose_ends, size)
+    var places = corners.map(at => outline.places[at])
+    if holds_contacts {
+      places.append(contacts(outline.ring, (a, b) => outline.between(a, b)))
+    }
+
+    return propose_closed(stroke, outline, places, joints, size)
   }
 
+  var stops: List<Int> = corners
+  if holds_contacts {
+    stops.append(contacts(stroke.points, (a, b) => stroke.points[min(a, b)..max(a, b)]))
+  }
+
+  propose_open(stroke, stops.sorted(), joints, size)
+}
+
+// A loop that closes round anything worth keeping goes at least this far before it comes back.
+const loop_reach = 3.0
+
+// The positions where the line has gone away and come back beside itself.
+fn contacts(line: [Point], between: fn(Int, Int) -> List<Point>) -> List<Int> {
+  positions = List.filled_by(line.size, at => at)
+  positions.filter(at => positions.any(other => {
+    line[other].is_near(line[at])
+      and between(at, other).any(point => point.distance_to(line[at]) >= loop_reach)
+  }))
+}
+
+fn propose_open(stroke: Stroke, stops: [Int], others: [Point], size: Int) -> List<Point> {
   // Moving away from the end of a line, even from its own, could open a shape that the hand closed.
-  joints = loose_ends + [stroke.start(), stroke.end()]
+  joints = others + [stroke.start(), stroke.end()]
   var line: List<Point> = [stroke.start()], from = 0
-  for to in corners + [stroke.points.size - 1] {
+  for to in stops + [stroke.points.size - 1] {
     line.extend(best_line(stroke.points[from..to + 1], joints, size)[1..])
     from = to
   }
@@ -61,16 +94,16 @@ fn propose(stroke: Stroke, corners: [Int], loose_ends: [Point], size: Int) -> Li
   line
 }
 
+// The line stays put at these `places` in the outline.
 fn propose_closed(
   stroke: Stroke,
   outline: Outline,
-  corners: [Int],
+  places: [Int],
   joints: [Point],
   size: Int,
 ) -> List<Point> {
   claim result == stroke.points or keeps_inside(result, stroke.points)
 
-  places = corners.map(at => outline.places[at])
   line = line_round(outline, places, joints, size)
   if check_inside(line, stroke.points) { return line }
 

@@ -1,0 +1,134 @@
+// Checks that tidying a line hasn't opened a shape that the hand closed, however many strokes it
+// took to close it.
+import ./point { Point, are_near, neighbor_steps }
+import ./shapes { in_same_shape, is_enclosed, is_shut_in, shape_at }
+import ./sprite { Sprite }
+
+// `drawn` is the picture with the line as it was drawn, through `rough`. Each of its closed shapes
+// is closed in `tidied` too, and hasn't run into another. The pixels beside the line may change
+// sides.
+pub spec fn keeps_shapes_closed(tidied: Sprite, drawn: Sprite, rough: [Point]) -> Bool {
+  opaque
+  every start: Point {
+    if is_clear_of(start, rough) { stays_closed_at(start, tidied, drawn, rough) }
+  }
+}
+
+spec fn stays_closed_at(start: Point, tidied: Sprite, drawn: Sprite, rough: [Point]) -> Bool {
+  opaque
+  if is_shut_in(drawn, start) {
+    is_shut_in(tidied, start) and every point: Point {
+      if in_same_shape(tidied, start, point) and is_clear_of(point, rough) {
+        in_same_shape(drawn, start, point)
+      }
+    }
+  }
+}
+
+// It's more than one pixel from all of the line.
+pub spec fn is_clear_of(point: Point, line: [Point]) -> Bool {
+  every other in line { not are_near(point, other) }
+}
+
+pub fn check_shapes_closed(tidied: Sprite, drawn: Sprite, rough: [Point]) -> Bool {
+  claim result == keeps_shapes_closed(tidied, drawn, rough)
+
+  beside = pixels_near(rough)
+  var checked = Set<Point>()
+  starts = drawn.points()
+  for at, start in starts {
+    invariant every point: Point {
+      if (checked.has(point) or starts[..at].has(point)) and is_clear_of(point, rough) {
+        stays_closed_at(point, tidied, drawn, rough)
+      }
+    }
+
+    if checked.has(start) or beside.has(start) or drawn.is_line(start) { continue }
+    shape = shape_at(drawn, start)
+    if not is_enclosed(shape, drawn.size) {
+      proof open_shape_has_nothing_to_keep(start, tidied, drawn, rough)
+      add_all(edit checked, shape)
+      continue
+    }
+
+    (was, now) = (Set.of(shape), shape_at(tidied, start))
+    is_kept = not now.is_empty()
+      and is_enclosed(now, tidied.size)
+      and now.all(point => was.has(point) or beside.has(point))
+    prove is_kept == stays_closed_at(start, tidied, drawn, rough)
+    if not is_kept { return false }
+    proof one_pixel_speaks_for_its_shape(start, tidied, drawn, rough)
+    add_all(edit checked, now)
+  }
+
+  true
+}
+
+fn pixels_near(line: [Point]) -> Set<Point> {
+  claim every point: Point { result.has(point) == not is_clear_of(point, line) }
+
+  var near = Set.of(line)
+  for at, point in line {
+    invariant every other: Point {
+      near.has(other) == (line.has(other) or not is_clear_of(other, line[..at]))
+    }
+
+    add_all(edit near, neighbor_steps.map(step => point.plus(step)))
+  }
+
+  near
+}
+
+fn add_all(edit set: Set<Point>, points: [Point]) {
+  claim every point: Point {
+    set.has(point) == ((old set).has(point) or points.has(point))
+  }
+
+  for point in points { set.add(point) }
+}
+
+// Any pixel of a shape will do to name it.
+proof fn shapes_are_shared(sprite: Sprite, start: Point) {
+  claim every point: Point {
+    if in_same_shape(sprite, start, point) {
+      every other: Point {
+        in_same_shape(sprite, point, other) == in_same_shape(sprite, start, other)
+      }
+    }
+  }
+}
+
+proof fn open_shape_has_nothing_to_keep(
+  start: Point,
+  tidied: Sprite,
+  drawn: Sprite,
+  rough: [Point],
+) {
+  require not is_shut_in(drawn, start)
+  claim every point: Point {
+    if in_same_shape(drawn, start, point) { stays_closed_at(point, tidied, drawn, rough) }
+  }
+
+  shapes_are_shared(drawn, start)
+}
+
+proof fn one_pixel_speaks_for_its_shape(
+  start: Point,
+  tidied: Sprite,
+  drawn: Sprite,
+  rough: [Point],
+) {
+  require is_shut_in(drawn, start) and stays_closed_at(start, tidied, drawn, rough)
+  claim every point: Point {
+    if in_same_shape(tidied, start, point) and is_clear_of(point, rough) {
+      stays_closed_at(point, tidied, drawn, rough)
+    }
+  }
+
+  shapes_are_shared(drawn, start)
+  shapes_are_shared(tidied, start)
+}
+
+pub proof fn drawn_keeps_its_shapes(drawn: Sprite, rough: [Point]) {
+  claim keeps_shapes_closed(drawn, drawn, rough)
+}
