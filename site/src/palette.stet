@@ -32,12 +32,20 @@ pub fn Palette.nearest(self, tone: Tone) -> Ink {
 
 // The same, among the colors whose tone suits. It's none if none does.
 pub fn Palette.nearest_where(self, tone: Tone, suits: fn(Tone) -> Bool) -> Ink? {
-  claim if result is some(ink) { ink != clear and @has(ink) }
+  claim if result is some(ink) {
+    ink != clear and @has(ink) and suits(@colors[ink - 1].tone())
+  }
+
+  claim if result is none {
+    every color in @colors { not suits(color.tone()) }
+  }
 
   var best: Ink? = none, least = F64.infinity()
   for at, color in @colors {
     distance = color.tone().distance(tone)
-    if distance < least and suits(color.tone()) { (best, least) = (at + 1, distance) }
+    if (best is none or distance < least) and suits(color.tone()) {
+      (best, least) = (at + 1, distance)
+    }
   }
 
   best

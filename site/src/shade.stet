@@ -1,9 +1,9 @@
 // Shades an enclosed shape in three of the palette's colors, with checkers where they meet.
 import ./color { Tone }
 import ./light { Form, Light, brightnesses }
-import ./palette { Ink, Palette }
+import ./palette { Ink, Palette, clear }
 import ./point { Point }
-import ./shapes { has_lines_of, is_enclosed, shape_at }
+import ./shapes { has_lines_of, in_same_shape, is_enclosed, is_shut_in, shape_at }
 import ./sprite { Pixel, Sprite }
 
 pub table Pattern | title: Str {
@@ -20,7 +20,20 @@ pub type Refusal = on_line | not_enclosed | no_color
 
 // The closest darker and lighter relatives of `base`. If there's none, it's `base` again.
 pub fn ramp_of(palette: Palette, base: Ink) -> Ramp {
+  claim result.base == base
+  claim result.shadow == base or is_lighter(palette, base, result.shadow)
+  claim result.highlight == base or is_lighter(palette, result.highlight, base)
+
   Ramp { shadow: relative(palette, base, -1.0), base, highlight: relative(palette, base, 1.0) }
+}
+
+// Both are solid colors.
+spec fn is_lighter(palette: Palette, ink: Ink, other: Ink) -> Bool {
+  palette.has(ink)
+    and palette.has(other)
+    and palette.color(ink) is some(light)
+    and palette.color(other) is some(dark)
+    and light.tone().lightness > dark.tone().lightness
 }
 
 fn relative(palette: Palette, base: Ink, direction: F64) -> Ink {
@@ -31,8 +44,19 @@ fn relative(palette: Palette, base: Ink, direction: F64) -> Ink {
 }
 
 pub fn shade(edit sprite: Sprite, start: Point, base: Ink, shading: Shading) {
+  require sprite.contains(start)
+  claim succeeds == (base != clear and is_shut_in(old sprite, start))
   claim if fails { identical(sprite, old sprite) }
   claim has_lines_of(sprite, old sprite) and sprite.palette == old sprite.palette
+
+  // All of the shape is painted in the color's ramp, and no other pixel changes.
+  claim every point: Point {
+    if succeeds and in_same_shape(old sprite, start, point) {
+      is_paint_of(sprite.at(point), ramp_of(sprite.palette, base))
+    } else if sprite.contains(point) {
+      sprite.at(point) == (old sprite).at(point)
+    }
+  }
 
   if sprite.palette.color(base) is none { fail Refusal.no_color }
   if sprite.is_line(start) { fail Refusal.on_line }
@@ -42,8 +66,16 @@ pub fn shade(edit sprite: Sprite, start: Point, base: Ink, shading: Shading) {
   ramp = ramp_of(sprite.palette, base)
   shares = ranks(brightnesses(shape, sprite.size, shading.form, shading.light))
   for at, point in shape {
+    invariant every done in shape[..at] { is_paint_of(sprite.at(done), ramp) }
+
     sprite.set(point, Pixel { ink: ramp.ink_at(point, level(shading.pattern, shares[at])) })
   }
+}
+
+spec fn is_paint_of(pixel: Pixel, ramp: Ramp) -> Bool {
+  pixel.role == :paint
+    and pixel.ink != clear
+    and (pixel.ink == ramp.shadow or pixel.ink == ramp.base or pixel.ink == ramp.highlight)
 }
 
 // What percentage of the values are below each one, counting half of its ties. Going by rank gives

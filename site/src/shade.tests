@@ -45,6 +45,14 @@ test "bands have no checkers" {
     == ["#2223333344#", "#2223333344#"]
 }
 
+// The twenty columns rank 2, 7 and so on up to 97.
+test "a graded pattern adds a quarter of the next color at each step" {
+  wall = "#".repeat(22)
+  strip = [wall, "#{".".repeat(20)}#", "#{".".repeat(20)}#", wall].join("\n")
+  rows = text_of(shaded(strip, Shading { light: :right, form: :flat, pattern: :graded })).lines()
+  expect rows[1..3] == ["#22223232333333334344#", "#22232323333334343444#"]
+}
+
 test "a ball is bright toward the light and dark at its far rim" (light: Light, pattern: Pattern) {
   sprite = shaded(ball, Shading { light, pattern })
   (near, far) = if light.x * light.y == 0 { (4, 5) } else { (3, 4) }
