@@ -1,4 +1,4 @@
-import ./helpers { sprite_of, text_of }
+import ./helpers { grays, points, sprite_of, text_of }
 import ./palette { Preset }
 import ./sprite { Role }
 
@@ -14,6 +14,31 @@ test "each step gets an in-between gray on both of its sides" {
 
 test "a longer run gets a longer taper, which fades" {
   expect softened("####5555\n5555####") == "####3455\n5543####"
+}
+
+test "a taper is never longer than four" {
+  steps = "#{"5".repeat(12)}\n5{"#".repeat(12)}"
+  expect softened(steps).lines()[0] == "#334455555555"
+}
+
+test "upright steps are softened like level ones" {
+  expect softened("#5\n#5\n5#\n5#") == "#5..\n#3..\n3#..\n5#.."
+}
+
+test "only the line that was clicked is softened, and not one of another color that it meets" {
+  var sprite = sprite_of("##555555\n55##5555\n55555555\n55555555\n##555555\n55##5555")
+  sprite.stamp(points([(4, 2), (5, 2), (6, 3), (7, 3)]), Pixel { ink: 2, role: :line })
+  soften(edit sprite, Point { x: 0, y: 0 }, :light)
+  expect sprite.points().filter(at => sprite.at(at).role == :soft) == points([(2, 0), (1, 1)])
+}
+
+test "a light line is softened toward a dark scene, and not toward a light one" {
+  var sprite = Sprite(4, grays)
+  sprite.stamp(points([(0, 0), (1, 0), (2, 1), (3, 1)]), Pixel { ink: 5, role: :line })
+  soften(edit sprite, Point { x: 0, y: 0 }, :light)
+  expect text_of(sprite) == "##..\n..##"
+  soften(edit sprite, Point { x: 0, y: 0 }, :dark)
+  expect text_of(sprite) == "##3.\n.3##"
 }
 
 test "an arch is softened under both of its ends" {
