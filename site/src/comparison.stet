@@ -1,7 +1,10 @@
 // Decides what the magnified comparison shows for a revision.
 import ./changes { Frame, changed_pixels, frame_around }
+import ./palette { Ink }
+import ./pen { adds_line }
 import ./point { Point }
 import ./revision { Revision }
+import ./sprite { Sprite }
 
 // `removed` is marked on the picture of before, and `added` on the picture of after.
 pub data Comparison { frame: Frame, removed: List<Point>, added: List<Point> }
@@ -17,6 +20,12 @@ pub fn compare(revision: Revision) -> Comparison {
   claim every point in result.removed { result.frame.contains(point) }
   claim every point in result.added { result.frame.contains(point) }
 
+  // After a tidied line, a mark says "removed" just if it's on the line as drawn.
+  claim if revision.step is :tidied(cleaned) {
+    (every point in result.removed { cleaned.rough.has(point) })
+      and every point in result.added { not cleaned.rough.has(point) }
+  }
+
   changed = changed_pixels(revision.before, revision.sprite)
   rough: List<Point> = if revision.step is :tidied(cleaned) { cleaned.rough } else { [] }
   is_erased = revision.step == :erased
@@ -25,5 +34,17 @@ pub fn compare(revision: Revision) -> Comparison {
     frame: frame_around(changed + rough, revision.sprite.size),
     removed: changed.filter(point => is_erased or rough.has(point)),
     added: changed.filter(point => not (is_erased or rough.has(point))),
+  }
+}
+
+// Given what `Revision.with_tidy_line` claims, what's marked as removed is gone from the tidied
+// line, and what's marked as added is on it.
+pub proof fn marks_follow_the_lines(revision: Revision, earlier: Sprite, ink: Ink, point: Point) {
+  require revision.step is :tidied(cleaned)
+    and adds_line(revision.before, earlier, cleaned.rough, ink)
+    and adds_line(revision.sprite, earlier, cleaned.points, ink)
+  claim if revision.step is :tidied(cleaned) and compare(revision) returns marks {
+    (if marks.removed.has(point) { not cleaned.points.has(point) })
+      and (if marks.added.has(point) { cleaned.points.has(point) })
   }
 }

@@ -18,28 +18,25 @@ pub fn line_pixel(ink: Ink) -> Pixel {
   if ink == clear { blank } else { Pixel { ink, role: :line } }
 }
 
-// A copy of the sprite with this line on it.
-pub fn with_line(sprite: Sprite, line: [Point], ink: Ink) -> Sprite {
-  claim result.size == sprite.size and result.palette == sprite.palette
-  claim every point in line {
-    result.contains(point)
-      and result.at(point).ink == ink
-      and result.is_line(point) == (ink != clear)
-  }
+// `sprite` is `earlier` with all of the line on it, as a wall unless it's clear, and nothing else.
+pub spec fn adds_line(sprite: Sprite, earlier: Sprite, line: [Point], ink: Ink) -> Bool {
+  sprite.size == earlier.size
+    and sprite.palette == earlier.palette
+    and (every point in line {
+      sprite.contains(point)
+        and sprite.at(point) == Pixel { ink, role: if ink == clear { :paint } else { :line } }
+    })
+    and every point: Point {
+      if sprite.contains(point) and not line.has(point) { sprite.at(point) == earlier.at(point) }
+    }
+}
 
-  claim every point: Point {
-    if sprite.contains(point) and not line.has(point) { result.at(point) == sprite.at(point) }
-  }
+pub fn with_line(sprite: Sprite, line: [Point], ink: Ink) -> Sprite {
+  claim adds_line(result, sprite, line, ink)
 
   var result = copy sprite
   result.stamp(line, line_pixel(ink))
   result
-}
-
-pub fn draw_plain(edit sprite: Sprite, stroke: Stroke, ink: Ink) {
-  claim sprite.size == old sprite.size
-
-  sprite.stamp(stroke.points, line_pixel(ink))
 }
 
 pub fn draw_tidy(edit sprite: Sprite, stroke: Stroke, ink: Ink) -> Cleaned {
@@ -50,12 +47,7 @@ pub fn draw_tidy(edit sprite: Sprite, stroke: Stroke, ink: Ink) -> Cleaned {
   claim if is_clean(stroke.points, corners_of(stroke).sorted()) { result.points == stroke.points }
 
   // The whole cleaned line lands on the sprite, and nothing else does.
-  claim every point in result.points { sprite.contains(point) and sprite.at(point).ink == ink }
-  claim every point: Point {
-    if sprite.contains(point) and not result.points.has(point) {
-      sprite.at(point) == (old sprite).at(point)
-    }
-  }
+  claim adds_line(sprite, old sprite, result.points, ink)
 
   // What's been drawn before is safe, if the hand kept more than a pixel away from it.
   claim every point: Point {

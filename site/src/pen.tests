@@ -9,7 +9,7 @@ test "a pixel that's tidied away leaves what was under it" {
 
 test "the clear ink rubs out a line, and leaves no wall" {
   var sprite = sprite_of("###\n...")
-  draw_plain(edit sprite, through([(1, 0), (1, 1)]), clear)
+  sprite = with_line(sprite, through([(1, 0), (1, 1)]).points, clear)
   expect text_of(sprite) == "#.#"
 }
 
@@ -35,9 +35,9 @@ test "a loop that was closed against its own side stays closed" (seed: u8) {
 
 test "a line that closed a shape by grazing the side of another goes on touching it" {
   var sprite = Sprite(16, grays)
-  draw_plain(edit sprite, through([(0, 1), (15, 1)]), 1)
-  draw_plain(edit sprite, through([(1, 1), (1, 12), (14, 12), (14, 4)]), 1)
-  draw_plain(edit sprite, through([(1, 12), (4, 12), (4, 4)]), 1)
+  sprite = with_line(sprite, through([(0, 1), (15, 1)]).points, 1)
+  sprite = with_line(sprite, through([(1, 1), (1, 12), (14, 12), (14, 4)]).points, 1)
+  sprite = with_line(sprite, through([(1, 12), (4, 12), (4, 4)]).points, 1)
   cleaned = draw_tidy(
     edit sprite,
     through([(4, 3), (8, 3), (9, 2), (10, 3), (11, 3), (11, 4), (12, 3), (14, 3)]),
@@ -54,8 +54,8 @@ test "a line with nothing to close still moves off the side that it grazed" {
 
 test "a line that divides a closed shape by grazing its wall goes on dividing it" {
   var sprite = Sprite(16, grays)
-  draw_plain(edit sprite, through([(0, 1), (15, 1), (15, 9), (0, 9), (0, 1)]), 1)
-  draw_plain(edit sprite, through([(13, 3), (13, 9)]), 1)
+  sprite = with_line(sprite, through([(0, 1), (15, 1), (15, 9), (0, 9), (0, 1)]).points, 1)
+  sprite = with_line(sprite, through([(13, 3), (13, 9)]).points, 1)
   _ = draw_tidy(edit sprite, through([(2, 3), (6, 3), (7, 2), (8, 3), (13, 3)]), 1)
   expect not shape_at(sprite, Point { x: 6, y: 6 }).has(Point { x: 14, y: 6 })
 }
@@ -111,7 +111,7 @@ test "a scribble that keeps to all that it touched opens no shape" (
 
 test "a clear line stays as drawn if tidying it would cut a wall that the hand missed" {
   var sprite = Sprite(16, grays)
-  draw_plain(edit sprite, through([(6, 3), (10, 7), (6, 11), (2, 7), (6, 3)]), 1)
+  sprite = with_line(sprite, through([(6, 3), (10, 7), (6, 11), (2, 7), (6, 3)]).points, 1)
   stroke = through([(0, 3), (5, 3), (6, 2), (7, 3), (13, 3)])
   expect draw_tidy(edit sprite, stroke, clear).points == stroke.points
   expect is_enclosed(shape_at(sprite, Point { x: 6, y: 7 }), 16)

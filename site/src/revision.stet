@@ -1,12 +1,13 @@
 // One state of the work: the sprite, and what to compare it with. Undo goes back one revision.
 import ./cleaned { Cleaned }
-import ./palette { Ink, clear }
-import ./pen
+import ./leaks { keeps_shapes_closed }
+import ./palette { Ink, Palette, clear }
+import ./pen { adds_line }
 import ./point { Point }
 import ./shade { Shading, shade }
 import ./shapes
 import ./soften { Scene, soften }
-import ./sprite { Sprite }
+import ./sprite { Sprite, has_layout_of }
 import ./stroke { Stroke }
 
 pub type Step =
@@ -21,39 +22,84 @@ pub type Step =
   | recolored
 
 // After a tidied line, `before` has that line as it was drawn. Otherwise it's the earlier sprite.
-pub data Revision { before: Sprite, sprite: Sprite, step: Step } where before.size == sprite.size
+pub type Revision {
+  pub readonly before: Sprite,
+  pub readonly sprite: Sprite,
+  pub readonly step: Step,
+}
+  claim @before.size == @sprite.size
 
 pub fn Revision.new(sprite: Sprite) -> Revision {
+  claim result.sprite == sprite and result.before == sprite
+
   Revision { before: sprite, sprite, step: :opened }
 }
 
 pub fn Revision.with_tidy_line(self, stroke: Stroke, ink: Ink) -> Revision {
-  var before = copy @sprite, sprite = copy @sprite
-  pen.draw_plain(edit before, stroke, ink)
+  // The picture "As drawn" is the earlier sprite with just the stroke on it.
+  claim adds_line(result.before, @sprite, stroke.points, ink)
+  claim result.step is :tidied(cleaned)
+    and cleaned.rough == stroke.points
+    and adds_line(result.sprite, @sprite, cleaned.points, ink)
+  claim keeps_shapes_closed(result.sprite, result.before, stroke.points)
+
+  var sprite = copy @sprite
   cleaned = pen.draw_tidy(edit sprite, stroke, ink)
-  Revision { before, sprite, step: :tidied(cleaned) }
+  Revision { before: pen.with_line(@sprite, stroke.points, ink), sprite, step: :tidied(cleaned) }
 }
 
 pub fn Revision.with_plain_line(self, stroke: Stroke, ink: Ink) -> Revision {
-  var sprite = copy @sprite
-  pen.draw_plain(edit sprite, stroke, ink)
+  claim result.before == @sprite and adds_line(result.sprite, @sprite, stroke.points, ink)
+
+  sprite = pen.with_line(@sprite, stroke.points, ink)
   Revision { before: copy @sprite, sprite, step: if ink == clear { :erased } else { :drew } }
 }
 
+// Swaps the line that was just tidied for the one that the hand drew. It's none after any other
+// step.
+pub fn Revision.untidied(self) -> Revision? {
+  claim (result is not none) == (@step is :tidied(_))
+  claim if result is some(next) { next.sprite == @before and next.before == @sprite }
+
+  if @step is not :tidied(_) { return none }
+  Revision { before: @sprite, sprite: @before, step: :untidied }
+}
+
 pub fn Revision.with_fill(self, start: Point, ink: Ink) -> Revision {
+  claim result.before == @sprite
+
   var sprite = copy @sprite
   shapes.fill(edit sprite, start, ink)
   Revision { before: copy @sprite, sprite, step: :filled }
 }
 
 pub fn Revision.with_shading(self, start: Point, base: Ink, shading: Shading) -> Revision {
+  claim if succeeds { result.before == @sprite }
+
   var sprite = copy @sprite
   shade(edit sprite, start, base, shading)
   Revision { before: copy @sprite, sprite, step: :shaded }
 }
 
 pub fn Revision.with_soft_line(self, start: Point, scene: Scene) -> Revision {
+  claim result.before == @sprite
+
   var sprite = copy @sprite
   soften(edit sprite, start, scene)
   Revision { before: copy @sprite, sprite, step: :softened }
+}
+
+// One of the palette's colors was edited, or another was added.
+pub fn Revision.with_colors(self, palette: Palette) -> Revision {
+  claim result.before == @sprite and result.sprite.palette == palette
+  claim has_layout_of(result.sprite, @sprite)
+
+  Revision { before: copy @sprite, sprite: @sprite.with_colors(palette), step: :recolored }
+}
+
+pub fn Revision.converted_to(self, palette: Palette) -> Revision {
+  claim result.before == @sprite and result.sprite.palette == palette
+  claim has_layout_of(result.sprite, @sprite)
+
+  Revision { before: copy @sprite, sprite: @sprite.converted_to(palette), step: :recolored }
 }

@@ -87,13 +87,34 @@ pub fn Sprite.stamp(edit self, points: [Point], pixel: Pixel) {
 // Keeps each pixel's ink, as when one of the palette's colors is edited or another is added.
 pub fn Sprite.with_colors(self, palette: Palette) -> Sprite {
   require palette.colors.size >= @palette.colors.size
+  claim result.size == @size and result.palette == palette
+  claim every point: Point {
+    if @contains(point) { result.at(point) == @at(point) }
+  }
 
   Sprite { size: @size, palette, rows: @rows }
 }
 
 // Gives each pixel the closest color that another palette has.
 pub fn Sprite.converted_to(self, palette: Palette) -> Sprite {
+  claim result.palette == palette and has_layout_of(result, self)
+  claim every point: Point {
+    if @contains(point) and @color_at(point) is some(color) {
+      result.at(point).ink == palette.nearest(color.tone())
+    }
+  }
+
   inks = [clear] + @palette.colors.map(color => palette.nearest(color.tone()))
   rows = @rows.map(row => row.map(pixel => Pixel { ..pixel, ink: inks[pixel.ink] }))
   Sprite { size: @size, palette, rows }
+}
+
+// The same pixels are clear in both, the same are lines, and the same have been softened.
+pub spec fn has_layout_of(sprite: Sprite, other: Sprite) -> Bool {
+  sprite.size == other.size and every point: Point {
+    if other.contains(point) {
+      sprite.at(point).role == other.at(point).role
+        and (sprite.at(point).ink == clear) == (other.at(point).ink == clear)
+    }
+  }
 }

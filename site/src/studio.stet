@@ -10,7 +10,6 @@ import ./sample
 import ./shade { Refusal, Shading }
 import ./shapes { line_near }
 import ./soften { Scene }
-import ./sprite { Sprite }
 import ./stroke { Stroke }
 import ./tools { Tool }
 
@@ -114,7 +113,7 @@ pub fn cancel_stroke() { @stroke = none }
 pub fn use_preset(preset: Preset) {
   palette = preset.palette()
   held = @current.sprite.palette.color(@ink)
-  recolor(@current.sprite.converted_to(palette))
+  commit(@current.converted_to(palette))
   if held is some(color) { @chosen_ink = palette.nearest(color.tone()) }
 }
 
@@ -123,17 +122,13 @@ pub fn edit_color(color: Color) {
   if @ink == clear { return }
   var colors = @current.sprite.palette.colors
   colors[@ink - 1] = color
-  recolor(@current.sprite.with_colors(Palette { colors }))
+  commit(@current.with_colors(Palette { colors }))
 }
 
 pub fn add_color(color: Color) {
   colors = @current.sprite.palette.colors + [color]
-  recolor(@current.sprite.with_colors(Palette { colors }))
+  commit(@current.with_colors(Palette { colors }))
   choose_ink(colors.size)
-}
-
-fn recolor(sprite: Sprite) {
-  commit(Revision { before: @current.sprite, sprite, step: :recolored })
 }
 
 // Replaces the whole sprite, as a step that can be undone.
@@ -142,11 +137,8 @@ pub fn open(revision: Revision) {
   choose_tool(:pen)
 }
 
-// Swaps the line that was just tidied for the one that the hand drew.
 pub fn keep_as_drawn() {
-  if @current.step is :tidied(_) {
-    commit(Revision { before: @current.sprite, sprite: @current.before, step: :untidied })
-  }
+  if @current.untidied() is some(next) { commit(next) }
 }
 
 // A step that changes nothing isn't worth an Undo.
