@@ -1,5 +1,8 @@
 import codec
+import ./color { Color }
 import ./helpers { sprite_of }
+import ./palette { Preset }
+import ./sprite { Pixel, Side }
 
 fn body_of(file: [u8], name: Str) -> List<u8> {
   at = file.find_bytes(name) else panic("there's no such chunk")
@@ -36,4 +39,46 @@ test "the largest file is split into blocks, and loses nothing" {
   expect body_of(file, "IHDR").be32(0) == 512
   scanlines = scanlines_of(file)
   expect scanlines.size == 512 * 513 and scanlines.count(byte => byte == 4) == 512 * 512
+}
+
+// This reads the file as a viewer would, through its own table of colors.
+test "each pixel of the file has the sprite's color there, or is see-through" (
+  side: Side,
+  scale: Scale,
+  preset: Preset,
+  inks: List<u8>,
+) {
+  var sprite = Sprite(side, preset.palette())
+  for at, point in sprite.points() {
+    ink = inks.get(at % (inks.size + 1)) else 0
+    sprite.set(point, Pixel { ink: ink % sprite.palette.ink_count() })
+  }
+
+  file = encode(sprite, scale)
+  (width, colors, opacities) = (side * scale, body_of(file, "PLTE"), body_of(file, "tRNS"))
+  expect body_of(file, "IHDR").be32(0) == width and body_of(file, "IHDR").be32(4) == width
+  scanlines = scanlines_of(file)
+  expect scanlines.size == width * (width + 1)
+  for y in 0..width {
+    expect scanlines[y * (width + 1)] == 0
+    for x in 0..width {
+      index = Int(scanlines[y * (width + 1) + 1 + x])
+      color = Color {
+        red: colors[3 * index],
+        green: colors[3 * index + 1],
+        blue: colors[3 * index + 2],
+      }
+
+      expected = sprite.color_at(Point { x: x / scale, y: y / scale })
+      opacity = opacities.get(index) else 255
+      expect if expected is none { opacity == 0 } else { opacity == 255 and expected == color }
+    }
+  }
+}
+
+// Python's zlib gives this checksum for these rows. It's the only one here whose sums wrap round.
+test "the largest file's blocks and checksum are ones that a viewer accepts" {
+  stream = body_of(encode(sprite_of(("4".repeat(64) + "\n").repeat(64)), 8), "IDAT")
+  expect stream.be32(stream.size - 4) == 0xe6b00f1
+  expect stream[2..7] == [0, 0xff, 0xff, 0, 0]
 }

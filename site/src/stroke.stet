@@ -26,6 +26,9 @@ pub fn Stroke.end(self) -> Point { @points[@points.size - 1] }
 // Marks the pixel that the stroke has reached as a corner.
 pub fn Stroke.pin(edit self) {
   claim @points == old @points and @pins.has(@points.size - 1)
+  claim every at: Int {
+    if at != @points.size - 1 { @pins.has(at) == (old @pins).has(at) }
+  }
 
   if not @pins.has(@points.size - 1) { @pins.push(@points.size - 1) }
 }
@@ -33,6 +36,10 @@ pub fn Stroke.pin(edit self) {
 // A quick pointer skips pixels, so this fills them in by Bresenham's method.
 pub fn Stroke.extend_to(edit self, target: Point) {
   claim @start() == old @start() and @end() == target
+
+  // What was drawn and pinned before stays.
+  claim @points.size >= old @points.size and @points[..old @points.size] == old @points
+  claim @pins == old @pins
 
   var here = @end()
   (across, down) = ((target.x - here.x).abs(), (target.y - here.y).abs())
