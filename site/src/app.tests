@@ -64,6 +64,18 @@ test "a line that leaves the grid follows its edge" {
   expect board_text(tab, 6, 4) == ".#####\n.#...#\n.#...#\n.#...#"
 }
 
+test "the pointer and the arrow keys stop at the right and bottom edges too" {
+  tab = open_blank_sprite()
+  tab.click("Pencil")
+  draw(tab, [(45, 45), (49, 45), (49, 49), (45, 49), (45, 45)])
+  expect tab.is_visible("You drew 8 pixels.")
+  point_at(tab, 47, 47)
+  tab.focus(board)
+  for key in ["right", "down", "left", "up"] { tab.press(key) }
+
+  expect tab.is_visible("46, 46")
+}
+
 test "a second finger doesn't disturb a line, and an interrupted touch draws nothing" {
   tab = open_blank_sprite()
   (left, top) = place_of(tab, 0, 0)

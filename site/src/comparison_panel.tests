@@ -74,3 +74,11 @@ test "a corner at the join of a closed outline is ringed and counted once" {
   expect tab.count(css("circle.corner")) == 4
   expect tab.count(css("circle.corner[cx='2.5'][cy='2.5']")) == 1
 }
+
+test "what another tool changed is marked on the picture of now" {
+  tab = open_blank_sprite()
+  tab.click("Pencil")
+  draw(tab, [(1, 0), (2, 0)])
+  expect marks(tab, "Now", "added") == "M1.2 0.2h.6v.6h-.6zM2.2 0.2h.6v.6h-.6z"
+  expect marks(tab, "Before", "removed") == ""
+}

@@ -1,4 +1,4 @@
-import ./helpers { grays, lumpiness, shaky_sides, sprite_of, text_of, through }
+import ./helpers { grays, lumpiness, points, shaky_sides, sprite_of, text_of, through }
 import ./shapes { is_enclosed, shape_at }
 
 test "a pixel that's tidied away leaves what was under it" {
@@ -115,4 +115,25 @@ test "a clear line stays as drawn if tidying it would cut a wall that the hand m
   stroke = through([(0, 3), (5, 3), (6, 2), (7, 3), (13, 3)])
   expect draw_tidy(edit sprite, stroke, clear).points == stroke.points
   expect is_enclosed(shape_at(sprite, Point { x: 6, y: 7 }), 16)
+}
+
+test "a line's loose ends are where it stops, and not its sides or its corners" {
+  sprite = sprite_of("#...#..#\n.#.#....\n..#..###\n.......#")
+  expect loose_ends(sprite) == points([(0, 0), (4, 0), (7, 0), (5, 2), (7, 3)])
+}
+
+test "a closed outline still meets the loose end of an earlier line that it touched" {
+  box = through(bulge[..] + [(13, 12), (0, 12), (0, 3)])
+  var bare = Sprite(16, grays), stemmed = with_line(bare, points([(6, 0), (6, 1)]), 1)
+  expect not draw_tidy(edit bare, box, 1).points.any(point => point.y == 2)
+  expect draw_tidy(edit stemmed, box, 1).points.any(point => point.is_near(Point { x: 6, y: 1 }))
+}
+
+test "an outline whose two sides graze each other keeps its two halves apart, and is still tidied" {
+  top = [(0, 0), (2, 0), (3, 1), (4, 0), (8, 0), (8, 5), (13, 5), (14, 6), (15, 5), (22, 5)]
+  bottom = [(22, 0), (30, 0), (30, 7), (0, 7), (0, 0)]
+  var sprite = Sprite(32, grays)
+  cleaned = draw_tidy(edit sprite, through(top[..] + bottom), 1)
+  expect not shape_at(sprite, Point { x: 4, y: 4 }).has(Point { x: 26, y: 4 })
+  expect not cleaned.points.has(Point { x: 3, y: 1 })
 }

@@ -1,4 +1,4 @@
-import ./helpers { grays, sprite_of, text_of }
+import ./helpers { grays, midpoint_circle, sprite_of, text_of }
 import ./palette { Preset }
 
 const box = """
@@ -58,6 +58,15 @@ test "a ball is bright toward the light and dark at its far rim" (light: Light, 
   (near, far) = if light.x * light.y == 0 { (4, 5) } else { (3, 4) }
   expect sprite.at(Point { x: 6 + near * light.x, y: 6 + near * light.y }).ink == 4
   expect sprite.at(Point { x: 6 - far * light.x, y: 6 - far * light.y }).ink == 2
+}
+
+// On a true ball, the brightest point is about half of the way from the middle to the rim.
+test "the largest ball's highlight is well in from its rim" {
+  var sprite = Sprite(64, grays)
+  sprite.stamp(midpoint_circle(30), Pixel { ink: 1, role: :line })
+  shade(edit sprite, Point { x: 31, y: 31 }, 3, Shading { light: :left, pattern: :bands })
+  lit = sprite.points().filter(point => point.y == 31 and sprite.at(point).ink == 4)
+  expect 12 <= 31 - lit.sum(point => point.x) / lit.size <= 17
 }
 
 test "shading again replaces the old shading" (first: Shading, second: Shading) {

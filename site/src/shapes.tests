@@ -39,3 +39,10 @@ test "a fill on a line stops where another color begins, and the clear ink takes
   fill(edit sprite, Point { x: 0, y: 0 }, clear)
   expect text_of(sprite) == "..##"
 }
+
+test "a click on a line means that pixel, even if another line is beside it" {
+  sprite = sprite_of("##.\n...\n...")
+  expect line_near(sprite, Point { x: 0, y: 0 }) == Point { x: 0, y: 0 }
+  expect line_near(sprite, Point { x: 2, y: 1 }) == Point { x: 1, y: 0 }
+  expect line_near(sprite, Point { x: 2, y: 2 }) is none
+}

@@ -1,4 +1,4 @@
-import ./helpers { midpoint_circle, ring_through, round_from, stairs, through }
+import ./helpers { midpoint_circle, points, ring_through, round_from, stairs, through }
 
 // In all eight ways of turning or mirroring it, and from either end.
 fn is_always(expected: Bool, line: [Point]) -> Bool {
@@ -68,4 +68,8 @@ test "a circle is clean unless it has a doubled corner or uneven runs" {
 test "a second pass that slips off a clean circle spoils it" {
   circle = midpoint_circle(9)
   expect not is_clean(circle + circle[..4].map(at => at.plus(Point { x: 0, y: -1 })), [])
+}
+
+test "pixels with a gap between them aren't clean" {
+  expect is_always(false, points([(0, 0), (2, 2), (4, 4)]))
 }

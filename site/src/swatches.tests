@@ -52,3 +52,15 @@ test "a full palette takes no more colors" {
   for i in 0..6 { pick(tab, "Add color", "#10203{i}") }
   expect tab.count(css(".swatches button")) == 36 and tab.is_disabled("Add color")
 }
+
+test "editing a color leaves the others alone, and its lines are still walls" {
+  tab = open_blank_sprite()
+  draw(tab, [(4, 0)])
+  tab.click("#f2705c")
+  draw(tab, [(1, 0), (2, 1), (1, 2), (0, 1)])
+  pick(tab, "Edit color", "#102030")
+  tab.click("Fill")
+  tab.click("#d1343f")
+  draw(tab, [(1, 1)])
+  expect board_text(tab, 5, 3) == ".?..#\n?2?..\n.?..."
+}

@@ -310,3 +310,9 @@ test "an outline whose hole had to be saved is still tidied elsewhere" {
   line = tidy(through(out[..] + [(11, 6), (4, 6), (4, 5)]), [], 16).points
   expect encloses(line, 9, 7) and not line.has(Point { x: 11, y: 6 })
 }
+
+test "an open line goes on touching its own first pixel, or its last" {
+  hook = through([(6, 1), (6, 0), (13, 0), (13, 3), (7, 3), (6, 2), (5, 3), (0, 3)])
+  rough = if each(true, false) { hook } else { Stroke.through(hook.points.reversed()) }
+  expect cleaned_points(rough).any(point => point.y == 2 and point.is_near(Point { x: 6, y: 1 }))
+}
