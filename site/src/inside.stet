@@ -75,7 +75,6 @@ fn outside_of(line: [Point], box: Bounds) -> List<Point> {
   claim is_outside(line, box, result)
 
   walls = Set.of(line)
-  proof side_steps_share_a_side()
   spread(Point { x: box.left, y: box.top }, side_steps, point => {
     box.contains(point) and not walls.has(point)
   })

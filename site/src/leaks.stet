@@ -4,6 +4,8 @@ import ./point { Point, are_near, neighbor_steps }
 import ./shapes { in_same_shape, is_enclosed, is_shut_in, shape_at }
 import ./sprite { Sprite }
 
+part proofs/leaks
+
 // `drawn` is the picture with the line as it was drawn, through `rough`. Each of its closed shapes
 // is closed in `tidied` too, and hasn't run into another. The pixels beside the line may change
 // sides.
@@ -87,48 +89,7 @@ fn add_all(edit set: Set<Point>, points: [Point]) {
   for point in points { set.add(point) }
 }
 
-// Any pixel of a shape will do to name it.
-proof fn shapes_are_shared(sprite: Sprite, start: Point) {
-  claim every point: Point {
-    if in_same_shape(sprite, start, point) {
-      every other: Point {
-        in_same_shape(sprite, point, other) == in_same_shape(sprite, start, other)
-      }
-    }
-  }
-}
-
-proof fn open_shape_has_nothing_to_keep(
-  start: Point,
-  tidied: Sprite,
-  drawn: Sprite,
-  rough: [Point],
-) {
-  require not is_shut_in(drawn, start)
-  claim every point: Point {
-    if in_same_shape(drawn, start, point) { stays_closed_at(point, tidied, drawn, rough) }
-  }
-
-  shapes_are_shared(drawn, start)
-}
-
-proof fn one_pixel_speaks_for_its_shape(
-  start: Point,
-  tidied: Sprite,
-  drawn: Sprite,
-  rough: [Point],
-) {
-  require is_shut_in(drawn, start) and stays_closed_at(start, tidied, drawn, rough)
-  claim every point: Point {
-    if in_same_shape(tidied, start, point) and is_clear_of(point, rough) {
-      stays_closed_at(point, tidied, drawn, rough)
-    }
-  }
-
-  shapes_are_shared(drawn, start)
-  shapes_are_shared(tidied, start)
-}
-
+// So a line can always be left as it was drawn.
 pub proof fn drawn_keeps_its_shapes(drawn: Sprite, rough: [Point]) {
   claim keeps_shapes_closed(drawn, drawn, rough)
 }

@@ -3,9 +3,7 @@
 import ./palette { Ink, clear }
 import ./pen { line_pixel }
 import ./point { Point, are_near, neighbor_steps, share_a_side, side_steps }
-import ./spread {
-  grows_from, neighbor_steps_are_near, side_steps_share_a_side, spread, stays_on_one_side,
-}
+import ./spread { grows_from, spread, stays_on_one_side }
 import ./sprite { Pixel, Sprite }
 
 // A pixel of the sprite that isn't a wall.
@@ -45,8 +43,6 @@ pub fn shape_at(sprite: Sprite, start: Point) -> List<Point> {
   claim every point: Point { result.has(point) == in_same_shape(sprite, start, point) }
 
   shape = spread(start, side_steps, point => sprite.contains(point) and not sprite.is_line(point))
-  proof side_steps_share_a_side()
-  prove is_walled_off(sprite, shape)
   prove every area: List<Point> {
     if is_walled_off(sprite, area) {
       every point in shape { area.has(point) == area.has(start) }
@@ -79,7 +75,6 @@ pub fn line_at(sprite: Sprite, start: Point) -> List<Point> {
   }
 
   ink = sprite.at(start).ink
-  proof neighbor_steps_are_near()
   spread(start, neighbor_steps, point => sprite.is_line(point) and sprite.at(point).ink == ink)
 }
 

@@ -1,5 +1,5 @@
 // The flood fill behind shapes, lines and the inside of an outline.
-import ./point { Point, are_near, neighbor_steps, share_a_side, side_steps }
+import ./point { Point, share_a_side, side_steps }
 
 pub spec fn is_step(from: Point, to: Point, steps: [Point]) -> Bool {
   any step in steps { to.x == from.x + step.x and to.y == from.y + step.y }
@@ -75,11 +75,5 @@ pub proof fn stays_on_one_side(start: Point, places: [Point], steps: [Point], ar
 pub proof fn side_steps_share_a_side() {
   claim every a: Point {
     every b: Point { is_step(a, b, side_steps) == share_a_side(a, b) }
-  }
-}
-
-pub proof fn neighbor_steps_are_near() {
-  claim every a: Point {
-    every b: Point { is_step(a, b, neighbor_steps) == (a != b and are_near(a, b)) }
   }
 }

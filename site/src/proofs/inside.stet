@@ -47,12 +47,6 @@ proof fn rest_is_enclosed(line: [Point], box: Bounds, outside: [Point], rest: [P
   }
 
   prove every point in rest {
-    every next: Point {
-      if share_a_side(point, next) { rest.has(next) or line.has(next) }
-    }
-  }
-
-  prove every point in rest {
     (x, y) = (point.x, point.y)
     share_a_side(point, Point { x: x - 1, y })
       and share_a_side(point, Point { x: x + 1, y })
