@@ -167,6 +167,16 @@ test "a box stays as drawn, wherever it's begun and ended" {
   expect cleaned.corners.size == 4
 }
 
+test "a ruled bar that's three pixels thick keeps its square ends" {
+  bar = through([(0, 0), (12, 0), (12, 2), (0, 2), (0, 0)])
+  expect drawing(cleaned_points(bar)) == "#############\n#...........#\n#############"
+}
+
+test "a small ruled zigzag keeps all of its teeth" {
+  zigzag = through([(0, 2), (2, 0), (4, 2), (6, 0), (8, 2), (10, 0), (12, 2)])
+  expect drawing(cleaned_points(zigzag)) == "..#...#...#..\n.#.#.#.#.#.#.\n#...#...#...#"
+}
+
 test "a triangle that's begun beside its tip keeps the tip" {
   rough = through([(13, 7), (14, 8), (2, 8), (8, 2), (13, 7)])
   expect drawing(cleaned_points(rough)) == drawing(rough.points)
