@@ -2,6 +2,7 @@ import ./helpers {
   drawing, grays, lumpiness, midpoint_circle, points, ring_through, round_from, shaky, shaky_arc,
   shaky_sides, stairs, through,
 }
+import ./point { neighbor_steps }
 import ./rhythm { run_lengths }
 import ./shapes { is_enclosed, shape_at }
 import ./sprite { Pixel, Sprite }
@@ -175,6 +176,51 @@ test "a ruled bar that's three pixels thick keeps its square ends" {
 test "a small ruled zigzag keeps all of its teeth" {
   zigzag = through([(0, 2), (2, 0), (4, 2), (6, 0), (8, 2), (10, 0), (12, 2)])
   expect drawing(cleaned_points(zigzag)) == "..#...#...#..\n.#.#.#.#.#.#.\n#...#...#...#"
+}
+
+type Thickness = Int where 2 <= it <= 5
+
+test "a ruled box stays as drawn with its four corners, however small it is" (
+  thickness: Thickness,
+  length: u8,
+  is_upright: Bool,
+  is_reversed: Bool,
+  start: u8,
+  past: u8,
+) {
+  (width, height) = if is_upright {
+    (Int(thickness), 3 + Int(length) % 8)
+  } else {
+    (3 + Int(length) % 8, Int(thickness))
+  }
+
+  vertices: List<(Int, Int)> = [(1, 1), (1 + width, 1), (1 + width, 1 + height), (1, 1 + height)]
+  ring = ring_through(if is_reversed { vertices.reversed() } else { vertices })
+  cleaned = tidy(round_from(ring, start, Int(past % 30) - 1), [], 16)
+  expect drawing(cleaned.points) == drawing(ring)
+  expect cleaned.corners.size == 4 and points(vertices).all(vertex => cleaned.corners.has(vertex))
+}
+
+// A turn of a right angle or sharper, in eighths of a circle.
+type Turn = Int where 2 <= it <= 6 and it != 4
+
+test "an open line that's ruled from one sharp corner to the next stays as drawn, with them all" (
+  heading: u8,
+  sides: List<(Turn, u8)>,
+) {
+  var stroke = Stroke(Point { x: 32, y: 32 }), vertices = List<Point>(), way = Int(heading)
+  for (turn, extra) in sides[..min(sides.size, 6)] {
+    way += turn
+    step = neighbor_steps[way % 8]
+    length = (if step.x * step.y == 0 { 3 } else { 2 }) + Int(extra) % 3
+    if stroke.points.size > 1 { vertices.push(stroke.end()) }
+    stroke.extend_to(stroke.end().plus(Point { x: length * step.x, y: length * step.y }))
+  }
+
+  // A closed outline has other rules, by which two passes over a stretch become one.
+  if find_outline(stroke.points) is not none { return }
+  cleaned = tidy(stroke, [], size)
+  expect vertices.all(vertex => cleaned.corners.has(vertex)) and cleaned.points == stroke.points
 }
 
 test "a triangle that's begun beside its tip keeps the tip" {
