@@ -7,8 +7,11 @@ const tip_reach = 2.8
 const short_reach = 4.0
 const long_reach = 8.0
 
-// Sharp pixels that are closer together than this belong to one corner.
+// Sharp pixels that are closer together than this belong to one corner, unless they're ruled.
 const corner_width = 3.0
+
+// Just the ruled corners are sharper than this.
+const ruled = 180.0
 
 // The turn at one pixel, between two arms that reach out from it to the positions `from` and `to`.
 data Bend { from: Int, to: Int, degrees: F64, shorter_arm: F64, is_straight: Bool }
@@ -45,7 +48,8 @@ fn corners_around(outline: Outline) -> List<Int> {
   found.sort_by(at => (-sharpness_within(line, at, max_steps), line[at].y, line[at].x))
   var corners = List<Int>()
   for at in found {
-    if not corners.any(other => is_one_corner(outline, other, places[at])) {
+    width = width_of(sharpness_within(line, at, max_steps))
+    if not corners.any(other => is_one_corner(outline, other, places[at], width)) {
       corners.push(places[at])
     }
   }
@@ -53,10 +57,16 @@ fn corners_around(outline: Outline) -> List<Int> {
   corners.filter_map(place => outline.places.find(place)).sorted()
 }
 
-fn is_one_corner(outline: Outline, place: Int, other: Int) -> Bool {
+fn is_one_corner(outline: Outline, place: Int, other: Int, width: F64) -> Bool {
   tip = outline.ring[place]
   tip == outline.ring[other]
-    or outline.between(place, other).all(point => point.distance_to(tip) < corner_width)
+    or (tip.distance_to(outline.ring[other]) < width
+      and outline.between(place, other).all(point => point.distance_to(tip) < corner_width))
+}
+
+// There's no doubt where a ruled corner is, so only its neighbors can be a part of it.
+fn width_of(sharpness: F64) -> F64 {
+  if sharpness > ruled { 2.0 } else { corner_width }
 }
 
 // No arm is longer than `max_steps`.
@@ -82,9 +92,13 @@ fn sharpness(line: [Point], at: Int) -> F64 {
   tip = bend(line, at, tip_reach)
   if tip.shorter_arm < tip_reach { return 0.0 }
 
+  // In the middle of a short side, the longer arms would bend round the corners at both its ends.
+  if tip.is_straight and tip.degrees == 0.0 { return 0.0 }
+
   // Arms that are ruler straight show care, so they count even if they're short or the angle's
   // wide.
-  if tip.is_straight and tip.degrees >= 89.0 { return 180.0 + tip.degrees }
+  if tip.is_straight and tip.degrees >= 89.0 { return ruled + tip.degrees }
+  if is_square_end(line, at) { return ruled + 90.0 }
   (short, long) = (bend(line, at, short_reach), bend(line, at, long_reach))
   is_ruled = long.is_straight and long.shorter_arm >= long_reach and long.degrees >= 44.0
 
@@ -96,10 +110,22 @@ fn sharpness(line: [Point], at: Int) -> F64 {
   if is_ruled or is_sudden { (tip.degrees + short.degrees) / 2.0 } else { 0.0 }
 }
 
+// Whether it's a corner at the end of a thin bar, which is too short a side to be an arm. The line
+// goes three steps straight, two across, and three straight back.
+fn is_square_end(line: [Point], at: Int) -> Bool {
+  [at - 3, at - 5].any(from => {
+    if from < 0 or from + 8 >= line.size { return false }
+    steps = List.filled_by(8, i => line[from + i + 1].minus(line[from + i]))
+    (out, across) = (steps[0], steps[3])
+    back = Point { x: -out.x, y: -out.y }
+    out.dot(across) == 0 and steps == [out, out, out, across, across, back, back, back]
+  })
+}
+
 // Several pixels around one corner may look sharp, and only one of them should count.
 fn is_sharpest_nearby(line: [Point], sharpnesses: [F64], at: Int) -> Bool {
   for other in max(at - 5, 0)..min(at + 6, line.size) {
-    if line[other].minus(line[at]).length() >= corner_width { continue }
+    if line[other].minus(line[at]).length() >= width_of(sharpnesses[at]) { continue }
     if (sharpnesses[other], -other) > (sharpnesses[at], -at) { return false }
   }
 
