@@ -60,6 +60,14 @@ test "a line that divides a closed shape by grazing its wall goes on dividing it
   expect not shape_at(sprite, Point { x: 6, y: 6 }).has(Point { x: 14, y: 6 })
 }
 
+test "a shape that's only two pixels wide stays closed where its sides grazed" {
+  top = [(0, 1), (5, 1), (6, 2), (7, 1), (20, 1)]
+  bottom = [(20, 4), (7, 4), (6, 3), (5, 4), (0, 4)]
+  var sprite = Sprite(24, grays)
+  _ = draw_tidy(edit sprite, through(top[..] + bottom), 1)
+  expect is_enclosed(shape_at(sprite, Point { x: 14, y: 2 }), 24)
+}
+
 // Each of these shuts in the pixel at (16, 15), unless the hand shakes too much.
 table Figure | strokes: List<List<(Int, Int)>> {
   halves     | [[(8, 8), (22, 8), (22, 22)], [(22, 22), (8, 22), (8, 8)]]
