@@ -8,12 +8,26 @@ part proofs/leaks
 
 // `drawn` is the picture with the line as it was drawn, through `rough`. Each of its closed shapes
 // is closed in `tidied` too, and hasn't run into another. The pixels beside the line may change
-// sides.
+// sides, but a square of four keeps at least one unless the line covers them all, so this holds a
+// narrow shape closed too.
 pub spec fn keeps_shapes_closed(tidied: Sprite, drawn: Sprite, rough: [Point]) -> Bool {
   opaque
-  every start: Point {
-    if is_clear_of(start, rough) { stays_closed_at(start, tidied, drawn, rough) }
+  every start: Point { holds_at(start, tidied, drawn, rough) }
+}
+
+spec fn holds_at(start: Point, tidied: Sprite, drawn: Sprite, rough: [Point]) -> Bool {
+  if is_clear_of(start, rough) {
+    stays_closed_at(start, tidied, drawn, rough)
+  } else {
+    (any point in square_at(start) { stays_closed_at(point, tidied, drawn, rough) })
+      or every point in square_at(start) { tidied.is_line(point) }
   }
+}
+
+// The pixel, and the three to its right and below it.
+fn square_at(point: Point) -> List<Point> {
+  (x, y) = (point.x, point.y)
+  [point, Point { x: x + 1, y }, Point { x, y: y + 1 }, Point { x: x + 1, y: y + 1 }]
 }
 
 spec fn stays_closed_at(start: Point, tidied: Sprite, drawn: Sprite, rough: [Point]) -> Bool {

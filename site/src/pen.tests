@@ -102,6 +102,30 @@ test "a shape that the hand closed stays closed and no larger, and its lines are
   expect closed >= 10
 }
 
+// A paddle on a stem, which is closed if the hand's two ways touch at its neck.
+test "a narrow shape that the hand closed can still be filled, and its line is still tidied" {
+  set_time_limit(2m)
+  is_upright = each(false, true)
+  paddle = [(2, 8), (6, 9), (10, 10), (18, 10), (18, 7), (10, 7), (6, 8), (2, 4)]
+  places = paddle.map(((x, y)) => if is_upright { (y, x) } else { (x, y) })
+  var closed = 0
+  for seed in 0..40 {
+    stroke = shaky_sides(seed, places)
+    var sprite = Sprite(24, grays)
+    drawn = with_line(sprite, stroke.points, 1)
+    expect lumpiness(draw_tidy(edit sprite, stroke, 1).points) < lumpiness(stroke.points)
+
+    middle = if is_upright { Point { x: 8, y: 14 } } else { Point { x: 14, y: 8 } }
+    blade = shape_at(drawn, middle)
+    if blade.size < 12 or not is_enclosed(blade, 24) { continue }
+
+    closed += 1
+    expect blade.any(at => not sprite.is_line(at) and is_enclosed(shape_at(sprite, at), 24))
+  }
+
+  expect closed >= 20
+}
+
 type Coordinate = Int where 0 <= it < 16
 type Scribble = List<(Coordinate, Coordinate)> where 1 <= it.size <= 8
 
