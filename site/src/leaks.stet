@@ -16,6 +16,7 @@ pub spec fn keeps_shapes_closed(tidied: Sprite, drawn: Sprite, rough: [Point]) -
 }
 
 spec fn holds_at(start: Point, tidied: Sprite, drawn: Sprite, rough: [Point]) -> Bool {
+  opaque
   if is_clear_of(start, rough) {
     stays_closed_at(start, tidied, drawn, rough)
   } else {
@@ -50,33 +51,88 @@ pub fn check_shapes_closed(tidied: Sprite, drawn: Sprite, rough: [Point]) -> Boo
   claim result == keeps_shapes_closed(tidied, drawn, rough)
 
   beside = pixels_near(rough)
-  var checked = Set<Point>()
+  var safe = Set<Point>()
   starts = drawn.points()
   for at, start in starts {
-    invariant every point: Point {
-      if (checked.has(point) or starts[..at].has(point)) and is_clear_of(point, rough) {
-        stays_closed_at(point, tidied, drawn, rough)
-      }
+    invariant all_stay_closed(safe, tidied, drawn, rough)
+    invariant every point in starts[..at] { holds_at(point, tidied, drawn, rough) }
+
+    is_kept = if beside.has(start) {
+      check_square(start, edit safe, beside, tidied, drawn, rough)
+    } else {
+      check_pixel(start, edit safe, beside, tidied, drawn, rough)
     }
 
-    if checked.has(start) or beside.has(start) or drawn.is_line(start) { continue }
-    shape = shape_at(drawn, start)
-    if not is_enclosed(shape, drawn.size) {
-      proof open_shape_has_nothing_to_keep(start, tidied, drawn, rough)
-      add_all(edit checked, shape)
-      continue
-    }
-
-    (was, now) = (Set.of(shape), shape_at(tidied, start))
-    is_kept = not now.is_empty()
-      and is_enclosed(now, tidied.size)
-      and now.all(point => was.has(point) or beside.has(point))
-    prove is_kept == stays_closed_at(start, tidied, drawn, rough)
+    prove is_kept == holds_at(start, tidied, drawn, rough)
     if not is_kept { return false }
-    proof one_pixel_speaks_for_its_shape(start, tidied, drawn, rough)
-    add_all(edit checked, now)
   }
 
+  true
+}
+
+spec fn all_stay_closed(points: Set<Point>, tidied: Sprite, drawn: Sprite, rough: [Point]) -> Bool {
+  every point: Point {
+    if points.has(point) { stays_closed_at(point, tidied, drawn, rough) }
+  }
+}
+
+fn check_square(
+  start: Point,
+  edit safe: Set<Point>,
+  beside: Set<Point>,
+  tidied: Sprite,
+  drawn: Sprite,
+  rough: [Point],
+) -> Bool {
+  proved require every point: Point { beside.has(point) == not is_clear_of(point, rough) }
+  proved require all_stay_closed(safe, tidied, drawn, rough) and not is_clear_of(start, rough)
+  claim all_stay_closed(safe, tidied, drawn, rough)
+  claim result == holds_at(start, tidied, drawn, rough)
+
+  // Nearly every square is settled by this, with no shape to search.
+  square = square_at(start)
+  if square.any(point => safe.has(point) or drawn.is_line(point)) { return true }
+
+  for at, point in square {
+    invariant all_stay_closed(safe, tidied, drawn, rough)
+    invariant every tried in square[..at] { not stays_closed_at(tried, tidied, drawn, rough) }
+
+    if check_pixel(point, edit safe, beside, tidied, drawn, rough) { return true }
+  }
+
+  square.all(point => tidied.is_line(point))
+}
+
+// One pixel speaks for its shape, whose others are then known to be `safe`.
+fn check_pixel(
+  start: Point,
+  edit safe: Set<Point>,
+  beside: Set<Point>,
+  tidied: Sprite,
+  drawn: Sprite,
+  rough: [Point],
+) -> Bool {
+  proved require every point: Point { beside.has(point) == not is_clear_of(point, rough) }
+  proved require all_stay_closed(safe, tidied, drawn, rough)
+  claim all_stay_closed(safe, tidied, drawn, rough)
+  claim result == stays_closed_at(start, tidied, drawn, rough)
+
+  if safe.has(start) or drawn.is_line(start) { return true }
+  shape = shape_at(drawn, start)
+  if shape.is_empty() or not is_enclosed(shape, drawn.size) {
+    proof open_shape_has_nothing_to_keep(start, tidied, drawn, rough)
+    add_all(edit safe, shape)
+    return true
+  }
+
+  (was, now) = (Set.of(shape), shape_at(tidied, start))
+  is_kept = not now.is_empty()
+    and is_enclosed(now, tidied.size)
+    and now.all(point => was.has(point) or beside.has(point))
+  prove is_kept == stays_closed_at(start, tidied, drawn, rough)
+  if not is_kept { return false }
+  proof one_pixel_speaks_for_its_shape(start, tidied, drawn, rough)
+  add_all(edit safe, now.filter(point => was.has(point)))
   true
 }
 

@@ -21,7 +21,7 @@ proof fn one_pixel_speaks_for_its_shape(
 ) {
   require is_shut_in(drawn, start) and stays_closed_at(start, tidied, drawn, rough)
   claim every point: Point {
-    if in_same_shape(tidied, start, point) and is_clear_of(point, rough) {
+    if in_same_shape(tidied, start, point) and in_same_shape(drawn, start, point) {
       stays_closed_at(point, tidied, drawn, rough)
     }
   }
