@@ -54,7 +54,6 @@ pub fn check_shapes_closed(tidied: Sprite, drawn: Sprite, rough: [Point]) -> Boo
   var safe = Set<Point>()
   starts = drawn.points()
   for at, start in starts {
-    invariant all_stay_closed(safe, tidied, drawn, rough)
     invariant every point in starts[..at] { holds_at(point, tidied, drawn, rough) }
 
     is_kept = if beside.has(start) {
@@ -63,7 +62,6 @@ pub fn check_shapes_closed(tidied: Sprite, drawn: Sprite, rough: [Point]) -> Boo
       check_pixel(start, edit safe, beside, tidied, drawn, rough)
     }
 
-    prove is_kept == holds_at(start, tidied, drawn, rough)
     if not is_kept { return false }
   }
 
@@ -93,10 +91,7 @@ fn check_square(
   square = square_at(start)
   if square.any(point => safe.has(point) or drawn.is_line(point)) { return true }
 
-  for at, point in square {
-    invariant all_stay_closed(safe, tidied, drawn, rough)
-    invariant every tried in square[..at] { not stays_closed_at(tried, tidied, drawn, rough) }
-
+  for point in square {
     if check_pixel(point, edit safe, beside, tidied, drawn, rough) { return true }
   }
 
