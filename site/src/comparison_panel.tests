@@ -54,6 +54,15 @@ test "a line can be kept as it was drawn, and Undo brings back its comparison" {
   expect heading(tab) == ["The pen changed 2 pixels."]
 }
 
+test "a line that's tidied onto an earlier one is compared too, and can be kept as drawn" {
+  tab = open_blank_sprite()
+  draw(tab, [(0, 1), (13, 1)])
+  draw(tab, [(0, 1), (5, 1), (6, 0), (7, 1), (13, 1)])
+  expect heading(tab) == ["The pen changed 1 pixel."]
+  tab.click("Keep it as drawn")
+  expect board_text(tab, 8, 2) == "......#.\n########"
+}
+
 test "a clean line and an eraser's stroke are described as such" {
   tab = open_blank_sprite()
   draw(tab, [(0, 0), (5, 0)])
