@@ -1,13 +1,39 @@
 // Ways to draw on the page as a person would, and to read its canvases back.
+import json
 import test_tabs { BrowserTab, TestColor, css, open_tab }
+import ./sprite { Sprite }
 
 pub const board = "Drawing grid"
 
 pub fn open_blank_sprite() -> BrowserTab {
   tab = open_tab("/")
-  tab.click("New")
-  tab.click("48 × 48")
+  start_sprite(tab, 48)
   tab
+}
+
+pub fn start_sprite(tab: BrowserTab, size: Int) {
+  tab.click("New")
+  tab.click("{size} × {size}")
+}
+
+// The sprite that a reload would bring back.
+pub fn saved_sprite(tab: BrowserTab) -> Sprite {
+  json.try_decode<Sprite>(tab.stored(:local, "sprite") else "") else panic("no sprite is saved")
+}
+
+pub table Arrow | x: Int | y: Int | opposite: Str {
+  left | -1 | 0 | "right"
+  right | 1 | 0 | "left"
+  up | 0 | -1 | "down"
+  down | 0 | 1 | "up"
+}
+
+// Draws from the cursor, and then moves it back there. Keys need no layout, so this is quick.
+pub fn draw_by_keys(tab: BrowserTab, arrows: [Arrow]) {
+  tab.press_in(board, "space")
+  for arrow in arrows { tab.press(arrow.name) }
+  tab.press("space")
+  for arrow in arrows.reversed() { tab.press(arrow.opposite) }
 }
 
 fn pixels_across(tab: BrowserTab, canvas: Str) -> Int {

@@ -1,5 +1,9 @@
+import random
 import test_tabs { open_blank_tab, open_tab }
-import ./page_helpers { begin_line, board_text, draw, open_blank_sprite }
+import ./page_helpers {
+  Arrow, begin_line, board_text, draw, draw_by_keys, open_blank_sprite, saved_sprite, start_sprite,
+}
+import ./pen { with_line }
 
 with test_tabs
 
@@ -47,4 +51,29 @@ test "drawing goes on when the browser's storage is full" {
   tab.set_storage_full(true)
   draw(tab, [(0, 0), (2, 0)])
   expect board_text(tab, 4, 1) == "###."
+}
+
+test "the latest line can be kept as drawn, whatever it was drawn over" {
+  set_time_limit(2m)
+  var rng = random.new(each(0..4))
+  tab = open_tab("/")
+  start_sprite(tab, 16)
+
+  // There are few paths, so most lines go over earlier ones. None is long enough to reach the edge.
+  paths = List.filled_by(3, _ => List.filled_by(7, _ => Arrow.all[rng.below(4)]))
+  for _ in 0..8 {
+    path = paths[rng.below(3)]
+    var line = Stroke(Point { x: 8, y: 8 })
+    for arrow in path {
+      line.extend_to(line.end().plus(Point { x: arrow.x, y: arrow.y }))
+    }
+
+    as_drawn = with_line(saved_sprite(tab), line.points, 1)
+
+    draw_by_keys(tab, path)
+    if saved_sprite(tab) == as_drawn { continue }
+    tab.click("Keep it as drawn")
+    expect saved_sprite(tab) == as_drawn
+    tab.click("Undo")
+  }
 }
