@@ -141,10 +141,11 @@ pub fn keep_as_drawn() {
   if @current.untidied() is some(next) { commit(next) }
 }
 
-// A step that changes nothing isn't worth an Undo.
+// A step that changes nothing isn't worth an Undo. But a line that was tidied into no change is,
+// since it still has to be compared, and may be kept as drawn.
 fn commit(take next: Revision) {
   cancel_stroke()
-  if next.sprite == @current.sprite { return }
+  if next.sprite == @current.sprite and next.before == @current.sprite { return }
   @history.record(replace(edit @current, next))
   @saved.set(@current.sprite)
 }
