@@ -63,6 +63,14 @@ test "a line that's tidied onto an earlier one is compared too, and can be kept 
   expect board_text(tab, 8, 2) == "......#.\n########"
 }
 
+test "a lumpy line that the pen couldn't tidy isn't said to have needed no changes" {
+  tab = open_blank_sprite()
+  draw(tab, [(6, 3), (10, 7), (6, 11), (2, 7), (6, 3)])
+  tab.click("Clear")
+  draw(tab, [(0, 3), (5, 3), (6, 2), (7, 3), (13, 3)])
+  expect heading(tab) == ["The pen changed no pixels."]
+}
+
 test "a clean line and an eraser's stroke are described as such" {
   tab = open_blank_sprite()
   draw(tab, [(0, 0), (5, 0)])
