@@ -18,7 +18,7 @@ fn summary(step: Step, compared: Comparison) -> Text {
   pixels = (removed + added).with_noun("pixel", "pixels")
   match step {
     :opened => "Draw a line, and see here what the pen changed."
-    :tidied(_) if removed + added == 0 => "That line needed no changes."
+    :tidied(_) if removed + added == 0 => "The pen changed no pixels."
     :tidied(_) => "The pen changed {pixels}."
     :untidied => "Your own line is back, which changed {pixels}."
     :drew => "You drew {pixels}."

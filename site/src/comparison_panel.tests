@@ -74,7 +74,7 @@ test "a lumpy line that the pen couldn't tidy isn't said to have needed no chang
 test "a clean line and an eraser's stroke are described as such" {
   tab = open_blank_sprite()
   draw(tab, [(0, 0), (5, 0)])
-  expect heading(tab) == ["That line needed no changes."]
+  expect heading(tab) == ["The pen changed no pixels."]
   tab.click("Eraser")
   draw(tab, [(1, 0), (1, 3)])
   expect heading(tab) == ["You erased 1 pixel."]
@@ -86,7 +86,7 @@ test "a clean line and an eraser's stroke are described as such" {
 test "a corner at the join of a closed outline is ringed and counted once" {
   tab = open_blank_sprite()
   draw(tab, [(3, 2), (12, 2), (12, 10), (2, 10), (2, 2), (each(3, 8), 2)])
-  expect heading(tab) == ["That line needed no changes."]
+  expect heading(tab) == ["The pen changed no pixels."]
   expect tab.texts(css(".legend li")) == ["0 removed", "0 added", "4 corners kept"]
   expect tab.count(css("circle.corner")) == 4
   expect tab.count(css("circle.corner[cx='2.5'][cy='2.5']")) == 1
