@@ -1,5 +1,6 @@
 import random
 import test_tabs { open_blank_tab, open_tab }
+import ./helpers { text_of }
 import ./page_helpers {
   Arrow, begin_line, board_text, draw, draw_by_keys, open_blank_sprite, saved_sprite, start_sprite,
 }
@@ -37,6 +38,18 @@ test "a second tab's work shows in the first, and interrupts a line that no long
   draw(second, [(0, 0), (2, 0)])
   first.pointer_up()
   expect board_text(first, 4, 1) == "###." and first.is_disabled("Undo")
+}
+
+test "Undo brings back the sprite from before New, even after a dot in another tab" {
+  first = open_tab("/")
+  start_sprite(first, 16)
+  draw_by_keys(first, [:right, :right])
+  drawing = saved_sprite(first)
+  second = open_tab("/")
+  start_sprite(first, 24)
+  draw_by_keys(second, [])
+  for _ in 0..2 { first.press("ctrl+z") }
+  expect text_of(saved_sprite(first)) == text_of(drawing)
 }
 
 test "a damaged save is set aside, and the page opens on the cherries" {
