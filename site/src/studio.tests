@@ -5,6 +5,7 @@ import ./page_helpers {
   Arrow, begin_line, board_text, draw, draw_by_keys, open_blank_sprite, saved_sprite, start_sprite,
 }
 import ./pen { with_line }
+import ./sprite { Sprite }
 
 with test_tabs
 
@@ -88,5 +89,34 @@ test "the latest line can be kept as drawn, whatever it was drawn over" {
     tab.click("Keep it as drawn")
     expect saved_sprite(tab) == as_drawn
     tab.click("Undo")
+  }
+}
+
+test "each tab can go back through every sprite and forward again, whichever tab made them" {
+  set_time_limit(2m)
+  var rng = random.new(each(0..4))
+  tabs = [open_tab("/"), open_tab("/")]
+  start_sprite(tabs[0], 16)
+  var sprites: List<Sprite> = [saved_sprite(tabs[0])]
+  for _ in 0..6 {
+    tab = tabs[rng.below(2)]
+    if rng.below(3) == 0 {
+      start_sprite(tab, [16, 24][rng.below(2)])
+    } else {
+      draw_by_keys(tab, List.filled(1 + rng.below(5), Arrow.all[rng.below(4)]))
+    }
+
+    if saved_sprite(tab) != sprites.last() { sprites.push(saved_sprite(tab)) }
+  }
+
+  tab = tabs[each(0, 1)]
+  for earlier in sprites.reversed()[1..] {
+    tab.click("Undo")
+    expect saved_sprite(tab) == earlier
+  }
+
+  for later in sprites[1..] {
+    tab.click("Redo")
+    expect saved_sprite(tab) == later
   }
 }
