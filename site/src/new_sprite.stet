@@ -16,7 +16,8 @@ pub view NewSpriteDialog(on.close) {
   <dialog.Dialog aria-label="New sprite" on.close={on.close()}>
     <h2>"New sprite"</h2>
     <p class="muted">
-      "Choose a size. Until you leave the page, Undo brings back the one you have."
+      "Choose a size. Undo brings back the one you have, for {studio.undo_steps} steps or until you "
+      "leave the page."
     </p>
     <div class="sizes">
       for size in sizes {

@@ -13,10 +13,12 @@ import ./soften { Scene }
 import ./stroke { Stroke }
 import ./tools { Tool }
 
+pub const undo_steps = 200
+
 live saved = storage.slot("sprite", sample.blank_sheet().sprite, on.outside_change: adopt_saved())
 
 pub var current = @saved.found.map(sprite => Revision(sprite)) else sample.cherries
-pub var history = undo.History<Revision>.new(max_steps: 200)
+pub var history = undo.History<Revision>.new(max_steps: undo_steps)
 pub var tool = Tool.pen
 pub var shading = Shading {}
 pub var scene = Scene.light
@@ -160,10 +162,9 @@ pub fn step_forward() {
   if @history.redo(edit @current) { @saved.set(@current.sprite) }
 }
 
-// Another tab has drawn. This one's history goes, or its Undo would wipe out that work.
+// Another tab has drawn. That's a step here too, so Undo takes back just that, and loses nothing.
 fn adopt_saved() {
   sprite = @saved.found else return
   cancel_stroke()
-  @history.clear()
-  @current = Revision(sprite)
+  if sprite != @current.sprite { @history.record(replace(edit @current, Revision(sprite))) }
 }

@@ -38,7 +38,9 @@ test "a second tab's work shows in the first, and interrupts a line that no long
   second.click("16 × 16")
   draw(second, [(0, 0), (2, 0)])
   first.pointer_up()
-  expect board_text(first, 4, 1) == "###." and first.is_disabled("Undo")
+  expect board_text(first, 4, 1) == "###."
+  first.click("Undo")
+  expect board_text(first, 4, 1) == "...." and saved_sprite(first).size == 16
 }
 
 test "Undo brings back the sprite from before New, even after a dot in another tab" {
