@@ -28,6 +28,15 @@ test "another palette recolors the sprite and the pen, until it's undone" {
   expect board_text(tab, 4, 1) == "222."
 }
 
+test "undoing another palette gives the pen its color back" {
+  tab = open_blank_sprite()
+  tab.click("#3f7ad1")
+  tab.click("Orchard")
+  tab.click("Arcade, 16 colors")
+  tab.click("Undo")
+  expect chosen_color(tab) == "#3f7ad1"
+}
+
 test "editing a color changes the pixels that have it" {
   tab = open_blank_sprite()
   draw(tab, [(0, 0)])
