@@ -1,5 +1,5 @@
-import test_tabs { BrowserTab, TestColor, css }
-import ./page_helpers { board_text, draw, open_blank_sprite, place_of }
+import test_tabs { BrowserTab, TestColor, css, open_tab }
+import ./page_helpers { board_text, draw, draw_by_keys, open_blank_sprite, place_of }
 
 with test_tabs
 
@@ -31,8 +31,7 @@ test "another palette recolors the sprite and the pen, until it's undone" {
 test "undoing another palette gives the pen its color back" {
   tab = open_blank_sprite()
   tab.click("#3f7ad1")
-  tab.click("Orchard")
-  tab.click("Arcade, 16 colors")
+  use_arcade(tab)
   tab.click("Undo")
   expect chosen_color(tab) == "#3f7ad1"
 }
@@ -72,4 +71,51 @@ test "editing a color leaves the others alone, and its lines are still walls" {
   tab.click("#d1343f")
   draw(tab, [(1, 1)])
   expect board_text(tab, 5, 3) == ".?..#\n?2?..\n.?..."
+}
+
+fn use_arcade(tab: BrowserTab) {
+  tab.click("Orchard")
+  tab.click("Arcade, 16 colors")
+}
+
+test "after Undo or Redo of a change of colors, the pen keeps its color or gets back the one it had" {
+  tab = open_blank_sprite()
+  held = each("Clear", "#fffaf0", "#3f7ad1")
+  tab.click(held)
+  match each("preset", "edit", "add") {
+    "preset" => use_arcade(tab)
+    "edit" if held != "Clear" => pick(tab, "Edit color", "#102030")
+    else => pick(tab, "Add color", "#102030")
+  }
+
+  changed = chosen_color(tab)
+  tab.click("Undo")
+  expect chosen_color(tab) == held
+  tab.click("Redo")
+  is_still_there = tab.count(css(".swatches [aria-label='{held}']")) == 1
+  expect chosen_color(tab) == (if is_still_there { Text(held) } else { changed })
+}
+
+test "however another palette arrives, the pen takes its closest color" {
+  tab = open_blank_sprite()
+  use_arcade(tab)
+  tab.click("#008751")
+  source = if each(true, false) { tab } else { open_tab("/") }
+  if each(true, false) {
+    source.click("New")
+    source.click("Open the cherries")
+  } else {
+    source.click("Arcade")
+    source.click("Orchard, 29 colors")
+  }
+
+  expect chosen_color(tab) == "#3c944c"
+}
+
+test "undoing a line leaves the pen with the color that was picked since" {
+  tab = open_blank_sprite()
+  draw_by_keys(tab, [:right])
+  tab.click("#3f7ad1")
+  tab.click("Undo")
+  expect chosen_color(tab) == "#3f7ad1"
 }
