@@ -15,20 +15,20 @@ import ./tools { Tool }
 
 pub const undo_steps = 200
 
+// What Undo goes back to: a revision, and the ink that the pen held when that was left.
+pub data Snapshot { revision: Revision, ink: Ink }
+
 live saved = storage.slot("sprite", sample.blank_sheet().sprite, on.outside_change: adopt_saved())
 
 pub var current = @saved.found.map(sprite => Revision(sprite)) else sample.cherries
-pub var history = undo.History<Revision>.new(max_steps: undo_steps)
+pub var history = undo.History<Snapshot>.new(max_steps: undo_steps)
 pub var tool = Tool.pen
 pub var shading = Shading {}
 pub var scene = Scene.light
 pub var stroke: Stroke? = none
-var chosen_ink: Ink = 1
+pub var ink: Ink = 1
 
 pub live is_first_visit = @saved.found is none
-
-// Undo can bring back a palette that lacks the chosen ink.
-pub live ink: Ink = if @current.sprite.palette.has(@chosen_ink) { @chosen_ink } else { 1 }
 live stroke_ink: Ink = if @tool == :eraser { clear } else { @ink }
 
 // The sprite, with the line that's being drawn on top of it.
@@ -43,7 +43,7 @@ pub fn choose_tool(tool: Tool) {
 }
 
 pub fn choose_ink(ink: Ink) {
-  @chosen_ink = ink
+  @ink = ink
   if @tool == :eraser { choose_tool(:pen) }
 }
 
@@ -112,19 +112,16 @@ pub fn finish_stroke() {
 
 pub fn cancel_stroke() { @stroke = none }
 
-pub fn use_preset(preset: Preset) {
-  palette = preset.palette()
-  held = @current.sprite.palette.color(@ink)
-  commit(@current.converted_to(palette))
-  if held is some(color) { @chosen_ink = palette.nearest(color.tone()) }
-}
+pub fn use_preset(preset: Preset) { commit(@current.converted_to(preset.palette())) }
 
 // Changes the chosen color, in the palette and so in every pixel that has it.
 pub fn edit_color(color: Color) {
-  if @ink == clear { return }
+  edited = @ink
+  if edited == clear { return }
   var colors = @current.sprite.palette.colors
-  colors[@ink - 1] = color
+  colors[edited - 1] = color
   commit(@current.with_colors(Palette { colors }))
+  @ink = edited
 }
 
 pub fn add_color(color: Color) {
@@ -148,23 +145,44 @@ pub fn keep_as_drawn() {
 fn commit(take next: Revision) {
   cancel_stroke()
   if next.sprite == @current.sprite and next.before == @current.sprite { return }
-  @history.record(replace(edit @current, next))
+  advance_to(next)
   @saved.set(@current.sprite)
+}
+
+fn advance_to(take next: Revision) {
+  @history.record(Snapshot { revision: @current, ink: @ink })
+  if lost_color(next) is some(color) { @ink = next.sprite.palette.nearest(color.tone()) }
+  @current = next
+}
+
+// The pen's color, if its ink doesn't stand for that in `other`.
+fn lost_color(other: Revision) -> Color? {
+  (held, palette) = (@current.sprite.palette.color(@ink), other.sprite.palette)
+  if palette.has(@ink) and palette.color(@ink) == held { none } else { held }
 }
 
 pub fn step_back() {
   cancel_stroke()
-  if @history.undo(edit @current) { @saved.set(@current.sprite) }
+  var snapshot = Snapshot { revision: @current, ink: @ink }
+  if @history.undo(edit snapshot) { restore(snapshot) }
 }
 
 pub fn step_forward() {
   cancel_stroke()
-  if @history.redo(edit @current) { @saved.set(@current.sprite) }
+  var snapshot = Snapshot { revision: @current, ink: @ink }
+  if @history.redo(edit snapshot) { restore(snapshot) }
+}
+
+// The pen keeps its color if the palette still does.
+fn restore(snapshot: Snapshot) {
+  if lost_color(snapshot.revision) is not none { @ink = snapshot.ink }
+  @current = snapshot.revision
+  @saved.set(@current.sprite)
 }
 
 // Another tab has drawn. That's a step here too, so Undo takes back just that, and loses nothing.
 fn adopt_saved() {
   sprite = @saved.found else return
   cancel_stroke()
-  if sprite != @current.sprite { @history.record(replace(edit @current, Revision(sprite))) }
+  if sprite != @current.sprite { advance_to(Revision(sprite)) }
 }
