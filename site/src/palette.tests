@@ -17,3 +17,8 @@ fn can_tell_apart(a: Color, b: Color) -> Bool {
 test "Newsprint's white shows on the paper" {
   expect can_tell_apart(Preset.newsprint.palette().colors[1], style_color("paper"))
 }
+
+test "no color of any preset can be taken for a clear pixel" (preset: Preset) {
+  paper = style_color(each("paper", "paper-shade"))
+  expect preset.palette().colors.filter(solid => not can_tell_apart(solid, paper)) == []
+}
