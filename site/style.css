@@ -5,8 +5,8 @@
 :root {
   --radius: 6px;
   --font-size: 14px;
-  --paper: #fbf6ea;
-  --paper-shade: #f6f0e1;
+  --paper: #e9dfcb;
+  --paper-shade: #e1d6bf;
   --removed: #ff5470;
   --added: #1fe0a0;
   --corner: #2f9bff;
