@@ -21,6 +21,14 @@ test "a taper is never longer than four" {
   expect softened(steps).lines()[0] == "#334455555555"
 }
 
+// The run of eight tapers as 3344, and the run of four as 34.
+test "where two tapers share a pixel, the stronger one colors it" {
+  runs = each(["5########", "5####5555"], ["5####5555", "5########"])
+  var sprite = sprite_of("{runs[0]}\n#55555555\n{runs[1]}")
+  soften(edit sprite, Point { x: 0, y: 1 }, :light)
+  expect text_of(sprite).lines()[1] == "#33445555"
+}
+
 test "upright steps are softened like level ones" {
   expect softened("#5\n#5\n5#\n5#") == "#5..\n#3..\n3#..\n5#.."
 }
