@@ -22,10 +22,10 @@ pub fn saved_sprite(tab: BrowserTab) -> Sprite {
 }
 
 pub table Arrow | x: Int | y: Int | opposite: Str {
-  left | -1 | 0 | "right"
-  right | 1 | 0 | "left"
-  up | 0 | -1 | "down"
-  down | 0 | 1 | "up"
+  left          | -1     | 0      | "right"
+  right         | 1      | 0      | "left"
+  up            | 0      | -1     | "down"
+  down          | 0      | 1      | "up"
 }
 
 // Draws from the cursor, and then moves it back there. Keys need no layout, so this is quick.
