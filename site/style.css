@@ -61,7 +61,7 @@ canvas { display: block; image-rendering: pixelated }
 .paper {
   position: relative;
   background: repeating-conic-gradient(var(--paper) 0 25%, var(--paper-shade) 0 50%);
-  background-size: calc(400% / var(--pixels, 4)) calc(400% / var(--pixels, 4));
+  background-size: calc(400% / var(--across, 4)) calc(400% / var(--down, 4));
 }
 
 .paper > canvas, .paper > svg { position: absolute; inset: 0; width: 100%; height: 100%; pointer-events: none }
@@ -71,9 +71,10 @@ canvas { display: block; image-rendering: pixelated }
 
 /* Each of the sprite's pixels gets the same whole number of the screen's. */
 .board {
-  width: 100cqmin;
-  width: round(down, 100cqmin, var(--pixels) * 1px);
-  aspect-ratio: 1;
+  --room: min(100cqw, 100cqh * var(--across) / var(--down));
+  width: var(--room);
+  width: round(down, var(--room), var(--across) * 1px);
+  aspect-ratio: var(--across) / var(--down);
   box-shadow: 0 8px 32px #0008;
   cursor: crosshair;
   touch-action: none;
@@ -119,7 +120,13 @@ canvas { display: block; image-rendering: pixelated }
 .legend .corner::before { border: 2px solid var(--corner); border-radius: 50% }
 
 .version { display: grid; grid-template-columns: minmax(0, 1fr) 80px; gap: 12px }
-.magnified { aspect-ratio: 1; background: var(--paper) }
+.magnified {
+  place-self: start center;
+  width: min(100%, 100% * var(--across) / var(--down));
+  aspect-ratio: var(--across) / var(--down);
+  background: var(--paper);
+}
+
 .magnified .removed { fill: var(--removed) }
 .magnified .added { fill: var(--added) }
 circle.corner { fill: none; stroke: var(--corner); stroke-width: 2.5; vector-effect: non-scaling-stroke }

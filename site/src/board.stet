@@ -21,13 +21,13 @@ task forget_cursor {
 
 // A line that leaves the grid follows its edge, and so stays in one piece.
 fn onto_grid(point: Point) -> Point {
-  Point { x: point.x.clamp(0, @size - 1), y: point.y.clamp(0, @size - 1) }
+  Point { x: point.x.clamp(0, @size.width - 1), y: point.y.clamp(0, @size.height - 1) }
 }
 
 fn pixel_under(event: PointerEvent) -> Point {
   Point {
-    x: (event.x / event.width * F64(@size)).floor().to_int_clamped(0, @size - 1),
-    y: (event.y / event.height * F64(@size)).floor().to_int_clamped(0, @size - 1),
+    x: (event.x / event.width * F64(@size.width)).floor().to_int_clamped(0, @size.width - 1),
+    y: (event.y / event.height * F64(@size.height)).floor().to_int_clamped(0, @size.height - 1),
   }
 }
 
@@ -56,7 +56,7 @@ fn press_key(event: KeyEvent) {
   if event.key == "Shift" and not event.repeat { studio.pin_corner() }
   is_pointer_drawing = studio.stroke is not none and @pointer is not none
   if is_pointer_drawing or event.ctrl or event.meta or event.alt { return }
-  here = onto_grid(@cursor else Point { x: @size / 2, y: @size / 2 })
+  here = onto_grid(@cursor else Point { x: @size.width / 2, y: @size.height / 2 })
   match event.key {
     "ArrowLeft" => move_to(onto_grid(Point { ..here, x: here.x - 1 }))
     "ArrowRight" => move_to(onto_grid(Point { ..here, x: here.x + 1 }))
@@ -79,7 +79,8 @@ pub view Board() {
   <div class="easel">
     <div
       class="board paper"
-      style.--pixels={@size}
+      style.--across={@size.width}
+      style.--down={@size.height}
       role="application"
       tabindex="0"
       aria-label="Drawing grid"
@@ -93,7 +94,7 @@ pub view Board() {
       on.blur={if @pointer is none { studio.finish_stroke() }}
     >
       <PixelCanvas sprite={studio.shown} frame={whole_grid(@size)} label="Your sprite"/>
-      <svg viewBox="0 0 {@size} {@size}" aria-hidden="true">
+      <svg viewBox="0 0 {@size.width} {@size.height}" aria-hidden="true">
         <GridLines frame={whole_grid(@size)}/>
         if studio.stroke is some(stroke) {
           <CornerRings corners={stroke.pins.map(pin => stroke.points[pin])}/>
@@ -112,7 +113,11 @@ pub view Board() {
       }
     </span>
     <span class="number muted">
-      if @cursor is some(cursor) { "{cursor.x}, {cursor.y}" } else { "{@size} × {@size}" }
+      if @cursor is some(cursor) {
+        "{cursor.x}, {cursor.y}"
+      } else {
+        "{@size.width} × {@size.height}"
+      }
     </span>
   </p>
 }

@@ -1,4 +1,5 @@
 // What the comparison shows: the pixels that changed, and the part of the sprite that holds them.
+import ./grid { Grid }
 import ./point { Point }
 import ./sprite { Sprite }
 
@@ -12,25 +13,29 @@ pub fn changed_pixels(before: Sprite, after: Sprite) -> List<Point> {
   after.points().filter(point => before.color_at(point) != after.color_at(point))
 }
 
-// A square part of the grid.
-pub data Frame { left: Int, top: Int, size: Int }
+// A part of the grid.
+pub data Frame { left: Int, top: Int, width: Int, height: Int }
 
 pub fn Frame.contains(self, point: Point) -> Bool {
-  @left <= point.x < @left + @size and @top <= point.y < @top + @size
+  @left <= point.x < @left + @width and @top <= point.y < @top + @height
 }
 
-pub fn whole_grid(size: Int) -> Frame { Frame { left: 0, top: 0, size } }
+pub fn whole_grid(size: Grid) -> Frame {
+  Frame { left: 0, top: 0, width: size.width, height: size.height }
+}
 
 const margin = 2
 const smallest_frame = 12
 
-// A frame with room to spare around `points`, or the whole grid if there are none.
-pub fn frame_around(points: [Point], grid_size: Int) -> Frame {
-  require points.all(point => point.is_on_grid(grid_size))
+// A frame with room to spare around `points`, or the whole grid if there are none. It's as square
+// as the grid allows.
+pub fn frame_around(points: [Point], grid: Grid) -> Frame {
+  require points.all(point => point.is_on_grid(grid))
   claim every point in points { result.contains(point) }
-  claim 0 <= result.left <= grid_size - result.size and 0 <= result.top <= grid_size - result.size
+  claim 0 <= result.left <= grid.width - result.width
+  claim 0 <= result.top <= grid.height - result.height
 
-  if points.is_empty() { return whole_grid(grid_size) }
+  if points.is_empty() { return whole_grid(grid) }
   var low = points[0], high = points[0]
   for at, point in points {
     invariant every seen in points[..at] { low.x <= seen.x <= high.x and low.y <= seen.y <= high.y }
@@ -39,12 +44,14 @@ pub fn frame_around(points: [Point], grid_size: Int) -> Frame {
     high = Point { x: max(high.x, point.x), y: max(high.y, point.y) }
   }
 
-  (width, height) = (high.x - low.x + 1, high.y - low.y + 1)
-  size = min(max(max(width, height) + 2 * margin, smallest_frame), grid_size)
+  (across, down) = (high.x - low.x + 1, high.y - low.y + 1)
+  side = max(max(across, down) + 2 * margin, smallest_frame)
+  (width, height) = (min(side, grid.width), min(side, grid.height))
 
   Frame {
-    left: (low.x - (size - width) / 2).clamp(0, grid_size - size),
-    top: (low.y - (size - height) / 2).clamp(0, grid_size - size),
-    size,
+    left: (low.x - (width - across) / 2).clamp(0, grid.width - width),
+    top: (low.y - (height - down) / 2).clamp(0, grid.height - height),
+    width,
+    height,
   }
 }

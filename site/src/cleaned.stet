@@ -1,5 +1,6 @@
 // What the pen promises about a line that it has cleaned. Any code may propose a tidier line, but
 // only this file can make a Cleaned, so no proposal that breaks a promise is ever drawn.
+import ./grid { Grid }
 import ./point { Point, are_near, is_connected }
 import ./stroke { Stroke }
 
@@ -26,7 +27,7 @@ pub spec fn stays_near(line: [Point], other: [Point]) -> Bool {
 }
 
 // The proposal if it keeps every promise and stays on the grid, or else the stroke as it was drawn.
-pub fn Cleaned.new(stroke: Stroke, corners: [Point], proposal: [Point], size: Int) -> Cleaned {
+pub fn Cleaned.new(stroke: Stroke, corners: [Point], proposal: [Point], size: Grid) -> Cleaned {
   require corners.all(corner => stroke.points.has(corner))
   spec is_sound = is_connected(proposal)
     and has_same_ends(proposal, stroke.points)

@@ -1,9 +1,10 @@
+import ./grid { square }
 import ./helpers { points, through }
 
 // The rough line goes three pixels right and three down, on a grid of 8.
 fn is_accepted(proposal: [(Int, Int)], corners: [(Int, Int)] = []) -> Bool {
   rough = through([(0, 0), (3, 0), (3, 3)])
-  cleaned = Cleaned(rough, points(corners), points(proposal), 8)
+  cleaned = Cleaned(rough, points(corners), points(proposal), square(8))
   expect cleaned.points == points(proposal) or cleaned.points == rough.points
   cleaned.points == points(proposal)
 }

@@ -93,10 +93,10 @@ view Version(
   live frame = @compared.frame
 
   <section class="version" aria-label={title}>
-    <div class="magnified paper">
+    <div class="magnified paper" style.--across={@frame.width} style.--down={@frame.height}>
       <PixelCanvas sprite={sprite} frame={@frame} label="{title}, magnified"/>
-      <svg viewBox="{@frame.left} {@frame.top} {@frame.size} {@frame.size}" aria-hidden="true">
-        if @frame.size <= 32 { <GridLines frame={@frame}/> }
+      <svg viewBox="{@frame.left} {@frame.top} {@frame.width} {@frame.height}" aria-hidden="true">
+        if max(@frame.width, @frame.height) <= 32 { <GridLines frame={@frame}/> }
         if @shows_marks {
           <path class="removed" d={squares(removed)}/>
           <path class="added" d={squares(added)}/>

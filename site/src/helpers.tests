@@ -2,6 +2,7 @@
 import math { tau }
 import random
 import ./color
+import ./grid { square }
 import ./palette { Palette }
 import ./point { Point }
 import ./rhythm { Rhythm }
@@ -106,7 +107,7 @@ pub const grays = Palette {
 // A sprite in grays. A "#" is a black line, a digit is paint of that ink, and a "." is clear.
 pub fn sprite_of(text: Str) -> Sprite {
   rows = text.lines()
-  var sprite = Sprite(max(rows.size, rows[0].size), grays)
+  var sprite = Sprite(square(max(rows.size, rows[0].size)), grays)
   for y, row in rows {
     for x, mark in row.bytes {
       pixel = if mark == '#' {
@@ -124,13 +125,13 @@ pub fn sprite_of(text: Str) -> Sprite {
 
 // The reverse of `sprite_of`, without the empty rows at the bottom.
 pub fn text_of(sprite: Sprite) -> Text {
-  var rows: List<Text> = List.filled(sprite.size, "")
+  var rows: List<Text> = List.filled(sprite.size.height, "")
   for point in sprite.points() {
     ink = sprite.at(point).ink
     rows[point.y].add(if sprite.is_line(point) { "#" } else if ink == 0 { "." } else { "{ink}" })
   }
 
-  while rows.last() == ".".repeat(sprite.size) { _ = rows.pop() }
+  while rows.last() == ".".repeat(sprite.size.width) { _ = rows.pop() }
 
   rows.join("\n")
 }

@@ -1,4 +1,5 @@
 // Works out how brightly each pixel of a shape is lit.
+import ./grid { Grid }
 import ./point { Point, neighbor_steps, side_steps }
 import ./spread { spread }
 
@@ -20,7 +21,7 @@ pub table Form | title: Str {
 }
 
 // A number for each pixel of an enclosed shape, which is higher where there's more light.
-pub fn brightnesses(shape: [Point], size: Int, form: Form, light: Light) -> List<F64> {
+pub fn brightnesses(shape: [Point], size: Grid, form: Form, light: Light) -> List<F64> {
   toward_light = Point { x: light.x, y: light.y }
   if form == :flat { return shape.map(point => F64(point.dot(toward_light))) }
 
@@ -37,7 +38,7 @@ pub fn brightnesses(shape: [Point], size: Int, form: Form, light: Light) -> List
 }
 
 // The shape with its holes filled, so that an eye or a spot on it doesn't look like a dent.
-fn silhouette(shape: [Point], size: Int) -> List<Point> {
+fn silhouette(shape: [Point], size: Grid) -> List<Point> {
   inside = Set.of(shape)
   outside = Set.of(
     spread(
@@ -51,8 +52,8 @@ fn silhouette(shape: [Point], size: Int) -> List<Point> {
 
 // The height of each pixel if the shape were blown up like a balloon, which makes a ball of a
 // circle. It solves Poisson's equation by over-relaxation, and takes the square root.
-fn inflated(body: [Point], size: Int) -> List<List<F64>> {
-  var rows = List.filled(size, List.filled(size, 0.0))
+fn inflated(body: [Point], size: Grid) -> List<List<F64>> {
+  var rows = List.filled(size.height, List.filled(size.width, 0.0))
   for _ in 0..150 {
     for point in body {
       (x, y) = (point.x, point.y)

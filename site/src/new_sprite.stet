@@ -1,8 +1,9 @@
 // The dialog that starts a new sprite.
 import widgets/dialog
+import ./grid { Side, square }
 import ./revision { Revision }
 import ./sample
-import ./sprite { Side, Sprite }
+import ./sprite { Sprite }
 import ./studio
 
 const sizes: List<Side> = [16, 24, 32, 48, 64]
@@ -22,8 +23,8 @@ pub view NewSpriteDialog(on.close) {
     <div class="sizes">
       for size in sizes {
         <button
-          autofocus={size == studio.current.sprite.size}
-          on.click={open(Revision(Sprite(size, studio.current.sprite.palette)))}
+          autofocus={square(size) == studio.current.sprite.size}
+          on.click={open(Revision(Sprite(square(size), studio.current.sprite.palette)))}
         >
           <span class="sheet" style.width="{size}px"></span>
           "{size} × {size}"

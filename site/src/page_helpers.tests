@@ -1,6 +1,6 @@
 // Ways to draw on the page as a person would, and to read its canvases back.
 import json
-import test_tabs { BrowserTab, TestColor, css, open_tab }
+import test_tabs { BrowserTab, TestColor, css, open_blank_tab, open_tab }
 import ./sprite { Sprite }
 
 pub const board = "Drawing grid"
@@ -14,6 +14,14 @@ pub fn open_blank_sprite() -> BrowserTab {
 pub fn start_sprite(tab: BrowserTab, size: Int) {
   tab.click("New")
   tab.click("{size} × {size}")
+}
+
+// A tab whose browser has kept this sprite from an earlier visit.
+pub fn open_kept(sprite: Sprite) -> BrowserTab {
+  tab = open_blank_tab()
+  tab.store(:local, "sprite", json.encode(sprite))
+  tab.visit("/")
+  tab
 }
 
 // The sprite that a reload would bring back.

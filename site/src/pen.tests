@@ -1,3 +1,4 @@
+import ./grid { square }
 import ./helpers { grays, lumpiness, points, shaky_sides, sprite_of, text_of, through }
 import ./shapes { is_enclosed, shape_at }
 
@@ -28,13 +29,13 @@ test "a loop that was closed against its own side stays closed" (seed: u8) {
   var rough = shaky_sides(seed, [(4, 22), (5, 3), (16, 3), (16, 12)])
   side = rough.points.first_where(point => point.y == 12) else panic("the stem passes this row")
   rough.extend_to(Point { x: side.x + 1, y: 12 })
-  var sprite = Sprite(24, grays)
+  var sprite = Sprite(square(24), grays)
   _ = draw_tidy(edit sprite, rough, 1)
-  expect is_enclosed(shape_at(sprite, Point { x: 10, y: 7 }), 24)
+  expect is_enclosed(shape_at(sprite, Point { x: 10, y: 7 }), square(24))
 }
 
 test "a line that closed a shape by grazing the side of another goes on touching it" {
-  var sprite = Sprite(16, grays)
+  var sprite = Sprite(square(16), grays)
   sprite = with_line(sprite, through([(0, 1), (15, 1)]).points, 1)
   sprite = with_line(sprite, through([(1, 1), (1, 12), (14, 12), (14, 4)]).points, 1)
   sprite = with_line(sprite, through([(1, 12), (4, 12), (4, 4)]).points, 1)
@@ -43,7 +44,7 @@ test "a line that closed a shape by grazing the side of another goes on touching
     through([(4, 3), (8, 3), (9, 2), (10, 3), (11, 3), (11, 4), (12, 3), (14, 3)]),
     1,
   )
-  expect is_enclosed(shape_at(sprite, Point { x: 2, y: 7 }), 16)
+  expect is_enclosed(shape_at(sprite, Point { x: 2, y: 7 }), square(16))
   expect not cleaned.points.has(Point { x: 11, y: 4 })
 }
 
@@ -53,7 +54,7 @@ test "a line with nothing to close still moves off the side that it grazed" {
 }
 
 test "a line that divides a closed shape by grazing its wall goes on dividing it" {
-  var sprite = Sprite(16, grays)
+  var sprite = Sprite(square(16), grays)
   sprite = with_line(sprite, through([(0, 1), (15, 1), (15, 9), (0, 9), (0, 1)]).points, 1)
   sprite = with_line(sprite, through([(13, 3), (13, 9)]).points, 1)
   _ = draw_tidy(edit sprite, through([(2, 3), (6, 3), (7, 2), (8, 3), (13, 3)]), 1)
@@ -63,9 +64,9 @@ test "a line that divides a closed shape by grazing its wall goes on dividing it
 test "a shape that's only two pixels wide stays closed where its sides grazed" {
   top = [(0, 1), (5, 1), (6, 2), (7, 1), (20, 1)]
   bottom = [(20, 4), (7, 4), (6, 3), (5, 4), (0, 4)]
-  var sprite = Sprite(24, grays)
+  var sprite = Sprite(square(24), grays)
   _ = draw_tidy(edit sprite, through(top[..] + bottom), 1)
-  expect is_enclosed(shape_at(sprite, Point { x: 14, y: 2 }), 24)
+  expect is_enclosed(shape_at(sprite, Point { x: 14, y: 2 }), square(24))
 }
 
 // Each of these shuts in the pixel at (16, 15), unless the hand shakes too much.
@@ -83,18 +84,18 @@ test "a shape that the hand closed stays closed and no larger, and its lines are
   figure = each(Figure.all)
   var closed = 0
   for seed in 0..40 {
-    var sprite = Sprite(32, grays)
+    var sprite = Sprite(square(32), grays)
     for i, places in figure.strokes {
       stroke = shaky_sides(100 * i + seed, places)
       drawn = shape_at(with_line(sprite, stroke.points, 1), Point { x: 16, y: 15 })
       cleaned = draw_tidy(edit sprite, stroke, 1)
       expect lumpiness(cleaned.points) < lumpiness(stroke.points)
         or is_clean(stroke.points, corners_of(stroke).sorted())
-      if not is_enclosed(drawn, 32) { continue }
+      if not is_enclosed(drawn, square(32)) { continue }
 
       closed += 1
       shape = shape_at(sprite, Point { x: 16, y: 15 })
-      expect is_enclosed(shape, 32)
+      expect is_enclosed(shape, square(32))
       expect shape.all(point => drawn.has(point) or stroke.points.any(at => at.is_near(point)))
     }
   }
@@ -111,16 +112,16 @@ test "a narrow shape that the hand closed can still be filled, and its line is s
   var closed = 0
   for seed in 0..40 {
     stroke = shaky_sides(seed, places)
-    var sprite = Sprite(24, grays)
+    var sprite = Sprite(square(24), grays)
     drawn = with_line(sprite, stroke.points, 1)
     expect lumpiness(draw_tidy(edit sprite, stroke, 1).points) < lumpiness(stroke.points)
 
     middle = if is_upright { Point { x: 8, y: 14 } } else { Point { x: 14, y: 8 } }
     blade = shape_at(drawn, middle)
-    if blade.size < 12 or not is_enclosed(blade, 24) { continue }
+    if blade.size < 12 or not is_enclosed(blade, square(24)) { continue }
 
     closed += 1
-    expect blade.any(at => not sprite.is_line(at) and is_enclosed(shape_at(sprite, at), 24))
+    expect blade.any(at => not sprite.is_line(at) and is_enclosed(shape_at(sprite, at), square(24)))
   }
 
   expect closed >= 20
@@ -134,19 +135,22 @@ test "a scribble that keeps to all that it touched opens no shape" (
   earlier: Scribble,
   scribble: Scribble,
 ) {
-  sprite =
-    with_line(Sprite(16, grays), through(earlier.map(((x, y)) => (Int(x), Int(y)))).points, 1)
+  sprite = with_line(
+    Sprite(square(16), grays),
+    through(earlier.map(((x, y)) => (Int(x), Int(y)))).points,
+    1,
+  )
   stroke = through(scribble.map(((x, y)) => (Int(x), Int(y))))
   tidied = with_line(sprite, tidy_holding_on(sprite, stroke).points, 1)
   expect check_shapes_closed(tidied, with_line(sprite, stroke.points, 1), stroke.points)
 }
 
 test "a clear line stays as drawn if tidying it would cut a wall that the hand missed" {
-  var sprite = Sprite(16, grays)
+  var sprite = Sprite(square(16), grays)
   sprite = with_line(sprite, through([(6, 3), (10, 7), (6, 11), (2, 7), (6, 3)]).points, 1)
   stroke = through([(0, 3), (5, 3), (6, 2), (7, 3), (13, 3)])
   expect draw_tidy(edit sprite, stroke, clear).points == stroke.points
-  expect is_enclosed(shape_at(sprite, Point { x: 6, y: 7 }), 16)
+  expect is_enclosed(shape_at(sprite, Point { x: 6, y: 7 }), square(16))
 }
 
 test "a line's loose ends are where it stops, and not its sides or its corners" {
@@ -156,7 +160,7 @@ test "a line's loose ends are where it stops, and not its sides or its corners" 
 
 test "a closed outline still meets the loose end of an earlier line that it touched" {
   box = through(bulge[..] + [(13, 12), (0, 12), (0, 3)])
-  var bare = Sprite(16, grays), stemmed = with_line(bare, points([(6, 0), (6, 1)]), 1)
+  var bare = Sprite(square(16), grays), stemmed = with_line(bare, points([(6, 0), (6, 1)]), 1)
   expect not draw_tidy(edit bare, box, 1).points.any(point => point.y == 2)
   expect draw_tidy(edit stemmed, box, 1).points.any(point => point.is_near(Point { x: 6, y: 1 }))
 }
@@ -164,7 +168,7 @@ test "a closed outline still meets the loose end of an earlier line that it touc
 test "an outline whose two sides graze each other keeps its two halves apart, and is still tidied" {
   top = [(0, 0), (2, 0), (3, 1), (4, 0), (8, 0), (8, 5), (13, 5), (14, 6), (15, 5), (22, 5)]
   bottom = [(22, 0), (30, 0), (30, 7), (0, 7), (0, 0)]
-  var sprite = Sprite(32, grays)
+  var sprite = Sprite(square(32), grays)
   cleaned = draw_tidy(edit sprite, through(top[..] + bottom), 1)
   expect not shape_at(sprite, Point { x: 4, y: 4 }).has(Point { x: 26, y: 4 })
   expect not cleaned.points.has(Point { x: 3, y: 1 })

@@ -16,8 +16,8 @@ pub view PixelCanvas(sprite: Sprite, frame: Frame, label: Str) {
   }
 
   <canvas
-    width={frame.size}
-    height={frame.size}
+    width={frame.width}
+    height={frame.height}
     role="img"
     aria-label={label}
     on.mount={@canvas = element}
@@ -26,9 +26,9 @@ pub view PixelCanvas(sprite: Sprite, frame: Frame, label: Str) {
 
 fn paint(context: CanvasRenderingContext2D, sprite: Sprite, frame: Frame) {
   styles = sprite.palette.colors.map(color => color.hex())
-  context.clear_rect(0, 0, frame.size, frame.size)
-  for y in 0..frame.size {
-    for x in 0..frame.size {
+  context.clear_rect(0, 0, frame.width, frame.height)
+  for y in 0..frame.height {
+    for x in 0..frame.width {
       ink = sprite.at(Point { x: frame.left + x, y: frame.top + y }).ink
       context.fill_style = styles.get(ink - 1) else continue
       context.fill_rect(x, y, 1, 1)
@@ -38,10 +38,10 @@ fn paint(context: CanvasRenderingContext2D, sprite: Sprite, frame: Frame) {
 
 // Lines between the pixels of a frame, for an <svg> whose units are pixels.
 pub view GridLines(frame: Frame) {
-  (left, top, size) = (frame.left, frame.top, frame.size)
-  lines = List.filled_by(size, i => "M{left + i} {top}v{size}M{left} {top + i}h{size}")
+  upright = List.filled_by(frame.width, i => "M{frame.left + i} {frame.top}v{frame.height}")
+  level = List.filled_by(frame.height, i => "M{frame.left} {frame.top + i}h{frame.width}")
 
-  <path class="grid-lines" d={lines.join("")}/>
+  <path class="grid-lines" d={(upright + level).join("")}/>
 }
 
 // A ring around each of these pixels, for the same kind of <svg>.

@@ -15,8 +15,8 @@ const pixel_format: [u8] = [8, 3, 0, 0, 0]
 
 pub fn encode(sprite: Sprite, scale: Scale) -> List<u8> {
   var header = List<u8>()
-  header.put_be32(u32(sprite.size * scale))
-  header.put_be32(u32(sprite.size * scale))
+  header.put_be32(u32(sprite.size.width * scale))
+  header.put_be32(u32(sprite.size.height * scale))
   header.extend(pixel_format)
 
   // Each row begins with a 0, which says that it isn't filtered.
@@ -37,10 +37,11 @@ pub fn encode(sprite: Sprite, scale: Scale) -> List<u8> {
 }
 
 fn index_rows(sprite: Sprite, scale: Scale) -> List<List<u8>> {
-  spec side = sprite.size * scale
-  claim result.size == side and every row in result { row.size == side }
-  claim every y in 0..side {
-    every x in 0..side {
+  spec width = sprite.size.width * scale
+  spec height = sprite.size.height * scale
+  claim result.size == height and every row in result { row.size == width }
+  claim every y in 0..height {
+    every x in 0..width {
       result[y][x] == sprite.at(Point { x: x / scale, y: y / scale }).ink
     }
   }
@@ -49,9 +50,9 @@ fn index_rows(sprite: Sprite, scale: Scale) -> List<List<u8>> {
     every index in row { index < sprite.palette.ink_count() }
   }
 
-  List.filled_by(sprite.size * scale, y => {
+  List.filled_by(sprite.size.height * scale, y => {
     List.filled_by(
-      sprite.size * scale,
+      sprite.size.width * scale,
       x => u8(sprite.at(Point { x: x / scale, y: y / scale }).ink),
     )
   })

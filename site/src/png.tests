@@ -1,8 +1,9 @@
 import codec
 import ./color { Color }
+import ./grid { Grid }
 import ./helpers { sprite_of }
 import ./palette { Preset }
-import ./sprite { Pixel, Side }
+import ./sprite { Pixel }
 
 fn body_of(file: [u8], name: Str) -> List<u8> {
   at = file.find_bytes(name) else panic("there's no such chunk")
@@ -43,23 +44,24 @@ test "the largest file is split into blocks, and loses nothing" {
 
 // This reads the file as a viewer would, through its own table of colors.
 test "each pixel of the file has the sprite's color there, or is see-through" (
-  side: Side,
+  size: Grid,
   scale: Scale,
   preset: Preset,
   inks: List<u8>,
 ) {
-  var sprite = Sprite(side, preset.palette())
+  var sprite = Sprite(size, preset.palette())
   for at, point in sprite.points() {
     ink = inks.get(at % (inks.size + 1)) else 0
     sprite.set(point, Pixel { ink: ink % sprite.palette.ink_count() })
   }
 
   file = encode(sprite, scale)
-  (width, colors, opacities) = (side * scale, body_of(file, "PLTE"), body_of(file, "tRNS"))
-  expect body_of(file, "IHDR").be32(0) == width and body_of(file, "IHDR").be32(4) == width
+  (width, height) = (size.width * scale, size.height * scale)
+  (colors, opacities) = (body_of(file, "PLTE"), body_of(file, "tRNS"))
+  expect body_of(file, "IHDR").be32(0) == width and body_of(file, "IHDR").be32(4) == height
   scanlines = scanlines_of(file)
-  expect scanlines.size == width * (width + 1)
-  for y in 0..width {
+  expect scanlines.size == height * (width + 1)
+  for y in 0..height {
     expect scanlines[y * (width + 1)] == 0
     for x in 0..width {
       index = Int(scanlines[y * (width + 1) + 1 + x])

@@ -1,4 +1,5 @@
 // Places on the pixel grid. x grows to the right, and y grows downward.
+import ./grid { Grid }
 
 // A pixel's place, or the step from one place to another.
 pub data Point { x: Int, y: Int }
@@ -20,8 +21,7 @@ pub fn Point.is_near(self, other: Point) -> Bool {
   (@x - other.x).abs() <= 1 and (@y - other.y).abs() <= 1
 }
 
-// Whether this is a pixel of a square grid that's `size` pixels across.
-pub fn Point.is_on_grid(self, size: Int) -> Bool { 0 <= @x < size and 0 <= @y < size }
+pub fn Point.is_on_grid(self, size: Grid) -> Bool { 0 <= @x < size.width and 0 <= @y < size.height }
 
 pub fn Point.plus(self, step: Point) -> Point { Point { x: @x + step.x, y: @y + step.y } }
 

@@ -1,4 +1,5 @@
 // The cherries that a first visit shows. They're made by the page's own tools, from lumpy strokes.
+import ./grid { square }
 import ./palette { Ink, Preset }
 import ./point { Point }
 import ./revision { Revision }
@@ -66,7 +67,7 @@ pub fn moves() -> List<Move> {
   ]
 }
 
-pub fn blank_sheet() -> Revision { Revision(Sprite(48, Preset.orchard.palette())) }
+pub fn blank_sheet() -> Revision { Revision(Sprite(square(48), Preset.orchard.palette())) }
 
 pub fn play(revision: Revision, move: Move) -> Revision {
   match move {

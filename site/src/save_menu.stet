@@ -11,12 +11,14 @@ pub fn download(scale: Scale) {
 }
 
 pub view SaveMenu() {
+  live grid = studio.current.sprite.size
+
   <menus.Menu class="primary" aria-label="Save PNG">
     view label() { <Icon name={icons.download}/> <span>"Save PNG"</span> }
     for scale in scales {
-      side = studio.current.sprite.size * scale
+      size = "{@grid.width * scale} × {@grid.height * scale}"
       <menus.MenuItem on.click={download(scale)}>
-        if scale == 1 { "Real size, {side} × {side}" } else { "{scale} times, {side} × {side}" }
+        if scale == 1 { "Real size, {size}" } else { "{scale} times, {size}" }
       </menus.MenuItem>
     }
   </menus.Menu>

@@ -1,5 +1,6 @@
 // Looks for the best line between two corners, among those that stay within a pixel of the rough
 // one. It walks along the rough line, and keeps the cheapest few ways of having come that far.
+import ./grid { Grid }
 import ./guide { Guide }
 import ./point { Point, neighbor_steps, side_steps }
 import ./rhythm { Rhythm, doubled_corner_cost }
@@ -26,21 +27,21 @@ type Search {
   kept: [Int],
   lead_in: Rhythm?,
   guide: Guide,
-  size: Int,
+  size: Grid,
   waiting: List<Heap<Way>>,
   followed: List<Way> = [],
 }
 
 // Wherever the rough line touches one of the `joints`, so will the result. It also goes through
 // the rough pixels at the positions `kept`, though unlike corners, those mustn't be doubled.
-pub fn best_line(rough: [Point], joints: [Point], size: Int, kept: [Int] = []) -> List<Point> {
+pub fn best_line(rough: [Point], joints: [Point], size: Grid, kept: [Int] = []) -> List<Point> {
   best_tips(rough, joints, size, kept).map(tip => tip.point)
 }
 
 // The same for a ring, which has no corner to start from, and keeps its first pixel and the one at
 // `end`. A draft of the part that's furthest from those gives a pixel that the line can go through,
 // and the rhythm there. The line goes round from that pixel, and back to it.
-pub fn best_ring(rough: [Point], joints: [Point], size: Int, end: Int) -> List<Point> {
+pub fn best_ring(rough: [Point], joints: [Point], size: Grid, end: Int) -> List<Point> {
   (from, to) = if 2 * end < rough.size { (end, rough.size) } else { (0, end) }
   skip = max(to - from - draft_size, 0) / 2
   draft = best_tips((rough + [rough[0]])[from + skip..to + 1 - skip], joints, size, [])
@@ -57,7 +58,7 @@ pub fn best_ring(rough: [Point], joints: [Point], size: Int, end: Int) -> List<P
 fn best_tips(
   rough: [Point],
   joints: [Point],
-  size: Int,
+  size: Grid,
   kept: [Int],
   lead_in: Rhythm? = none,
 ) -> List<Tip> {

@@ -1,3 +1,4 @@
+import ./grid { square }
 import ./helpers { grays, midpoint_circle, sprite_of, text_of }
 import ./palette { Preset }
 
@@ -62,7 +63,7 @@ test "a ball is bright toward the light and dark at its far rim" (light: Light, 
 
 // On a true ball, the brightest point is about half of the way from the middle to the rim.
 test "the largest ball's highlight is well in from its rim" {
-  var sprite = Sprite(64, grays)
+  var sprite = Sprite(square(64), grays)
   sprite.stamp(midpoint_circle(30), Pixel { ink: 1, role: :line })
   shade(edit sprite, Point { x: 31, y: 31 }, 3, Shading { light: :left, pattern: :bands })
   lit = sprite.points().filter(point => point.y == 31 and sprite.at(point).ink == 4)

@@ -1,5 +1,6 @@
 // Finds the shape or the line that a pixel belongs to. Only lines divide one shape from another, so
 // a shape that's been shaded in several colors is still one shape.
+import ./grid { Grid }
 import ./palette { Ink, clear }
 import ./pen { line_pixel }
 import ./point { Point, are_near, neighbor_steps, share_a_side, side_steps }
@@ -33,7 +34,7 @@ pub spec fn in_same_shape(sprite: Sprite, a: Point, b: Point) -> Bool {
 pub spec fn is_shut_in(sprite: Sprite, start: Point) -> Bool {
   is_open(sprite, start) and every point: Point {
     if in_same_shape(sprite, start, point) {
-      0 < point.x < sprite.size - 1 and 0 < point.y < sprite.size - 1
+      0 < point.x < sprite.size.width - 1 and 0 < point.y < sprite.size.height - 1
     }
   }
 }
@@ -85,8 +86,8 @@ pub fn line_near(sprite: Sprite, point: Point) -> Point? {
 }
 
 // Whether lines shut the shape off from the sprite's edge.
-pub fn is_enclosed(shape: [Point], size: Int) -> Bool {
-  shape.all(point => 0 < point.x < size - 1 and 0 < point.y < size - 1)
+pub fn is_enclosed(shape: [Point], size: Grid) -> Bool {
+  shape.all(point => 0 < point.x < size.width - 1 and 0 < point.y < size.height - 1)
 }
 
 // Paints the shape at `start`, or recolors the line there.

@@ -1,3 +1,4 @@
+import ./grid { square }
 import ./helpers { sprite_of, text_of }
 
 const diamond = """
@@ -29,8 +30,8 @@ test "a fill on a line recolors all of that line, which is still a wall" {
 
 test "one missing pixel opens a shape" {
   middle = Point { x: 3, y: 2 }
-  expect is_enclosed(shape_at(sprite_of(diamond), middle), 7)
-  expect not is_enclosed(shape_at(sprite_of(diamond.replace("2#", "2.")), middle), 7)
+  expect is_enclosed(shape_at(sprite_of(diamond), middle), square(7))
+  expect not is_enclosed(shape_at(sprite_of(diamond.replace("2#", "2.")), middle), square(7))
 }
 
 test "a fill on a line stops where another color begins, and the clear ink takes the wall away" {

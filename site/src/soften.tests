@@ -1,3 +1,4 @@
+import ./grid { square }
 import ./helpers { grays, points, sprite_of, text_of }
 import ./palette { Preset }
 import ./sprite { Role }
@@ -41,7 +42,7 @@ test "only the line that was clicked is softened, and not one of another color t
 }
 
 test "a light line is softened toward a dark scene, and not toward a light one" {
-  var sprite = Sprite(4, grays)
+  var sprite = Sprite(square(4), grays)
   sprite.stamp(points([(0, 0), (1, 0), (2, 1), (3, 1)]), Pixel { ink: 5, role: :line })
   soften(edit sprite, Point { x: 0, y: 0 }, :light)
   expect text_of(sprite) == "##..\n..##"

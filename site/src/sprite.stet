@@ -1,10 +1,9 @@
-// A square picture whose pixels can only be inks of its own palette.
+// A picture whose pixels can only be inks of its own palette.
 import json { Json }
 import ./color { Color }
+import ./grid { Grid, Side, square }
 import ./palette { Ink, Palette, clear }
 import ./point { Point }
-
-pub type Side = Int where 1 <= it <= 64
 
 // What put a pixel there. Lines are the walls of shapes, and a soft pixel smooths a line's step.
 pub type Role = paint | line | soft
@@ -15,16 +14,32 @@ pub Pixel is Json
 
 pub const blank = Pixel { ink: clear }
 
-pub type Sprite { pub readonly size: Side, pub readonly palette: Palette, rows: List<List<Pixel>> }
+pub type Sprite { pub readonly size: Grid, pub readonly palette: Palette, rows: List<List<Pixel>> }
+  claim @rows.size == @size.height and every row in @rows { row.size == @size.width }
+  claim every row in @rows {
+    every pixel in row { @palette.has(pixel.ink) }
+  }
+
+pub Sprite is Json {
+  is_saved = true
+  version = 2
+
+  fn upgrade(take old: SquareSprite) -> Sprite {
+    Sprite { size: square(old.size), palette: old.palette, rows: old.rows }
+  }
+}
+
+// A sprite as browsers kept it while every grid was square.
+type SquareSprite { size: Side, palette: Palette, rows: List<List<Pixel>> }
   claim @rows.size == @size and every row in @rows { row.size == @size }
   claim every row in @rows {
     every pixel in row { @palette.has(pixel.ink) }
   }
 
-pub Sprite is Json
+pub SquareSprite is Json
 
-pub fn Sprite.new(size: Side, palette: Palette) -> Sprite {
-  Sprite { size, palette, rows: List.filled(size, List.filled(size, blank)) }
+pub fn Sprite.new(size: Grid, palette: Palette) -> Sprite {
+  Sprite { size, palette, rows: List.filled(size.height, List.filled(size.width, blank)) }
 }
 
 pub fn Sprite.contains(self, point: Point) -> Bool { point.is_on_grid(@size) }
@@ -46,8 +61,8 @@ pub fn Sprite.points(self) -> List<Point> {
   claim every point: Point { result.has(point) == @contains(point) }
 
   var points = List<Point>()
-  for y in 0..@size {
-    for x in 0..@size {
+  for y in 0..@size.height {
+    for x in 0..@size.width {
       invariant every point: Point {
         points.has(point) == (@contains(point) and (point.y < y or (point.y == y and point.x < x)))
       }

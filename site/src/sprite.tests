@@ -23,5 +23,6 @@ test "a saved sprite is read back, unless it has an ink that its palette lacks" 
   saved = json.encode(sprite)
   expect json.try_decode<Sprite>(saved) == sprite
   expect json.try_decode<Sprite>(saved.replace(`"ink":5`, `"ink":6`)) is none
-  expect json.try_decode<Sprite>(saved.replace(`"size":2`, `"size":3`)) is none
+  expect json.try_decode<Sprite>(saved.replace(`"width":2`, `"width":3`)) is none
+  expect json.try_decode<Sprite>(saved.replace(`"height":2`, `"height":3`)) is none
 }

@@ -1,5 +1,6 @@
 import random
 import test_tabs { open_blank_tab, open_tab }
+import ./grid { square }
 import ./helpers { text_of }
 import ./page_helpers {
   Arrow, begin_line, board_text, draw, draw_by_keys, open_blank_sprite, saved_sprite, start_sprite,
@@ -40,7 +41,7 @@ test "a second tab's work shows in the first, and interrupts a line that no long
   first.pointer_up()
   expect board_text(first, 4, 1) == "###."
   first.click("Undo")
-  expect board_text(first, 4, 1) == "...." and saved_sprite(first).size == 16
+  expect board_text(first, 4, 1) == "...." and saved_sprite(first).size == square(16)
 }
 
 test "Undo brings back the sprite from before New, even after a dot in another tab" {
@@ -121,4 +122,17 @@ test "each tab can go back through every sprite and forward again, whichever tab
     tab.click("Redo")
     expect saved_sprite(tab) == later
   }
+}
+
+test "a sprite that was kept while every grid was square still opens, and is kept again" {
+  tab = open_blank_tab()
+  palette = `{"colors":[{"red":35,"green":26,"blue":46}]}`
+  rows = `[[{"ink":1,"role":"line"},{"ink":0}],[{"ink":0},{"ink":1,"role":"soft"}]]`
+  tab.store(:local, "sprite", "\{\"size\":2,\"palette\":{palette},\"rows\":{rows}}")
+  tab.visit("/")
+  expect board_text(tab, 2, 2) == "#.\n.#"
+  draw(tab, [(1, 0)])
+  tab.reload()
+  expect board_text(tab, 2, 2) == "##\n.#"
+  expect text_of(saved_sprite(tab)) == "##\n.1"
 }

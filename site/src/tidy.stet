@@ -1,6 +1,7 @@
 // Cleans a stroke: its corners stay put, and each stretch between them is drawn afresh.
 import ./cleaned { Cleaned }
 import ./corners { find_corners }
+import ./grid { Grid }
 import ./inside { check_inside, inside_of, keeps_inside }
 import ./outline { Outline, find_outline }
 import ./point { Point }
@@ -10,7 +11,7 @@ import ./stroke { Stroke }
 
 // `joints` are pixels of other lines, which this one should go on touching if it did. If it
 // `holds_contacts`, it also stays put wherever it touches another part of itself.
-pub fn tidy(stroke: Stroke, joints: [Point], size: Int, holds_contacts: Bool = false) -> Cleaned {
+pub fn tidy(stroke: Stroke, joints: [Point], size: Grid, holds_contacts: Bool = false) -> Cleaned {
   claim result.rough == stroke.points
   claim every pin in stroke.pins { result.corners.has(stroke.points[pin]) }
   claim every at in find_corners(stroke.points) { result.corners.has(stroke.points[at]) }
@@ -46,7 +47,7 @@ fn propose(
   stroke: Stroke,
   corners: [Int],
   joints: [Point],
-  size: Int,
+  size: Grid,
   holds_contacts: Bool = false,
 ) -> List<Point> {
   claim if find_outline(stroke.points) is not none { keeps_inside(result, stroke.points) }
@@ -82,7 +83,7 @@ fn contacts(line: [Point], between: fn(Int, Int) -> List<Point>) -> List<Int> {
   }))
 }
 
-fn propose_open(stroke: Stroke, stops: [Int], others: [Point], size: Int) -> List<Point> {
+fn propose_open(stroke: Stroke, stops: [Int], others: [Point], size: Grid) -> List<Point> {
   // Moving away from the end of a line, even from its own, could open a shape that the hand closed.
   joints = others + [stroke.start(), stroke.end()]
   var line: List<Point> = [stroke.start()], from = 0
@@ -100,7 +101,7 @@ fn propose_closed(
   outline: Outline,
   places: [Int],
   joints: [Point],
-  size: Int,
+  size: Grid,
 ) -> List<Point> {
   claim result == stroke.points or keeps_inside(result, stroke.points)
 
@@ -116,7 +117,7 @@ fn propose_closed(
 
 // The line goes once round the tidied ring, and then on over the same pixels to where the hand let
 // go. `corners` are places in the outline.
-fn line_round(outline: Outline, corners: [Int], joints: [Point], size: Int) -> List<Point> {
+fn line_round(outline: Outline, corners: [Int], joints: [Point], size: Grid) -> List<Point> {
   ring = tidy_ring(outline, corners, joints, size)
   first = ring.find(outline.ring[0]) else panic("the ring keeps the first pixel")
   lap = ring[first..] + ring[..first]
@@ -124,7 +125,7 @@ fn line_round(outline: Outline, corners: [Int], joints: [Point], size: Int) -> L
   if last == lap.size - 1 { lap } else { lap + lap[..last + 1] }
 }
 
-fn tidy_ring(outline: Outline, corners: [Int], joints: [Point], size: Int) -> List<Point> {
+fn tidy_ring(outline: Outline, corners: [Int], joints: [Point], size: Grid) -> List<Point> {
   (rough, ends) = (outline.ring, [0, outline.end()])
   if corners.is_empty() { return best_ring(rough, joints, size, outline.end()) }
 

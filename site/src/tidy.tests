@@ -1,3 +1,4 @@
+import ./grid { square }
 import ./helpers {
   drawing, grays, lumpiness, midpoint_circle, points, ring_through, round_from, shaky, shaky_arc,
   shaky_sides, stairs, through,
@@ -7,7 +8,7 @@ import ./rhythm { run_lengths }
 import ./shapes { is_enclosed, shape_at }
 import ./sprite { Pixel, Sprite }
 
-const size = 64
+const size = square(64)
 
 fn cleaned_points(stroke: Stroke) -> List<Point> { tidy(stroke, [], size).points }
 
@@ -30,10 +31,10 @@ fn doubled_pixels(line: [Point]) -> List<Point> {
 
 // Whether a fill at this pixel would stay inside the line.
 fn encloses(line: [Point], x: Int, y: Int) -> Bool {
-  var sprite = Sprite(32, grays)
+  var sprite = Sprite(square(32), grays)
   sprite.stamp(line, Pixel { ink: 1, role: :line })
   shape = shape_at(sprite, Point { x, y })
-  not shape.is_empty() and is_enclosed(shape, 32)
+  not shape.is_empty() and is_enclosed(shape, square(32))
 }
 
 fn is_rising(lengths: [Int]) -> Bool { lengths == lengths.sorted() }
@@ -156,14 +157,14 @@ test "even a scribble's proposal is accepted" (
   var rough = Stroke(Point { x: start.0 % 12, y: start.1 % 12 })
   for (x, y) in moves[..min(moves.size, 12)] { rough.extend_to(Point { x: x % 12, y: y % 12 }) }
 
-  expect tidy(rough, loose_ends, 12).points
-    == propose(rough, find_corners(rough.points), loose_ends, 12)
+  expect tidy(rough, loose_ends, square(12)).points
+    == propose(rough, find_corners(rough.points), loose_ends, square(12))
 }
 
 test "a box stays as drawn, wherever it's begun and ended" {
   box = ring_through([(2, 2), (12, 2), (12, 10), (2, 10)])
   ring = if each(true, false) { box } else { box.reversed() }
-  cleaned = tidy(round_from(ring, each(0..36), each(-1..=5)), [], 16)
+  cleaned = tidy(round_from(ring, each(0..36), each(-1..=5)), [], square(16))
   expect drawing(cleaned.points) == drawing(box)
   expect cleaned.corners.size == 4
 }
@@ -196,7 +197,7 @@ test "a ruled box stays as drawn with its four corners, however small it is" (
 
   vertices: List<(Int, Int)> = [(1, 1), (1 + width, 1), (1 + width, 1 + height), (1, 1 + height)]
   ring = ring_through(if is_reversed { vertices.reversed() } else { vertices })
-  cleaned = tidy(round_from(ring, start, Int(past % 30) - 1), [], 16)
+  cleaned = tidy(round_from(ring, start, Int(past % 30) - 1), [], square(16))
   expect drawing(cleaned.points) == drawing(ring)
   expect cleaned.corners.size == 4 and points(vertices).all(vertex => cleaned.corners.has(vertex))
 }
@@ -233,7 +234,7 @@ test "a pin beside the join is kept as a corner" {
     through([(4, 2), (8, 2), (10, 4), (10, 8), (8, 10), (4, 10), (2, 8), (2, 4), (3, 3), (3, 2)])
   rough.pin()
   rough.extend_to(Point { x: 4, y: 2 })
-  cleaned = tidy(rough, [], 16)
+  cleaned = tidy(rough, [], square(16))
   expect cleaned.corners == points([(3, 2)]) and cleaned.points.has(Point { x: 3, y: 2 })
 }
 
@@ -241,7 +242,7 @@ test "a pin on a corner that's gone over twice counts once" {
   var rough = through([(2, 2), (12, 2), (12, 10), (2, 10), (2, 2)])
   rough.pin()
   rough.extend_to(Point { x: 6, y: 2 })
-  expect tidy(rough, [], 16).corners == points([(2, 2), (12, 2), (12, 10), (2, 10)])
+  expect tidy(rough, [], square(16)).corners == points([(2, 2), (12, 2), (12, 10), (2, 10)])
 }
 
 test "a hook at the end of an open line is ironed out" {
@@ -270,23 +271,23 @@ test "a closed outline has the same corners, wherever it's begun and however far
 ) {
   vertices = vertices_of(width, height, tip)
   ring = ring_through(if is_reversed { vertices.reversed() } else { vertices })
-  cleaned = tidy(round_from(ring, start, Int(past % 80) - 1), [], 16)
+  cleaned = tidy(round_from(ring, start, Int(past % 80) - 1), [], square(16))
   expect points(vertices).all(vertex => cleaned.corners.count(corner => corner == vertex) == 1)
 
-  usual = tidy(round_from(ring, 0, 0), [], 16).corners
+  usual = tidy(round_from(ring, 0, 0), [], square(16)).corners
   expect cleaned.corners.size == usual.size and usual.all(corner => cleaned.corners.has(corner))
 }
 
 test "a clean ring stays as drawn when the hand runs on past its start" {
   ring = ring_through([(7, 3), (8, 4), (8, 6), (6, 8), (4, 8), (2, 6), (2, 4), (4, 2), (6, 2)])
-  expect drawing(tidy(round_from(ring, 0, each(0..=5)), [], 16).points) == drawing(ring)
+  expect drawing(tidy(round_from(ring, 0, each(0..=5)), [], square(16)).points) == drawing(ring)
 }
 
 test "an octagon has no doubled corner, wherever it's begun and ended" {
   octagon =
     ring_through([(9, 3), (10, 4), (10, 8), (8, 10), (4, 10), (2, 8), (2, 4), (4, 2), (8, 2)])
   ring = if each(true, false) { octagon } else { octagon.reversed() }
-  line = tidy(round_from(ring, each(0..24), each(-1..=5)), [], 16).points
+  line = tidy(round_from(ring, each(0..24), each(-1..=5)), [], square(16)).points
   expect doubled_pixels(line) == [] and encloses(line, 6, 6)
 }
 
@@ -295,7 +296,7 @@ test "a stretch that's gone over again a pixel away leaves one line" {
     (6, 2), (9, 2), (9, 3), (11, 3), (11, 5), (12, 5), (12, 9), (11, 9), (11, 11), (9, 11),
   ]
   second_half = [(9, 12), (5, 12), (5, 11), (3, 11), (3, 9), (2, 9), (2, 5), (3, 5), (3, 3), (9, 3)]
-  line = tidy(through(first_half[..] + second_half), [], 16).points
+  line = tidy(through(first_half[..] + second_half), [], square(16)).points
   expect line.has(Point { x: 6, y: 2 }) and line.has(Point { x: 9, y: 3 })
   expect doubled_pixels(line) == [] and encloses(line, 7, 7)
   expect line.all(point => Set.of(line.filter(other => other.is_near(point))).size == 3)
@@ -315,7 +316,7 @@ test "a shaky closed circle has no doubled corner, and keeps its inside" (
   circle = shaky_arc(seed, r, 1.0).points.map(point => point.plus(Point { x: 2, y: 2 }))
   lap = round_from(circle, start, 0).points
   again = lap[..past % lap.size + 1].map(point => point.plus(Point { x: slip.0, y: slip.1 }))
-  cleaned = tidy(Stroke.through(lap[..lap.size - 1] + again), [], 32)
+  cleaned = tidy(Stroke.through(lap[..lap.size - 1] + again), [], square(32))
 
   doubled = doubled_pixels(cleaned.points)
   expect doubled.all(point => cleaned.corners.any(corner => corner.distance_to(point) < 3.0))
@@ -326,7 +327,7 @@ test "an end that sticks out on the far side from the start is no doubled corner
   circle = shaky_arc(156, 7, 1.0).points.map(point => point.plus(Point { x: 2, y: 2 }))
   lap = round_from(circle, 187, -1).points
   again = lap[..23].map(point => point.plus(Point { x: 1, y: -1 }))
-  line = tidy(Stroke.through(lap + again), [], 32).points
+  line = tidy(Stroke.through(lap + again), [], square(32)).points
   expect line.last() == Point { x: 11, y: 2 } and doubled_pixels(line) == []
 }
 
@@ -338,14 +339,14 @@ test "the largest circle is one line, however far the hand runs on" {
 
 test "ends that lie side by side across the line both stay, and the line swerves through them" {
   rough = through(wide_octagon(3) + [(9, 3), (9, each(2, 4))])
-  line = tidy(rough, [], 20).points
+  line = tidy(rough, [], square(20)).points
   expect line.has(rough.start()) and line.has(rough.end())
   expect doubled_pixels(line) == [] and encloses(line, 9, 9)
 }
 
 test "at the grid's edge there's no room to swerve, so one doubled corner stays" {
   rough = through(wide_octagon(0) + [(9, 0), (9, 1)])
-  line = tidy(rough, [], 20).points
+  line = tidy(rough, [], square(20)).points
   expect line.has(rough.start()) and line.has(rough.end())
   expect Set.of(doubled_pixels(line)).size == 1 and encloses(line, 9, 6)
 }
@@ -358,12 +359,12 @@ fn wide_octagon(top: Int) -> List<(Int, Int)> {
 
 test "a tiny outline keeps its hole, even where a smoother line would cover it" {
   ring = ring_through([(2, 4), (5, 4), (5, 3), (4, 2)])
-  expect encloses(tidy(round_from(ring, each(0..7), 0), [], 16).points, 4, 3)
+  expect encloses(tidy(round_from(ring, each(0..7), 0), [], square(16)).points, 4, 3)
 }
 
 test "an outline whose hole had to be saved is still tidied elsewhere" {
   out = [(3, 5), (4, 5), (5, 6), (7, 6), (9, 8), (10, 7), (11, 7)]
-  line = tidy(through(out[..] + [(11, 6), (4, 6), (4, 5)]), [], 16).points
+  line = tidy(through(out[..] + [(11, 6), (4, 6), (4, 5)]), [], square(16)).points
   expect encloses(line, 9, 7) and not line.has(Point { x: 11, y: 6 })
 }
 
