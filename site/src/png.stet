@@ -8,7 +8,7 @@ import ./sprite { Sprite }
 // How many of the file's pixels there are across each of the sprite's.
 pub type Scale = Int where 1 <= it <= 8
 
-const signature: [u8] = [0x89, 'P', 'N', 'G', '\r', '\n', 0x1a, '\n']
+pub const signature: [u8] = [0x89, 'P', 'N', 'G', '\r', '\n', 0x1a, '\n']
 
 // Eight bits to a pixel, indexed color, and the usual compression, filters and order.
 const pixel_format: [u8] = [8, 3, 0, 0, 0]
@@ -73,7 +73,7 @@ fn color_table(palette: Palette) -> List<u8> {
   bytes
 }
 
-fn chunk(name: Str, body: [u8]) -> List<u8> {
+pub fn chunk(name: Str, body: [u8]) -> List<u8> {
   var bytes = List<u8>()
   bytes.put_be32(u32(body.size))
   bytes.extend(name)

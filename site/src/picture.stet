@@ -1,0 +1,52 @@
+// A picture as a file has it, whose pixels may be of any color and partly see-through.
+import ./color { Color }
+import ./point { Point }
+
+// The most that a PNG's channel can hold. A channel of 8 bits is stretched to fit, so that nothing
+// in a file is rounded before it's compared.
+pub const full = 0xffff
+
+// Wholly see-through pixels are all alike, whatever color they hide.
+pub type Rgba {
+  pub readonly red: u16,
+  pub readonly green: u16,
+  pub readonly blue: u16,
+  pub readonly alpha: u16,
+}
+  claim if @alpha == 0 { @red == 0 and @green == 0 and @blue == 0 }
+
+pub const see_through = Rgba { red: 0, green: 0, blue: 0, alpha: 0 }
+
+pub fn Rgba.new(red: u16, green: u16, blue: u16, alpha: u16) -> Rgba {
+  if alpha == 0 { see_through } else { Rgba { red, green, blue, alpha } }
+}
+
+// How a sprite's pixel looks, where none is Clear.
+pub fn rgba_of(color: Color?) -> Rgba {
+  solid = color else return see_through
+  Rgba { red: widen(solid.red), green: widen(solid.green), blue: widen(solid.blue), alpha: full }
+}
+
+pub fn widen(channel: u8) -> u16 { u16(channel) * 257 }
+
+pub const max_extent = 1024
+
+pub type Extent = Int where 1 <= it <= max_extent
+
+pub type Picture { pub readonly width: Extent, pub readonly height: Extent, rows: List<List<Rgba>> }
+  claim @rows.size == @height and every row in @rows { row.size == @width }
+
+pub fn Picture.new(width: Extent, height: Extent, pixel_at: pure fn(Point) -> Rgba) -> Picture {
+  rows = List.filled_by(height, y => List.filled_by(width, x => pixel_at(Point { x, y })))
+  Picture { width, height, rows }
+}
+
+pub fn Picture.contains(self, point: Point) -> Bool {
+  0 <= point.x < @width and 0 <= point.y < @height
+}
+
+pub fn Picture.at(self, point: Point) -> Rgba {
+  require @contains(point)
+
+  @rows[point.y][point.x]
+}
