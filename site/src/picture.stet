@@ -50,3 +50,28 @@ pub fn Picture.at(self, point: Point) -> Rgba {
 
   @rows[point.y][point.x]
 }
+
+// `large` is `small` with each pixel made into a square block that's `block` pixels across.
+pub spec fn is_enlarged(large: Picture, small: Picture, block: Int) -> Bool {
+  block >= 1
+    and large.width == small.width * block
+    and large.height == small.height * block
+    and every point: Point {
+      if large.contains(point) {
+        large.at(point) == small.at(Point { x: point.x / block, y: point.y / block })
+      }
+    }
+}
+
+pub fn Picture.check_enlarged(self, small: Picture, block: Extent) -> Bool {
+  claim result == is_enlarged(self, small, block)
+
+  if @width != small.width * block or @height != small.height * block { return false }
+  for y in 0..@height {
+    for x in 0..@width {
+      if @rows[y][x] != small.rows[y / block][x / block] { return false }
+    }
+  }
+
+  true
+}

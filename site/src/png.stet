@@ -4,6 +4,7 @@ import crc
 import ./palette { Palette }
 import ./point { Point }
 import ./sprite { Sprite }
+import ./sprite_chunk
 
 // How many of the file's pixels there are across each of the sprite's.
 pub type Scale = Int where 1 <= it <= 8
@@ -32,6 +33,7 @@ pub fn encode(sprite: Sprite, scale: Scale) -> List<u8> {
     chunk("PLTE", color_table(sprite.palette)),
     chunk("tRNS", [0]),  // The first entry, which is clear, has an opacity of 0.
     chunk("IDAT", zlib_stream(scanlines)),
+    chunk(sprite_chunk.name, sprite_chunk.pack(sprite, scale)),
     chunk("IEND", []),
   ])
 }

@@ -27,7 +27,9 @@ test "a small sprite is written byte for byte as another encoder writes it" {
   expect codec.hex(encode(sprite_of("#3\n.5"), 1))
     == "89504e470d0a1a0a0000000d49484452000000020000000208030000004568fd1600000012504c544500"
       + "0000000000303030707070b0b0b0ffffff13c117050000000174524e530040e6d8660000001149444154"
-      + "7801010600f9ff000103000005001c000a7ba336040000000049454e44ae426082"
+      + "7801010600f9ff000103000005001c000a7ba33604"
+      + "000000177469447901020205000000303030707070b0b0b0ffffff0409000f468137c5"
+      + "0000000049454e44ae426082"
 }
 
 test "an enlarged sprite repeats each pixel, and blends none" {

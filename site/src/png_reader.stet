@@ -32,6 +32,9 @@ pub fn decode(file: [u8]) -> Picture {
   Picture(header.width, header.height, point => pixels[point.y * header.width + point.x])
 }
 
+// The body of the first chunk that has this name.
+pub fn find_chunk(file: [u8], name: Str) -> [u8]? { body_of(read_chunks(file), name) }
+
 pub fn read_header(file: [u8]) -> Header {
   // The rest of the signature is there to show that a file's line endings have been changed.
   if not file.starts_with(signature[..4]) { fail Refusal.not_png }

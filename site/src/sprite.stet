@@ -3,6 +3,7 @@ import json { Json }
 import ./color { Color }
 import ./grid { Grid, Side, square }
 import ./palette { Ink, Palette, clear }
+import ./picture { Picture, rgba_of }
 import ./point { Point }
 
 // What put a pixel there. Lines are the walls of shapes, and a soft pixel smooths a line's step.
@@ -42,6 +43,15 @@ pub fn Sprite.new(size: Grid, palette: Palette) -> Sprite {
   Sprite { size, palette, rows: List.filled(size.height, List.filled(size.width, blank)) }
 }
 
+pub fn Sprite.painted(size: Grid, palette: Palette, pixel_at: pure fn(Point) -> Pixel) -> Sprite {
+  proved require every y in 0..size.height {
+    every x in 0..size.width { palette.has(pixel_at(Point { x, y }).ink) }
+  }
+
+  rows = List.filled_by(size.height, y => List.filled_by(size.width, x => pixel_at(Point { x, y })))
+  Sprite { size, palette, rows }
+}
+
 pub fn Sprite.contains(self, point: Point) -> Bool { point.is_on_grid(@size) }
 
 pub fn Sprite.at(self, point: Point) -> Pixel {
@@ -53,6 +63,11 @@ pub fn Sprite.at(self, point: Point) -> Pixel {
 
 // It's none where the sprite is clear.
 pub fn Sprite.color_at(self, point: Point) -> Color? { @palette.color(@at(point).ink) }
+
+// How it looks.
+pub fn Sprite.picture(self) -> Picture {
+  Picture(@size.width, @size.height, point => rgba_of(@color_at(point)))
+}
 
 pub fn Sprite.is_line(self, point: Point) -> Bool { @contains(point) and @at(point).role == :line }
 

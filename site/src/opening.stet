@@ -1,0 +1,17 @@
+// Decides what a file opens as.
+import ./picture { Picture }
+import ./png_reader
+import ./sprite { Sprite }
+import ./sprite_chunk
+
+pub type Opened = saved_here(Sprite) | other(Picture)
+
+pub fn read(file: [u8]) -> Opened {
+  picture = png_reader.decode(file)
+  if png_reader.find_chunk(file, sprite_chunk.name) is some(chunk)
+      and sprite_chunk.sprite_in(chunk, picture) is some(sprite) {
+    return :saved_here(sprite)
+  }
+
+  :other(picture)
+}
