@@ -1,9 +1,11 @@
 // Decides what a file opens as.
+import ./conversion { fitted }
 import ./picture { Picture }
-import ./png_reader
+import ./png_reader { Refusal }
 import ./sprite { Sprite }
 import ./sprite_chunk
 
+// Any other picture has been reduced, if it had to be, and is yet to be given a palette and lines.
 pub type Opened = saved_here(Sprite) | other(Picture)
 
 pub fn read(file: [u8]) -> Opened {
@@ -13,5 +15,5 @@ pub fn read(file: [u8]) -> Opened {
     return :saved_here(sprite)
   }
 
-  :other(picture)
+  :other(fitted(picture) else fail Refusal.too_large(picture.width, picture.height))
 }

@@ -29,6 +29,18 @@ pub fn rgba_of(color: Color?) -> Rgba {
 
 pub fn widen(channel: u8) -> u16 { u16(channel) * 257 }
 
+// The color that it gives a sprite. It's none, for Clear, if it's less than half opaque.
+pub fn Rgba.solid(self) -> Color? {
+  if 2 * Int(@alpha) < full { return none }
+  Color { red: narrow(@red), green: narrow(@green), blue: narrow(@blue) }
+}
+
+fn narrow(channel: u16) -> u8 {
+  claim (Int(widen(result)) - channel).abs() <= 128
+
+  u8((Int(channel) + 128) / 257)
+}
+
 pub const max_extent = 1024
 
 pub type Extent = Int where 1 <= it <= max_extent
