@@ -93,7 +93,7 @@ pub view Board() {
       on.keydown={press_key(event)}
       on.blur={if @pointer is none { studio.finish_stroke() }}
     >
-      <PixelCanvas sprite={studio.shown} frame={whole_grid(@size)} label="Your sprite"/>
+      <PixelCanvas picture={studio.shown.picture()} frame={whole_grid(@size)} label="Your sprite"/>
       <svg viewBox="0 0 {@size.width} {@size.height}" aria-hidden="true">
         <GridLines frame={whole_grid(@size)}/>
         if studio.stroke is some(stroke) {

@@ -1,16 +1,18 @@
 // What the comparison shows: the pixels that changed, and the part of the sprite that holds them.
 import ./grid { Grid }
+import ./picture { Picture, rgba_of }
 import ./point { Point }
 import ./sprite { Sprite }
 
-// The places whose color differs, row by row.
-pub fn changed_pixels(before: Sprite, after: Sprite) -> List<Point> {
-  require before.size == after.size
+// The places whose color or opacity differs, row by row.
+pub fn changed_pixels(before: Picture, after: Sprite) -> List<Point> {
+  require before.has_size(after.size)
   claim every point: Point {
-    result.has(point) == (after.contains(point) and before.color_at(point) != after.color_at(point))
+    result.has(point)
+      == (after.contains(point) and before.at(point) != rgba_of(after.color_at(point)))
   }
 
-  after.points().filter(point => before.color_at(point) != after.color_at(point))
+  after.points().filter(point => before.at(point) != rgba_of(after.color_at(point)))
 }
 
 // A part of the grid.

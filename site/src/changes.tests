@@ -2,7 +2,7 @@ import ./grid { square }
 import ./helpers { points, sprite_of }
 
 test "a pixel that's added, removed or recolored has changed" {
-  changed = changed_pixels(sprite_of(".#2\n#..\n..3"), sprite_of("#.2\n1..\n..4"))
+  changed = changed_pixels(sprite_of(".#2\n#..\n..3").picture(), sprite_of("#.2\n1..\n..4"))
   expect changed == points([(0, 0), (1, 0), (2, 2)])
 }
 

@@ -2,6 +2,7 @@
 import ./changes { Frame, changed_pixels, frame_around }
 import ./palette { Ink }
 import ./pen { adds_line }
+import ./picture { rgba_of }
 import ./point { Point }
 import ./revision { Revision }
 import ./sprite { Sprite }
@@ -9,12 +10,22 @@ import ./sprite { Sprite }
 // `removed` is marked on the picture of before, and `added` on the picture of after.
 pub data Comparison { frame: Frame, removed: List<Point>, added: List<Point> }
 
+// A sprite that has just come from a file is held to the file's own picture, opacity and all.
+spec fn has_changed(revision: Revision, point: Point) -> Bool {
+  require revision.sprite.contains(point)
+
+  now = revision.sprite.color_at(point)
+  match revision.step {
+    :imported(picture) => picture.at(point) != rgba_of(now)
+    else => revision.before.color_at(point) != now
+  }
+}
+
 pub fn compare(revision: Revision) -> Comparison {
   // A pixel is marked just if its color changed, and no mark is outside the magnified part.
   claim every point: Point {
     (result.removed.has(point) or result.added.has(point))
-      == (revision.sprite.contains(point)
-        and revision.before.color_at(point) != revision.sprite.color_at(point))
+      == (revision.sprite.contains(point) and has_changed(revision, point))
   }
 
   claim every point in result.removed { result.frame.contains(point) }
@@ -26,7 +37,7 @@ pub fn compare(revision: Revision) -> Comparison {
       and every point in result.added { not cleaned.rough.has(point) }
   }
 
-  changed = changed_pixels(revision.before, revision.sprite)
+  changed = changed_pixels(revision.picture_before(), revision.sprite)
   rough: List<Point> = if revision.step is :tidied(cleaned) { cleaned.rough } else { [] }
   is_erased = revision.step == :erased
 

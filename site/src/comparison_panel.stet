@@ -1,23 +1,27 @@
 // The latest step, magnified before and after, with each version beside it at its real size.
 import ./changes { Frame, whole_grid }
 import ./comparison { Comparison, compare }
+import ./picture { Picture }
 import ./pixel_canvas { CornerRings, GridLines, PixelCanvas }
 import ./point { Point }
 import ./revision { Step }
 import ./rhythm { run_lengths }
-import ./sprite { Sprite }
 import ./studio
 
 var shows_marks = true
 
 live step = studio.current.step
 live compared = compare(studio.current)
+live before = studio.current.picture_before()
+live now = studio.current.sprite.picture()
 
 fn summary(step: Step, compared: Comparison) -> Text {
   (removed, added) = (compared.removed.size, compared.added.size)
   pixels = (removed + added).with_noun("pixel", "pixels")
   match step {
     :opened => "Draw a line, and see here what the pen changed."
+    :imported(_) if removed + added == 0 => "Opening changed no pixels."
+    :imported(_) => "Opening changed {pixels}."
     :tidied(_) if removed + added == 0 => "The pen changed no pixels."
     :tidied(_) => "The pen changed {pixels}."
     :untidied => "Your own line is back, which changed {pixels}."
@@ -37,24 +41,19 @@ pub view ComparisonPanel() {
       <Legend/>
     </header>
     if @step is :tidied(cleaned) {
-      <Version
-        title="As drawn"
-        sprite={studio.current.before}
-        removed={@compared.removed}
-        line={cleaned.rough}
-      />
+      <Version title="As drawn" picture={@before} removed={@compared.removed} line={cleaned.rough}/>
       <Version
         title="Tidied"
-        sprite={studio.current.sprite}
+        picture={@now}
         added={@compared.added}
         corners={cleaned.corners}
         line={cleaned.points}
       />
     } else {
       if @step != :opened {
-        <Version title="Before" sprite={studio.current.before} removed={@compared.removed}/>
+        <Version title="Before" picture={@before} removed={@compared.removed}/>
       }
-      <Version title="Now" sprite={studio.current.sprite} added={@compared.added}/>
+      <Version title="Now" picture={@now} added={@compared.added}/>
     }
     <footer>
       <label>
@@ -84,7 +83,7 @@ view Legend() {
 
 view Version(
   title: Str,
-  sprite: Sprite,
+  picture: Picture,
   removed: [Point] = [],
   added: [Point] = [],
   corners: [Point] = [],
@@ -94,7 +93,7 @@ view Version(
 
   <section class="version" aria-label={title}>
     <div class="magnified paper" style.--across={@frame.width} style.--down={@frame.height}>
-      <PixelCanvas sprite={sprite} frame={@frame} label="{title}, magnified"/>
+      <PixelCanvas picture={picture} frame={@frame} label="{title}, magnified"/>
       <svg viewBox="{@frame.left} {@frame.top} {@frame.width} {@frame.height}" aria-hidden="true">
         if max(@frame.width, @frame.height) <= 32 { <GridLines frame={@frame}/> }
         if @shows_marks {
@@ -109,8 +108,8 @@ view Version(
       <figure>
         <div class="real-size" class.night={studio.scene == :dark}>
           <PixelCanvas
-            sprite={sprite}
-            frame={whole_grid(sprite.size)}
+            picture={picture}
+            frame={whole_grid(studio.current.sprite.size)}
             label="{title}, at real size"
           />
         </div>

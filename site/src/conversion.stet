@@ -71,8 +71,7 @@ pub fn needs_own_colors(picture: Picture, in_use: Palette) -> Bool {
 // The picture in this palette, with no lines.
 pub fn as_paint(picture: Picture, palette: Palette) -> Sprite {
   require fits_a_grid(picture)
-  claim result.size.width == picture.width and result.size.height == picture.height
-  claim result.palette == palette
+  claim picture.has_size(result.size) and result.palette == palette
   claim every point: Point {
     if picture.contains(point) {
       result.at(point).role == :paint and match picture.at(point).solid() {

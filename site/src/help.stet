@@ -76,7 +76,7 @@ view Replay() {
   <figure>
     <div class="replay paper">
       <PixelCanvas
-        sprite={@sprite}
+        picture={@sprite.picture()}
         frame={whole_grid(@sprite.size)}
         label="Two cherries being drawn"
       />

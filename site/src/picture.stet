@@ -1,5 +1,6 @@
 // A picture as a file has it, whose pixels may be of any color and partly see-through.
 import ./color { Color }
+import ./grid { Grid }
 import ./point { Point }
 
 // The most that a PNG's channel can hold. A channel of 8 bits is stretched to fit, so that nothing
@@ -35,6 +36,11 @@ pub fn Rgba.solid(self) -> Color? {
   Color { red: narrow(@red), green: narrow(@green), blue: narrow(@blue) }
 }
 
+// As CSS writes it, such as "#ff880080".
+pub fn Rgba.hex(self) -> Text {
+  "#" + [@red, @green, @blue, @alpha].map(channel => Int(narrow(channel)).hex(2)).join("")
+}
+
 fn narrow(channel: u16) -> u8 {
   claim (Int(widen(result)) - channel).abs() <= 128
 
@@ -51,6 +57,10 @@ pub type Picture { pub readonly width: Extent, pub readonly height: Extent, rows
 pub fn Picture.new(width: Extent, height: Extent, pixel_at: pure fn(Point) -> Rgba) -> Picture {
   rows = List.filled_by(height, y => List.filled_by(width, x => pixel_at(Point { x, y })))
   Picture { width, height, rows }
+}
+
+pub fn Picture.has_size(self, size: Grid) -> Bool {
+  @width == size.width and @height == size.height
 }
 
 pub fn Picture.contains(self, point: Point) -> Bool {

@@ -1,18 +1,18 @@
 import browser
 import ./changes { Frame }
+import ./picture { Picture, see_through }
 import ./point { Point }
-import ./sprite { Sprite }
 
-// Part of a sprite, on a canvas that has one pixel for each of the sprite's. CSS magnifies it.
-pub view PixelCanvas(sprite: Sprite, frame: Frame, label: Str) {
+// Part of a picture, on a canvas that has one pixel for each of the picture's. CSS magnifies it.
+pub view PixelCanvas(picture: Picture, frame: Frame, label: Str) {
   var canvas: HTMLCanvasElement? = none
 
   task repaint {
-    restart on sprite, frame, @canvas is none
+    restart on picture, frame, @canvas is none
 
     // A new size wipes the canvas, so this waits until it has been given that.
     await next_draw()
-    if @canvas?.get_context("2d") is some(context) { paint(context, sprite, frame) }
+    if @canvas?.get_context("2d") is some(context) { paint(context, picture, frame) }
   }
 
   <canvas
@@ -24,13 +24,15 @@ pub view PixelCanvas(sprite: Sprite, frame: Frame, label: Str) {
   ></canvas>
 }
 
-fn paint(context: CanvasRenderingContext2D, sprite: Sprite, frame: Frame) {
-  styles = sprite.palette.colors.map(color => color.hex())
+fn paint(context: CanvasRenderingContext2D, picture: Picture, frame: Frame) {
+  var brush = see_through
   context.clear_rect(0, 0, frame.width, frame.height)
   for y in 0..frame.height {
     for x in 0..frame.width {
-      ink = sprite.at(Point { x: frame.left + x, y: frame.top + y }).ink
-      context.fill_style = styles.get(ink - 1) else continue
+      pixel = picture.at(Point { x: frame.left + x, y: frame.top + y })
+      if pixel == see_through { continue }
+      if pixel != brush { context.fill_style = pixel.hex() }
+      brush = pixel
       context.fill_rect(x, y, 1, 1)
     }
   }

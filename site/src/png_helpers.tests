@@ -13,7 +13,11 @@ const tile = [
 ]
 
 // `samples` has the numbers of each pixel of each row. `extras` are chunks to go before them.
-pub fn png_of(samples: [List<List<Int>>], format: Format = Format {}, extras: [u8] = []) -> List<u8> {
+pub fn png_of(
+  samples: [List<List<Int>>],
+  format: Format = Format {},
+  extras: [u8] = [],
+) -> List<u8> {
   stride = max(samples[0][0].size * format.depth / 8, 1)
   var bytes = List<u8>(), filter = Int(format.first_filter)
   for pass in "1234567".bytes {

@@ -3,6 +3,7 @@ import ./cleaned { Cleaned }
 import ./leaks { keeps_shapes_closed }
 import ./palette { Ink, Palette, clear }
 import ./pen { adds_line }
+import ./picture { Picture }
 import ./point { Point }
 import ./shade { Shading, shade }
 import ./shapes
@@ -12,6 +13,7 @@ import ./stroke { Stroke }
 
 pub type Step =
   | opened
+  | imported(Picture)
   | tidied(Cleaned)
   | untidied
   | drew
@@ -21,18 +23,33 @@ pub type Step =
   | softened
   | recolored
 
-// After a tidied line, `before` has that line as it was drawn. Otherwise it's the earlier sprite.
+// After a tidied line, `before` has that line as it was drawn. A sprite that has just been opened
+// is its own `before`, and after any other step that's the earlier sprite.
 pub type Revision {
   pub readonly before: Sprite,
   pub readonly sprite: Sprite,
   pub readonly step: Step,
 }
   claim @before.size == @sprite.size
+  claim if @step is :imported(picture) { picture.has_size(@sprite.size) }
 
 pub fn Revision.new(sprite: Sprite) -> Revision {
   claim result.sprite == sprite and result.before == sprite
 
   Revision { before: sprite, sprite, step: :opened }
+}
+
+// The sprite was made from a file, which has this picture.
+pub fn Revision.from_file(picture: Picture, sprite: Sprite) -> Revision {
+  require picture.has_size(sprite.size)
+  claim result.sprite == sprite and result.step == :imported(picture)
+
+  Revision { before: sprite, sprite, step: :imported(picture) }
+}
+
+// What the sprite is compared with.
+pub fn Revision.picture_before(self) -> Picture {
+  if @step is :imported(picture) { picture } else { @before.picture() }
 }
 
 pub fn Revision.with_tidy_line(self, stroke: Stroke, ink: Ink) -> Revision {

@@ -8,7 +8,6 @@ import ./grid { Grid, Side }
 import ./palette { Palette, max_colors }
 import ./picture { Picture, is_enlarged }
 import ./png { Scale }
-import ./point { Point }
 import ./sprite { Pixel, Role, Sprite }
 
 // By the case of its letters, it's optional, private and safe for other programs to copy. Another
@@ -53,9 +52,12 @@ fn unpack(bytes: [u8]) -> (Sprite, Scale)? {
   (sprite, try Scale.of(scale))
 }
 
-// The sprite in a file's chunk, unless the file's picture is no longer the one that it was saved as.
+// The sprite in a file's chunk, unless the file's picture is no longer the one that it was saved
+// as.
 pub fn sprite_in(chunk: [u8], picture: Picture) -> Sprite? {
-  claim if result is some(sprite) { any scale: Scale { is_enlarged(picture, sprite.picture(), scale) } }
+  claim if result is some(sprite) {
+    any scale: Scale { is_enlarged(picture, sprite.picture(), scale) }
+  }
 
   (sprite, scale) = try unpack(chunk)
   if picture.check_enlarged(sprite.picture(), scale) { sprite } else { none }

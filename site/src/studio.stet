@@ -141,10 +141,11 @@ pub fn keep_as_drawn() {
 }
 
 // A step that changes nothing isn't worth an Undo. But a line that was tidied into no change is,
-// since it still has to be compared, and may be kept as drawn.
+// since it still has to be compared, and may be kept as drawn. So is opening a file.
 fn commit(take next: Revision) {
   cancel_stroke()
-  if next.sprite == @current.sprite and next.before == @current.sprite { return }
+  is_same = next.sprite == @current.sprite and next.before == @current.sprite
+  if is_same and next.step is not :imported(_) { return }
   advance_to(next)
   @saved.set(@current.sprite)
 }
