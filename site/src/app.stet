@@ -1,5 +1,6 @@
 // The Tidy Pixel Pen: the page's frame, its top bar and its keyboard shortcuts.
 import icons { Icon }
+import uploads
 import widgets/shortcuts { Command }
 import widgets/toasts
 import widgets/tooltips
@@ -7,6 +8,7 @@ import ./board { Board }
 import ./comparison_panel { ComparisonPanel }
 import ./help { HelpDialog }
 import ./new_sprite { NewSpriteDialog }
+import ./open_png { OpenButton }
 import ./save_menu { SaveMenu }
 import ./studio
 import ./swatches { Swatches }
@@ -41,8 +43,19 @@ fn run(shortcut: Shortcut) {
   }
 }
 
+// A dialog that was open would hide what became of the file.
+fn receive(files: List<File>) {
+  @is_starting_over = false
+  @shows_help = false
+  open_png.open_files(files)
+}
+
 view Page() {
-  <div class="studio" on.keydown={if @listener.press(event, commands) is some(id) { run(id) }}>
+  <uploads.DropZone
+    class="studio"
+    on.files={receive(value)}
+    on.keydown={if @listener.press(event, commands) is some(id) { run(id) }}
+  >
     <TopBar/>
     <aside class="supplies" aria-label="Tools and colors">
       <Toolbox/>
@@ -58,7 +71,7 @@ view Page() {
     }
     <toasts.ToastList/>
     <tooltips.Tooltips/>
-  </div>
+  </uploads.DropZone>
 }
 
 view TopBar() {
@@ -79,6 +92,7 @@ view TopBar() {
     <button on.click={@is_starting_over = true}>
       <Icon name={icons.file_plus}/><span>"New"</span>
     </button>
+    <OpenButton/>
     <SaveMenu/>
   </header>
 }

@@ -1,16 +1,10 @@
-import test_tabs { BrowserTab, css, role }
-import ./page_helpers { board_text, canvas_text, draw, open_blank_sprite }
+import test_tabs { css, role }
+import ./page_helpers { board_text, canvas_text, draw, heading, marks, open_blank_sprite }
 
 with test_tabs
 
 // Tidying this drops (2, 0) and (4, 1), which double two corners.
 const staircase = [(0, 0), (2, 0), (2, 1), (4, 1), (4, 2), (5, 2)]
-
-fn marks(tab: BrowserTab, version: Str, kind: Str) -> Text {
-  tab.attribute(css("[aria-label='{version}'] path.{kind}"), "d") else ""
-}
-
-fn heading(tab: BrowserTab) -> List<Text> { tab.texts(css(".comparison h2")) }
 
 test "both versions of a line are shown, magnified and at real size" {
   tab = open_blank_sprite()

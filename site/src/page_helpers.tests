@@ -100,3 +100,14 @@ pub fn canvas_text(tab: BrowserTab, canvas: Str, width: Int, height: Int) -> Tex
 pub fn board_text(tab: BrowserTab, width: Int, height: Int) -> Text {
   canvas_text(tab, css(".board canvas"), width, height)
 }
+
+pub fn marks(tab: BrowserTab, version: Str, kind: Str) -> Text {
+  tab.attribute(css("[aria-label='{version}'] path.{kind}"), "d") else ""
+}
+
+pub fn heading(tab: BrowserTab) -> List<Text> { tab.texts(css(".comparison h2")) }
+
+pub fn drop(tab: BrowserTab, name: Str, bytes: [u8]) {
+  tab.add_file(name, "image/png", bytes)
+  tab.drop_files(css(".studio"), [name])
+}
