@@ -40,6 +40,8 @@ aside h2 { font-size: 1rem; margin: 0 }
 .supplies { grid-area: supplies; border-right: 1px solid var(--border) }
 .supplies > section { display: grid; gap: 10px }
 
+.studio.dropping::after { content: ""; position: fixed; inset: 0; border: 3px dashed var(--primary); pointer-events: none }
+
 .top-bar {
   grid-area: bar;
   display: flex;
@@ -163,6 +165,15 @@ dialog:has(.sizes) { width: 480px; max-width: calc(100vw - 32px) }
 .sizes button { flex-direction: column; justify-content: end; gap: 8px; height: 108px; padding: 8px 4px; white-space: nowrap }
 .sheet { flex: none; aspect-ratio: 1; background: var(--paper) }
 
+dialog.import { width: 480px; max-width: calc(100vw - 32px) }
+.import h2 { overflow-wrap: anywhere }
+.import fieldset { display: flex; flex-flow: row wrap; gap: 6px 16px }
+.import fieldset small { width: 100% }
+.line-colors label { display: flex; align-items: center; gap: 6px; font-family: ui-monospace, monospace }
+.line-colors .chip { width: 20px }
+.previews { display: grid; grid-template-columns: 1fr 1fr; gap: 12px }
+.previews figure { display: grid; align-content: start; margin: 0; text-align: center }
+
 dialog.help { width: 720px; max-width: calc(100vw - 32px) }
 .lesson { display: flex; flex-wrap: wrap; justify-content: center; gap: 8px 24px }
 .lesson figure { margin: 0; text-align: center }
@@ -185,6 +196,12 @@ dialog.help { width: 720px; max-width: calc(100vw - 32px) }
   .comparison > :is(header, footer) { grid-column: 1 / -1 }
 }
 
+/* The top bar keeps its icons, and its words are left for screen readers. */
+@media (max-width: 880px) {
+  .top-bar > button { padding-inline: 10px }
+  .top-bar > button > span { position: absolute; width: 1px; height: 1px; overflow: hidden; clip-path: inset(50%) }
+}
+
 @media (max-width: 720px) {
   .studio { grid-template: "bar" auto "main" auto "supplies" auto "comparison" 1fr / minmax(0, 1fr) }
   .studio > main { padding: 3px 3px 0 }
@@ -196,9 +213,6 @@ dialog.help { width: 720px; max-width: calc(100vw - 32px) }
   .swatches { grid-template-columns: repeat(12, 1fr) }
   .hint { padding-inline: 12px }
 
-  /* The top bar keeps its icons, and its words are left for screen readers. */
   .top-bar { gap: 2px; padding-inline: 8px }
   .top-bar h1 { gap: 6px; font-size: 0.95rem; line-height: 1.1; white-space: normal }
-  .top-bar > button { padding-inline: 10px }
-  .top-bar > button > span { position: absolute; width: 1px; height: 1px; overflow: hidden; clip-path: inset(50%) }
 }

@@ -8,7 +8,7 @@ import ./board { Board }
 import ./comparison_panel { ComparisonPanel }
 import ./help { HelpDialog }
 import ./new_sprite { NewSpriteDialog }
-import ./open_png { OpenButton }
+import ./open_png { OpenButton, WaitingFile }
 import ./save_menu { SaveMenu }
 import ./studio
 import ./swatches { Swatches }
@@ -69,6 +69,7 @@ view Page() {
     if @shows_help {
       <HelpDialog on.close={@shows_help = false}><shortcuts.Sheet commands={commands}/></HelpDialog>
     }
+    <WaitingFile/>
     <toasts.ToastList/>
     <tooltips.Tooltips/>
   </uploads.DropZone>

@@ -134,6 +134,15 @@ test "the page fits a phone and a tablet" {
   expect tab.bounding_box(board).width >= 336.0
 }
 
+test "the top bar's title and buttons fit side by side at any width" {
+  tab = open_tab("/")
+  for width in [340, 721, 881] {
+    tab.resize(width, 800)
+    expect not tab.overflows_horizontally(css(".top-bar"))
+    expect not tab.overflows_horizontally(css(".top-bar h1"))
+  }
+}
+
 test "random clicks and keys never break the page" {
   set_time_limit(2m)
   open_tab("/").run_random_steps(60)

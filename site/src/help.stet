@@ -26,7 +26,7 @@ pub view HelpDialog(on.close, children: view()) {
         </li>
         <li>
           <strong>"Save. "</strong>
-          "The PNG holds your palette's colors and no others."
+          "The PNG holds your palette's colors and no others. Open it here again to go on working."
         </li>
       </ol>
     </div>

@@ -2,13 +2,21 @@
 import icons { Icon }
 import uploads
 import widgets/toasts
-import ./conversion { as_paint }
 import ./grid { max_side }
+import ./import_dialog { ImportDialog }
 import ./opening
-import ./picture { max_extent }
+import ./picture { Picture, max_extent }
 import ./png_reader { Refusal }
 import ./revision { Revision }
 import ./studio
+
+// Another program's picture, which the dialog is asking about.
+data Waiting { name: Text, picture: Picture }
+
+var waiting: Waiting? = none
+
+// The dialog starts afresh for each file, even one that's dropped while it's open.
+var files_read = 0
 
 // There's one sprite, so only the first file is opened.
 pub action open_files(files: List<File>) {
@@ -25,9 +33,13 @@ fn open_file(file: File) {
     await bytes_of(Files.slice(file, 0, png_reader.header_size)) else return
   )
   match opening.read(await bytes_of(file) else return) {
-    :saved_here(sprite) => studio.open(Revision.from_file(sprite.picture(), sprite))
+    :saved_here(sprite) => {
+      @waiting = none
+      studio.open(Revision.from_file(sprite.picture(), sprite))
+    }
     :other(picture) => {
-      studio.open(Revision.from_file(picture, as_paint(picture, studio.current.sprite.palette)))
+      @files_read += 1
+      @waiting = Waiting { name: Files.name(file), picture }
     }
   }
 }
@@ -55,4 +67,15 @@ pub view OpenButton() {
   <uploads.FileButton accept="image/png,.png" multiple={false} on.files={open_files(value)}>
     <Icon name={icons.folder_open}/><span>"Open PNG"</span>
   </uploads.FileButton>
+}
+
+pub view WaitingFile() {
+  if @waiting is some(file) {
+    <ImportDialog
+      key={@files_read}
+      name={file.name}
+      picture={file.picture}
+      on.close={@waiting = none}
+    />
+  }
 }
