@@ -19,6 +19,13 @@ pub fn fitted(picture: Picture) -> Picture? {
     fits_a_grid(small) and is_enlarged(picture, small, picture.width / small.width)
   }
 
+  // No block that works is missed, and none is larger than the one that's used.
+  claim every block in 2..=picture.width {
+    if not fits_a_grid(picture) and reduces_by(picture, block) {
+      result is some(small) and small.width * block <= picture.width
+    }
+  }
+
   if fits_a_grid(picture) { return picture }
   for block in reverse 2..=picture.width {
     if reduced(picture, block) is some(small) { return small }
@@ -27,9 +34,25 @@ pub fn fitted(picture: Picture) -> Picture? {
   none
 }
 
-// One pixel for each block, if the picture is wholly made of such blocks and the result fits a
-// grid.
+// It's wholly made of blocks of one color each, and few enough of them to fit a grid.
+spec fn reduces_by(picture: Picture, block: Extent) -> Bool {
+  picture.width % block == 0
+    and picture.height % block == 0
+    and picture.width <= max_side * block
+    and picture.height <= max_side * block
+    and every point: Point {
+      if picture.contains(point) {
+        picture.at(point)
+          == picture.at(Point { x: point.x / block * block, y: point.y / block * block })
+      }
+    }
+}
+
+// One pixel for each block.
 fn reduced(picture: Picture, block: Extent) -> Picture? {
+  claim (result is not none) == reduces_by(picture, block)
+  claim if result is some(small) { fits_a_grid(small) and is_enlarged(picture, small, block) }
+
   if picture.width % block != 0 or picture.height % block != 0 { return none }
   (width, height) = (picture.width / block, picture.height / block)
   if width > max_side or height > max_side { return none }
@@ -44,6 +67,12 @@ fn reduced(picture: Picture, block: Extent) -> Picture? {
 pub fn solid_colors(picture: Picture) -> List<Color> {
   claim every point: Point {
     if picture.contains(point) and picture.at(point).solid() is some(color) { result.has(color) }
+  }
+
+  claim every color in result {
+    any point: Point {
+      picture.contains(point) and picture.at(point).solid() == color
+    }
   }
 
   var colors = List<Color>(), seen = Set<Color>()

@@ -32,6 +32,11 @@ pub fn widen(channel: u8) -> u16 { u16(channel) * 257 }
 
 // The color that it gives a sprite. It's none, for Clear, if it's less than half opaque.
 pub fn Rgba.solid(self) -> Color? {
+  claim (result is none) == (@alpha < 0x8000)
+  claim every color: Color? {
+    if self == rgba_of(color) { result == color }
+  }
+
   if 2 * Int(@alpha) < full { return none }
   Color { red: narrow(@red), green: narrow(@green), blue: narrow(@blue) }
 }
@@ -55,6 +60,11 @@ pub type Picture { pub readonly width: Extent, pub readonly height: Extent, rows
   claim @rows.size == @height and every row in @rows { row.size == @width }
 
 pub fn Picture.new(width: Extent, height: Extent, pixel_at: pure fn(Point) -> Rgba) -> Picture {
+  claim result.width == width and result.height == height
+  claim every point: Point {
+    if result.contains(point) { result.at(point) == pixel_at(point) }
+  }
+
   rows = List.filled_by(height, y => List.filled_by(width, x => pixel_at(Point { x, y })))
   Picture { width, height, rows }
 }
@@ -91,7 +101,7 @@ pub fn Picture.check_enlarged(self, small: Picture, block: Extent) -> Bool {
   if @width != small.width * block or @height != small.height * block { return false }
   for y in 0..@height {
     for x in 0..@width {
-      if @rows[y][x] != small.rows[y / block][x / block] { return false }
+      if @at(Point { x, y }) != small.at(Point { x: x / block, y: y / block }) { return false }
     }
   }
 

@@ -9,6 +9,7 @@ import ./palette { Palette, max_colors }
 import ./picture { Picture, is_enlarged }
 import ./png { Scale }
 import ./sprite { Pixel, Role, Sprite }
+import ./point { Point }
 
 // By the case of its letters, it's optional, private and safe for other programs to copy. Another
 // layout would need another name, since saved files last.
@@ -16,13 +17,31 @@ pub const name = "tiDy"
 
 const colors_start = 4
 
+spec fn holds(bytes: [u8], sprite: Sprite, scale: Scale) -> Bool {
+  (size, colors) = (sprite.size, sprite.palette.colors)
+  pixels_start = colors_start + 3 * colors.size
+  bytes.size == pixels_start + size.width * size.height
+    and bytes[0] == scale
+    and bytes[1] == size.width
+    and bytes[2] == size.height
+    and bytes[3] == colors.size
+    and (every i, color in colors { color_at(bytes, i) == color })
+    and every i in 0..size.width * size.height {
+      pixel_of(bytes[pixels_start + i])
+        == sprite.at(Point { x: i % size.width, y: i / size.width })
+    }
+}
+
 pub fn pack(sprite: Sprite, scale: Scale) -> List<u8> {
+  claim holds(result, sprite, scale)
+
   (size, colors) = (sprite.size, sprite.palette.colors)
   var bytes: List<u8> = [u8(scale), u8(size.width), u8(size.height), u8(colors.size)]
   for color in colors { bytes.extend([color.red, color.green, color.blue]) }
-  for point in sprite.points() { bytes.push(byte_of(sprite.at(point))) }
 
-  bytes
+  bytes + List.filled_by(size.width * size.height, i => {
+    byte_of(sprite.at(Point { x: i % size.width, y: i / size.width }))
+  })
 }
 
 const roles = [Role.paint, :line, :soft]
@@ -30,6 +49,11 @@ const roles = [Role.paint, :line, :soft]
 fn byte_of(pixel: Pixel) -> u8 { u8(3 * pixel.ink + Int(pixel.role)) }
 
 fn pixel_of(byte: u8) -> Pixel { Pixel { ink: byte / 3, role: roles[byte % 3] } }
+
+fn color_at(bytes: [u8], index: Int) -> Color {
+  at = colors_start + 3 * index
+  Color { red: bytes[at], green: bytes[at + 1], blue: bytes[at + 2] }
+}
 
 fn unpack(bytes: [u8]) -> (Sprite, Scale)? {
   [scale, width, height, count, ..] = bytes else return none
@@ -39,13 +63,7 @@ fn unpack(bytes: [u8]) -> (Sprite, Scale)? {
     return none
   }
 
-  palette = Palette {
-    colors: List.filled_by(count, i => {
-      at = colors_start + 3 * i
-      Color { red: bytes[at], green: bytes[at + 1], blue: bytes[at + 2] }
-    }),
-  }
-
+  palette = Palette { colors: List.filled_by(count, i => color_at(bytes, i)) }
   pixels = bytes[pixels_start..].map(pixel_of)
   if not pixels.all(pixel => palette.has(pixel.ink)) { return none }
   sprite = Sprite.painted(size, palette, point => pixels[point.y * size.width + point.x])
@@ -67,4 +85,11 @@ pub fn sprite_in(chunk: [u8], picture: Picture) -> Sprite? {
 pub proof fn comes_back(sprite: Sprite, scale: Scale, picture: Picture) {
   require is_enlarged(picture, sprite.picture(), scale)
   claim sprite_in(pack(sprite, scale), picture) == sprite
+
+  unpacks(pack(sprite, scale), sprite, scale)
+}
+
+proof fn unpacks(bytes: [u8], sprite: Sprite, scale: Scale) {
+  require holds(bytes, sprite, scale)
+  claim unpack(bytes) == (sprite, scale)
 }
