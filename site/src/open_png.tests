@@ -3,7 +3,7 @@ import ./grid { square }
 import ./helpers { sprite_of }
 import ./page_helpers { draw, draw_by_keys, drop, heading, open_kept, saved_sprite, start_sprite }
 import ./png
-import ./png_helpers { box_pixel, box_png, file_of, header_of, rgba_png }
+import ./png_helpers { Format, box_pixel, box_png, file_of, header_of, rgba_png }
 import ./point { Point }
 import ./sprite { Pixel }
 
@@ -110,4 +110,22 @@ test "a file that's dropped on a dialog is opened, and closes it" {
   tab.add_file("mine.png", "image/png", png.encode(sprite_of("#"), 1))
   tab.drop_files(role(:dialog), ["mine.png"])
   expect tab.count(role(:dialog)) == 0 and saved_sprite(tab).size == square(1)
+}
+
+test "the largest picture opens, at 16 bits to a channel and with a color for each block" {
+  set_time_limit(2m)
+  rows = List.filled_by(64, y => {
+    row = List.filled_by(1024, x => [u8(x / 16 * 4), 1, u8(y * 4), 2, 3, 4, 0xff, 0xff])
+
+    // The first row of a block is stored plainly, and the others as the same as the one above.
+    [u8(0)]
+      + row.flat_map(pixel => pixel[..])
+      + List.filled(15, [u8(2)] + List.filled(8192, u8(0))).flat_map(same => same)
+  })
+
+  tab = open_tab("/")
+  header = header_of(1024, 1024, format: Format { depth: 16 })
+  drop(tab, "large.png", file_of(header, rows.flat_map(row => row)))
+  tab.click("Open")
+  expect saved_sprite(tab).size == square(64) and heading(tab) == ["Opening changed 4,096 pixels."]
 }
