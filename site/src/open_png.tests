@@ -112,6 +112,14 @@ test "a file that's dropped on a dialog is opened, and closes it" {
   expect tab.count(role(:dialog)) == 0 and saved_sprite(tab).size == square(1)
 }
 
+test "of several files that are dropped at once, the first is opened" {
+  tab = open_tab("/")
+  tab.add_file("first.png", "image/png", png.encode(sprite_of("#"), 1))
+  tab.add_file("second.png", "image/png", png.encode(sprite_of("##"), 1))
+  tab.drop_files(css(".hint"), ["first.png", "second.png"])
+  expect saved_sprite(tab).size == square(1)
+}
+
 test "the largest picture opens, at 16 bits to a channel and with a color for each block" {
   set_time_limit(2m)
   rows = List.filled_by(64, y => {

@@ -8,8 +8,8 @@ import ./grid { Grid, Side }
 import ./palette { Palette, max_colors }
 import ./picture { Picture, is_enlarged }
 import ./png { Scale }
-import ./sprite { Pixel, Role, Sprite }
 import ./point { Point }
+import ./sprite { Pixel, Role, Sprite }
 
 // By the case of its letters, it's optional, private and safe for other programs to copy. Another
 // layout would need another name, since saved files last.
