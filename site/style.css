@@ -165,8 +165,13 @@ dialog:has(.sizes) { width: 480px; max-width: calc(100vw - 32px) }
 .sizes button { flex-direction: column; justify-content: end; gap: 8px; height: 108px; padding: 8px 4px; white-space: nowrap }
 .sheet { flex: none; aspect-ratio: 1; background: var(--paper) }
 
-dialog.import { width: 480px; max-width: calc(100vw - 32px) }
-.import h2 { overflow-wrap: anywhere }
+/* Only the choices scroll, so the buttons below them stay in view and never cover one. */
+dialog.import { width: 480px; max-width: calc(100vw - 32px); padding: 0 }
+dialog.import[open] { display: flex; flex-direction: column }
+.import form { display: flex; flex-direction: column; gap: 0; min-height: 0 }
+.import .choices { display: grid; gap: 16px; padding: 24px 24px 16px; overflow-y: auto; scroll-padding: 16px }
+.import footer { margin: 0; padding: 16px 24px; border-top: 1px solid var(--border) }
+.import h2 { margin: 0; overflow-wrap: anywhere }
 .import fieldset { display: flex; flex-flow: row wrap; gap: 6px 16px }
 .import fieldset small { width: 100% }
 .line-colors label { display: flex; align-items: center; gap: 6px; font-family: ui-monospace, monospace }

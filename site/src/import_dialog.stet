@@ -48,53 +48,55 @@ pub view ImportDialog(name: Str, picture: Picture, on.close) {
 
   <dialog.Dialog class="import" aria-label="Open {name}" on.close={on.close()}>
     <form on.submit={open()}>
-      <h2>"Open {name}"</h2>
-      <div class="previews">
-        <Preview title="Result, {picture.width} × {picture.height}" picture={@sprite.picture()}/>
-        <Preview title="Its lines, in black" picture={lines_of(@sprite)}/>
-      </div>
-      <p role="status">
-        if @differing == 0 { "No pixels" } else { {@differing.with_noun("pixel", "pixels")} }
-        " will differ from the file in color or opacity."
-      </p>
-      <fieldset>
-        <legend>"Colors"</legend>
-        for choice in Source.all {
-          if choice == :own and @own is none { continue }
-          <label>
-            <input
-              type="radio"
-              name="colors"
-              checked={@source == choice}
-              autofocus={@source == choice}
-              on.change={choose(choice)}
-            />
-            {choice.title}
-          </label>
-        }
-        if @own is none {
-          <small class="muted">
-            "A picture can keep its colors only if it has 1 to {max_colors}."
-          </small>
-        }
-      </fieldset>
-      <fieldset class="line-colors">
-        <legend>"Lines"</legend>
-        <small class="muted">
-          if @colors.is_empty() {
-            "The picture is all clear."
-          } else {
-            "Tick the colors of its outlines. Fill and Shade stop at those."
+      <div class="choices">
+        <h2>"Open {name}"</h2>
+        <div class="previews">
+          <Preview title="Result, {picture.width} × {picture.height}" picture={@sprite.picture()}/>
+          <Preview title="Its lines, in black" picture={lines_of(@sprite)}/>
+        </div>
+        <p role="status">
+          if @differing == 0 { "No pixels" } else { {@differing.with_noun("pixel", "pixels")} }
+          " will differ from the file in color or opacity."
+        </p>
+        <fieldset>
+          <legend>"Colors"</legend>
+          for choice in Source.all {
+            if choice == :own and @own is none { continue }
+            <label>
+              <input
+                type="radio"
+                name="colors"
+                checked={@source == choice}
+                autofocus={@source == choice}
+                on.change={choose(choice)}
+              />
+              {choice.title}
+            </label>
           }
-        </small>
-        for color in @colors key color.hex() {
-          <label>
-            <input type="checkbox" checked={@lines.has(color)} on.change={tick(color, checked)}/>
-            <Chip color={color}/>
-            {color.hex()}
-          </label>
-        }
-      </fieldset>
+          if @own is none {
+            <small class="muted">
+              "A picture can keep its colors only if it has 1 to {max_colors}."
+            </small>
+          }
+        </fieldset>
+        <fieldset class="line-colors">
+          <legend>"Lines"</legend>
+          <small class="muted">
+            if @colors.is_empty() {
+              "The picture is all clear."
+            } else {
+              "Tick the colors of its outlines. Fill and Shade stop at those."
+            }
+          </small>
+          for color in @colors key color.hex() {
+            <label>
+              <input type="checkbox" checked={@lines.has(color)} on.change={tick(color, checked)}/>
+              <Chip color={color}/>
+              {color.hex()}
+            </label>
+          }
+        </fieldset>
+      </div>
       <footer>
         <button type="button" on.click={on.close()}>"Cancel"</button>
         <button class="primary">"Open"</button>

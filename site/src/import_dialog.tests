@@ -1,4 +1,4 @@
-import test_tabs { BrowserTab, css, open_tab, role }
+import test_tabs { BoundingBox, BrowserTab, css, open_tab, role, wait }
 import ./grid { Grid }
 import ./helpers { sprite_of }
 import ./page_helpers {
@@ -215,6 +215,36 @@ test "the dialog fits a phone, with a long name and 35 colors" {
   box = tab.bounding_box(role(:dialog))
   expect box.x >= 0.0 and box.x + box.width <= 360.0 and box.y + box.height <= 640.0
   expect not tab.overflows_horizontally(role(:dialog))
+  expect not tab.overflows_horizontally(css("dialog .choices"))
   tab.click("Open")
   expect saved_sprite(tab).size == Grid { width: 35, height: 64 }
+}
+
+fn is_within(inner: BoundingBox, outer: BoundingBox) -> Bool {
+  outer.x <= inner.x <= outer.x + outer.width - inner.width
+    and outer.y <= inner.y <= outer.y + outer.height - inner.height
+}
+
+test "with 35 colors, Open and Cancel stay in view, and hide no tick box that's reached" {
+  set_time_limit(2m)
+  (width, height) = each((1280, 800), (390, 800), (800, 390))
+  tab = open_tab("/")
+  tab.resize(width, height)
+  drop(tab, "many.png", rgba_png(35, 35, (x, _) => (x << 26) + 0xff))
+  wait(1s)  // The dialog grows into place.
+  (frame, footer) = (tab.bounding_box(role(:dialog)), tab.bounding_box(css("dialog footer")))
+  expect is_within(frame, BoundingBox { x: 0.0, y: 0.0, width: F64(width), height: F64(height) })
+  for button in ["Open", "Cancel"] { expect is_within(tab.bounding_box(button), frame) }
+
+  expect listed(tab).size == 35
+  for hex in listed(tab) {
+    tab.press("tab")
+    box = tab.bounding_box(role(:checkbox, hex))
+    expect tab.is_focused(role(:checkbox, hex))
+    expect is_within(box, frame) and not box.overlaps(footer)
+  }
+
+  tab.click(role(:checkbox, "#880000"))
+  tab.click("Open")
+  expect saved_sprite(tab).is_line(Point { x: 34, y: 0 })
 }
