@@ -31,14 +31,20 @@ pub fn compare(revision: Revision) -> Comparison {
   claim every point in result.removed { result.frame.contains(point) }
   claim every point in result.added { result.frame.contains(point) }
 
-  // After a tidied line, a mark says "removed" just if it's on the line as drawn.
-  claim if revision.step is :tidied(cleaned) {
-    (every point in result.removed { cleaned.rough.has(point) })
-      and every point in result.added { not cleaned.rough.has(point) }
+  // After a tidied line, a mark says "removed" just if it's on the line or its twin as drawn.
+  claim if revision.step is :tidied(cleaned, mirror) {
+    drawn = mirror.applied_to(cleaned.rough, revision.sprite.size)
+    (every point in result.removed { drawn.has(point) })
+      and every point in result.added { not drawn.has(point) }
   }
 
   changed = changed_pixels(revision.picture_before(), revision.sprite)
-  rough: List<Point> = if revision.step is :tidied(cleaned) { cleaned.rough } else { [] }
+  rough: List<Point> = if revision.step is :tidied(cleaned, mirror) {
+    mirror.applied_to(cleaned.rough, revision.sprite.size)
+  } else {
+    []
+  }
+
   is_erased = revision.step == :erased
 
   Comparison {
@@ -49,13 +55,14 @@ pub fn compare(revision: Revision) -> Comparison {
 }
 
 // Given what `Revision.with_tidy_line` claims, what's marked as removed is gone from the tidied
-// line, and what's marked as added is on it.
+// line and any twin, and what's marked as added is on one of them.
 pub proof fn marks_follow_the_lines(revision: Revision, earlier: Sprite, ink: Ink, point: Point) {
-  require revision.step is :tidied(cleaned)
-    and adds_line(revision.before, earlier, cleaned.rough, ink)
-    and adds_line(revision.sprite, earlier, cleaned.points, ink)
-  claim if revision.step is :tidied(cleaned) and compare(revision) returns marks {
-    (if marks.removed.has(point) { not cleaned.points.has(point) })
-      and (if marks.added.has(point) { cleaned.points.has(point) })
+  require revision.step is :tidied(cleaned, mirror)
+    and adds_line(revision.before, earlier, mirror.applied_to(cleaned.rough, earlier.size), ink)
+    and adds_line(revision.sprite, earlier, mirror.applied_to(cleaned.points, earlier.size), ink)
+  claim if revision.step is :tidied(cleaned, mirror) and compare(revision) returns marks {
+    tidied = mirror.applied_to(cleaned.points, earlier.size)
+    (if marks.removed.has(point) { not tidied.has(point) })
+      and (if marks.added.has(point) { tidied.has(point) })
   }
 }

@@ -22,8 +22,8 @@ fn summary(step: Step, compared: Comparison) -> Text {
     :opened => "Draw a line, and see here what the pen changed."
     :imported(_) if removed + added == 0 => "Opening changed no pixels."
     :imported(_) => "Opening changed {pixels}."
-    :tidied(_) if removed + added == 0 => "The pen changed no pixels."
-    :tidied(_) => "The pen changed {pixels}."
+    :tidied(_, _) if removed + added == 0 => "The pen changed no pixels."
+    :tidied(_, _) => "The pen changed {pixels}."
     :untidied => "Your own line is back, which changed {pixels}."
     :drew => "You drew {pixels}."
     :filled => "The fill changed {pixels}."
@@ -40,7 +40,7 @@ pub view ComparisonPanel() {
       <h2 role="status">{summary(@step, @compared)}</h2>
       <Legend/>
     </header>
-    if @step is :tidied(cleaned) {
+    if @step is :tidied(cleaned, _) {
       <Version title="As drawn" picture={@before} removed={@compared.removed} line={cleaned.rough}/>
       <Version
         title="Tidied"
@@ -59,7 +59,7 @@ pub view ComparisonPanel() {
       <label>
         <input type="checkbox" role="switch" checked={edit @shows_marks}/>"Mark changes"
       </label>
-      if @step is :tidied(_) and studio.current.before != studio.current.sprite {
+      if @step is :tidied(_, _) and studio.current.before != studio.current.sprite {
         <button class="small" on.click={studio.keep_as_drawn()}>"Keep it as drawn"</button>
       }
     </footer>
@@ -68,7 +68,7 @@ pub view ComparisonPanel() {
 
 view Legend() {
   <ul class="legend">
-    if @step is :tidied(cleaned) {
+    if @step is :tidied(cleaned, _) {
       <li class="removed">"{@compared.removed.size} removed"</li>
       <li class="added">"{@compared.added.size} added"</li>
       if not cleaned.corners.is_empty() {

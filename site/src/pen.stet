@@ -3,6 +3,7 @@ import ./cleaned { Cleaned }
 import ./corners { find_corners }
 import ./inside { keeps_inside }
 import ./leaks { check_shapes_closed, drawn_keeps_its_shapes, keeps_shapes_closed }
+import ./mirror { Mirror }
 import ./outline { find_outline }
 import ./palette { Ink, clear }
 import ./point { Point, are_near, neighbor_steps }
@@ -39,39 +40,43 @@ pub fn with_line(sprite: Sprite, line: [Point], ink: Ink) -> Sprite {
   result
 }
 
-pub fn draw_tidy(edit sprite: Sprite, stroke: Stroke, ink: Ink) -> Cleaned {
+pub fn draw_tidy(edit sprite: Sprite, stroke: Stroke, ink: Ink, mirror: Mirror = :off) -> Cleaned {
+  spec rough = mirror.applied_to(stroke.points, old sprite.size)
   claim result.rough == stroke.points and sprite.size == old sprite.size
   claim every pin in stroke.pins { result.points.has(stroke.points[pin]) }
   claim every at in find_corners(stroke.points) { result.points.has(stroke.points[at]) }
   claim if find_outline(stroke.points) is not none { keeps_inside(result.points, stroke.points) }
   claim if is_clean(stroke.points, corners_of(stroke).sorted()) { result.points == stroke.points }
 
-  // The whole cleaned line lands on the sprite, and nothing else does.
-  claim adds_line(sprite, old sprite, result.points, ink)
+  // The whole cleaned line lands on the sprite, with any twin, and nothing else does.
+  claim adds_line(sprite, old sprite, mirror.applied_to(result.points, sprite.size), ink)
 
   // What's been drawn before is safe, if the hand kept more than a pixel away from it.
   claim every point: Point {
-    if sprite.contains(point) and (every drawn in stroke.points { not are_near(point, drawn) }) {
+    if sprite.contains(point) and (every drawn in rough { not are_near(point, drawn) }) {
       sprite.at(point) == (old sprite).at(point)
     }
   }
 
-  // A shape that the hand closed stays closed.
-  claim keeps_shapes_closed(sprite, with_line(old sprite, stroke.points, ink), stroke.points)
+  // A shape that the hand closed stays closed, even if it took the twin to close it.
+  claim keeps_shapes_closed(sprite, with_line(old sprite, rough, ink), rough)
 
-  cleaned = tidy_without_leaks(sprite, stroke, ink)
-  sprite = with_line(sprite, cleaned.points, ink)
+  cleaned = tidy_without_leaks(sprite, stroke, ink, mirror)
+  sprite = with_line(sprite, mirror.applied_to(cleaned.points, sprite.size), ink)
   cleaned
 }
 
-fn tidy_without_leaks(sprite: Sprite, stroke: Stroke, ink: Ink) -> Cleaned {
-  (rough, drawn) = (stroke.points, with_line(sprite, stroke.points, ink))
+fn tidy_without_leaks(sprite: Sprite, stroke: Stroke, ink: Ink, mirror: Mirror) -> Cleaned {
+  rough = mirror.applied_to(stroke.points, sprite.size)
+  drawn = with_line(sprite, rough, ink)
   free = tidy(stroke, loose_ends(sprite), sprite.size)
-  if check_shapes_closed(with_line(sprite, free.points, ink), drawn, rough) { return free }
+  with_free = with_line(sprite, mirror.applied_to(free.points, sprite.size), ink)
+  if check_shapes_closed(with_free, drawn, rough) { return free }
 
   // The line moved off something that it only grazed, so this time it keeps to all that it touched.
   held = tidy_holding_on(sprite, stroke)
-  if check_shapes_closed(with_line(sprite, held.points, ink), drawn, rough) { return held }
+  with_held = with_line(sprite, mirror.applied_to(held.points, sprite.size), ink)
+  if check_shapes_closed(with_held, drawn, rough) { return held }
 
   proof drawn_keeps_its_shapes(drawn, rough)
   held.as_drawn()

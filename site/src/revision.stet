@@ -1,6 +1,7 @@
 // One state of the work: the sprite, and what to compare it with. Undo goes back one revision.
 import ./cleaned { Cleaned }
 import ./leaks { keeps_shapes_closed }
+import ./mirror { Mirror }
 import ./palette { Ink, Palette, clear }
 import ./pen { adds_line }
 import ./picture { Picture }
@@ -14,7 +15,7 @@ import ./stroke { Stroke }
 pub type Step =
   | opened
   | imported(Picture)
-  | tidied(Cleaned)
+  | tidied(Cleaned, Mirror)
   | untidied
   | drew
   | erased
@@ -52,33 +53,37 @@ pub fn Revision.picture_before(self) -> Picture {
   if @step is :imported(picture) { picture } else { @before.picture() }
 }
 
-pub fn Revision.with_tidy_line(self, stroke: Stroke, ink: Ink) -> Revision {
-  // The picture "As drawn" is the earlier sprite with just the stroke on it.
-  claim adds_line(result.before, @sprite, stroke.points, ink)
-  claim result.step is :tidied(cleaned)
+pub fn Revision.with_tidy_line(self, stroke: Stroke, ink: Ink, mirror: Mirror = :off) -> Revision {
+  // The picture "As drawn" is the earlier sprite with just the stroke and any twin on it.
+  spec rough = mirror.applied_to(stroke.points, @sprite.size)
+  claim adds_line(result.before, @sprite, rough, ink)
+  claim result.step is :tidied(cleaned, mirrored)
+    and mirrored == mirror
     and cleaned.rough == stroke.points
-    and adds_line(result.sprite, @sprite, cleaned.points, ink)
-  claim keeps_shapes_closed(result.sprite, result.before, stroke.points)
+    and adds_line(result.sprite, @sprite, mirror.applied_to(cleaned.points, @sprite.size), ink)
+  claim keeps_shapes_closed(result.sprite, result.before, rough)
 
   var sprite = copy @sprite
-  cleaned = pen.draw_tidy(edit sprite, stroke, ink)
-  Revision { before: pen.with_line(@sprite, stroke.points, ink), sprite, step: :tidied(cleaned) }
+  cleaned = pen.draw_tidy(edit sprite, stroke, ink, mirror: mirror)
+  before = pen.with_line(@sprite, mirror.applied_to(stroke.points, @sprite.size), ink)
+  Revision { before, sprite, step: :tidied(cleaned, mirror) }
 }
 
-pub fn Revision.with_plain_line(self, stroke: Stroke, ink: Ink) -> Revision {
-  claim result.before == @sprite and adds_line(result.sprite, @sprite, stroke.points, ink)
+pub fn Revision.with_plain_line(self, stroke: Stroke, ink: Ink, mirror: Mirror = :off) -> Revision {
+  claim result.before == @sprite
+    and adds_line(result.sprite, @sprite, mirror.applied_to(stroke.points, @sprite.size), ink)
 
-  sprite = pen.with_line(@sprite, stroke.points, ink)
+  sprite = pen.with_line(@sprite, mirror.applied_to(stroke.points, @sprite.size), ink)
   Revision { before: copy @sprite, sprite, step: if ink == clear { :erased } else { :drew } }
 }
 
 // Swaps the line that was just tidied for the one that the hand drew. It's none after any other
 // step.
 pub fn Revision.untidied(self) -> Revision? {
-  claim (result is not none) == (@step is :tidied(_))
+  claim (result is not none) == (@step is :tidied(_, _))
   claim if result is some(next) { next.sprite == @before and next.before == @sprite }
 
-  if @step is not :tidied(_) { return none }
+  if @step is not :tidied(_, _) { return none }
   Revision { before: @sprite, sprite: @before, step: :untidied }
 }
 
