@@ -3,7 +3,7 @@ import ./cleaned { Cleaned }
 import ./corners { find_corners }
 import ./inside { keeps_inside }
 import ./leaks { check_shapes_closed, drawn_keeps_its_shapes, keeps_shapes_closed }
-import ./mirror { Mirror }
+import ./mirror { Mirror, twin_of }
 import ./outline { find_outline }
 import ./palette { Ink, clear }
 import ./point { Point, are_near, neighbor_steps }
@@ -74,7 +74,7 @@ fn tidy_without_leaks(sprite: Sprite, stroke: Stroke, ink: Ink, mirror: Mirror) 
   if check_shapes_closed(with_free, drawn, rough) { return free }
 
   // The line moved off something that it only grazed, so this time it keeps to all that it touched.
-  held = tidy_holding_on(sprite, stroke)
+  held = tidy_holding_on(sprite, stroke, mirror: mirror)
   with_held = with_line(sprite, mirror.applied_to(held.points, sprite.size), ink)
   if check_shapes_closed(with_held, drawn, rough) { return held }
 
@@ -82,8 +82,14 @@ fn tidy_without_leaks(sprite: Sprite, stroke: Stroke, ink: Ink, mirror: Mirror) 
   held.as_drawn()
 }
 
-fn tidy_holding_on(sprite: Sprite, stroke: Stroke) -> Cleaned {
-  walls = sprite.points().filter(point => sprite.is_line(point))
+// A twin touches a wall just where the line touches that wall's reflection. And the twin is a wall
+// itself, with which the line may have closed a shape.
+fn tidy_holding_on(sprite: Sprite, stroke: Stroke, mirror: Mirror = :off) -> Cleaned {
+  var walls = mirror.applied_to(sprite.points().filter(point => sprite.is_line(point)), sprite.size)
+  if mirror == :on {
+    walls.append(stroke.points.map(point => twin_of(point, sprite.size)))
+  }
+
   tidy(stroke, walls, sprite.size, holds_contacts: true)
 }
 

@@ -173,3 +173,42 @@ test "an outline whose two sides graze each other keeps its two halves apart, an
   expect not shape_at(sprite, Point { x: 4, y: 4 }).has(Point { x: 26, y: 4 })
   expect not cleaned.points.has(Point { x: 3, y: 1 })
 }
+
+test "a shape that a line closed by grazing its twin stays closed, and the line is still tidied" {
+  size = square(each(15, 16))
+  flask = through([
+    (6, 0), (6, 3), (7, 4), (6, 5), (6, 9), (2, 9), (2, 11), (3, 11), (3, 12), (4, 12), (4, 13),
+    (7, 14),
+  ])
+  var alone = Sprite(size, grays), sprite = Sprite(size, grays)
+  expect not draw_tidy(edit alone, flask, 1).points.any(point => point.x == 7 and point.y < 9)
+
+  cleaned = draw_tidy(edit sprite, flask, 1, mirror: :on)
+  expect is_enclosed(shape_at(sprite, Point { x: 7, y: 11 }), size)
+  expect lumpiness(cleaned.points) < lumpiness(flask.points)
+}
+
+test "a shape that only the twin closed stays closed, and the line is still tidied" {
+  walls = through([(31, 1), (16, 1), (16, 12), (20, 12), (20, 7)])
+  var sprite = with_line(Sprite(square(32), grays), walls.points, 1)
+  stroke = through(bulge[..] + [(12, 4), (12, 5), (11, 5), (11, 9)])
+  cleaned = draw_tidy(edit sprite, stroke, 1, mirror: :on)
+  shape = shape_at(sprite, Point { x: 18, y: 10 })
+  expect is_enclosed(shape, square(32))
+  expect lumpiness(cleaned.points) < lumpiness(stroke.points)
+}
+
+test "a mirrored scribble that keeps to all that it or its twin touched opens no shape" (
+  earlier: Scribble,
+  scribble: Scribble,
+  is_odd: Bool,
+) {
+  set_time_limit(2m)
+  size = square(if is_odd { 17 } else { 16 })
+  walls = through(earlier.map(((x, y)) => (Int(x), Int(y))))
+  sprite = with_line(Sprite(size, grays), walls.points, 1)
+  stroke = through(scribble.map(((x, y)) => (Int(x), Int(y))))
+  rough = Mirror.on.applied_to(stroke.points, size)
+  held = Mirror.on.applied_to(tidy_holding_on(sprite, stroke, mirror: :on).points, size)
+  expect check_shapes_closed(with_line(sprite, held, 1), with_line(sprite, rough, 1), rough)
+}
