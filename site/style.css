@@ -94,6 +94,7 @@ canvas { display: block; image-rendering: pixelated }
 .tools button { justify-content: start; padding-inline: 8px; gap: 6px; font-size: 0.93em; white-space: nowrap }
 .tools button:first-child { grid-column: 1 / -1; justify-content: center; min-height: 44px; font-size: 1.05em }
 .tools button[aria-pressed="true"] { background: var(--primary); color: var(--primary-foreground) }
+.tools label { grid-column: 1 / -1; justify-self: start; padding-block: 6px }
 
 .supplies header { display: flex; align-items: center; justify-content: space-between }
 .color-buttons { display: grid; grid-template-columns: 1fr 1fr; gap: 6px }

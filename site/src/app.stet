@@ -16,13 +16,14 @@ import ./tool_options { ShadeOptions, SoftenOptions }
 import ./toolbox { Toolbox }
 import ./tools { Tool }
 
-type Shortcut = choose(Tool) | undo | redo | cancel_line
+type Shortcut = choose(Tool) | mirror | undo | redo | cancel_line
 
 const tool_commands: List<Command<Shortcut>> = Tool.all.map(tool => {
   Command { id: Shortcut.choose(tool), label: tool.title, keys: tool.key }
 })
 
 const editing_commands: List<Command<Shortcut>> = [
+  Command { id: :mirror, label: "Mirror", keys: "m" },
   Command { id: :undo, label: "Undo", keys: "mod+z" },
   Command { id: :redo, label: "Redo", keys: "mod+shift+z" },
   Command { id: :cancel_line, label: "Drop the line that you're drawing", keys: "escape" },
@@ -34,9 +35,10 @@ var is_starting_over = false
 var shows_help = false
 var listener = shortcuts.Listener()
 
-fn run(shortcut: Shortcut) {
+fn run(shortcut: Shortcut, event: KeyEvent) {
   match shortcut {
     :choose(tool) => studio.choose_tool(tool)
+    :mirror => if not event.repeat { studio.switch_mirror() }
     :undo => if studio.stroke is none { studio.step_back() } else { studio.cancel_stroke() }
     :redo => studio.step_forward()
     :cancel_line => studio.cancel_stroke()
@@ -54,7 +56,7 @@ view Page() {
   <uploads.DropZone
     class="studio"
     on.files={receive(value)}
-    on.keydown={if @listener.press(event, commands) is some(id) { run(id) }}
+    on.keydown={if @listener.press(event, commands) is some(id) { run(id, event) }}
   >
     <TopBar/>
     <aside class="supplies" aria-label="Tools and colors">

@@ -3,6 +3,7 @@ import storage
 import extra/undo
 import widgets/toasts
 import ./color { Color }
+import ./mirror { Mirror }
 import ./palette { Ink, Palette, Preset, clear }
 import ./point { Point }
 import ./revision { Revision }
@@ -23,6 +24,7 @@ live saved = storage.slot("sprite", sample.blank_sheet().sprite, on.outside_chan
 pub var current = @saved.found.map(sprite => Revision(sprite)) else sample.cherries
 pub var history = undo.History<Snapshot>.new(max_steps: undo_steps)
 pub var tool = Tool.pen
+pub var mirror = Mirror.off
 pub var shading = Shading {}
 pub var scene = Scene.light
 pub var stroke: Stroke? = none
@@ -33,13 +35,18 @@ live stroke_ink: Ink = if @tool == :eraser { clear } else { @ink }
 
 // The sprite, with the line that's being drawn on top of it.
 pub live shown = match @stroke {
-  some(stroke) => @current.with_plain_line(stroke, @stroke_ink).sprite
+  some(stroke) => @current.with_plain_line(stroke, @stroke_ink, mirror: @mirror).sprite
   none => @current.sprite
 }
 
 pub fn choose_tool(tool: Tool) {
   cancel_stroke()
   @tool = tool
+}
+
+pub fn switch_mirror() {
+  cancel_stroke()
+  @mirror = if @mirror == :on { :off } else { :on }
 }
 
 pub fn choose_ink(ink: Ink) {
@@ -104,9 +111,9 @@ pub fn pin_corner() {
 pub fn finish_stroke() {
   drawn = @stroke.take() else return
   if @tool == :pen {
-    commit(@current.with_tidy_line(drawn, @stroke_ink))
+    commit(@current.with_tidy_line(drawn, @stroke_ink, mirror: @mirror))
   } else {
-    commit(@current.with_plain_line(drawn, @stroke_ink))
+    commit(@current.with_plain_line(drawn, @stroke_ink, mirror: @mirror))
   }
 }
 

@@ -1,4 +1,4 @@
-// The tool buttons, and the options of the one that's chosen.
+// The tool buttons, and the Mirror switch.
 import icons { Icon }
 import ./studio
 import ./tools { Tool }
@@ -16,6 +16,15 @@ pub view Toolbox() {
         {tool.title}
       </button>
     }
+    <label data-tip="Mirror lines from left to right" data-tip-keys="M">
+      <input
+        type="checkbox"
+        role="switch"
+        checked={studio.mirror == :on}
+        on.change={studio.switch_mirror()}
+      />
+      "Mirror"
+    </label>
   </section>
 }
 
