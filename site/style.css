@@ -83,6 +83,7 @@ canvas { display: block; image-rendering: pixelated }
   user-select: none;
 }
 
+.middle { stroke: var(--corner); stroke-width: 1.5; vector-effect: non-scaling-stroke }
 .cursor { fill: #fff3; stroke: #d1343f; stroke-width: 2; vector-effect: non-scaling-stroke }
 .hint { display: flex; justify-content: space-between; gap: 16px; min-height: 3em; margin: 0 }
 .hint span span { display: block }

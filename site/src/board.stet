@@ -96,6 +96,9 @@ pub view Board() {
       <PixelCanvas picture={studio.shown.picture()} frame={whole_grid(@size)} label="Your sprite"/>
       <svg viewBox="0 0 {@size.width} {@size.height}" aria-hidden="true">
         <GridLines frame={whole_grid(@size)}/>
+        if studio.mirror == :on {
+          <line class="middle" x1="50%" y1="0" x2="50%" y2="100%"/>
+        }
         if studio.stroke is some(stroke) {
           <CornerRings corners={stroke.pins.map(pin => stroke.points[pin])}/>
         }

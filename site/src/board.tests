@@ -41,3 +41,15 @@ test "the pointer and the keys stop at each edge of such a grid, and Save PNG gi
   tab.click("Save PNG")
   expect tab.is_visible("2 times, {2 * grid.width} × {2 * grid.height}")
 }
+
+test "a thin guide runs down the middle just while Mirror is on" {
+  tab = open_kept(Sprite(each(tall, Grid { width: 5, height: 3 }), grays))
+  guide = css(".board .middle")
+  expect tab.count(guide) == 0
+  tab.press("m")
+  (line, grid) = (tab.bounding_box(guide), tab.bounding_box(board))
+  expect (line.x + line.width / 2.0 - grid.x - grid.width / 2.0).abs() < 0.5 and line.width <= 2.0
+  expect (line.height - grid.height).abs() <= 2.0 and tab.count(guide) == 1
+  tab.press("m")
+  expect tab.count(guide) == 0
+}

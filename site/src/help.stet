@@ -17,6 +17,10 @@ pub view HelpDialog(on.close, children: view()) {
           "stay put, and nothing moves by more than a pixel."
         </li>
         <li>
+          <strong>"Mirror. "</strong>
+          "Switch it on, or press M, and each line that you draw or erase gets a twin across the middle."
+        </li>
+        <li>
           <strong>"Shade. "</strong>
           "Close a shape, pick a color and click inside. Its shadow and highlight come from your palette."
         </li>
