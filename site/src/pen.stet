@@ -3,7 +3,7 @@ import ./cleaned { Cleaned }
 import ./corners { find_corners }
 import ./inside { keeps_inside }
 import ./leaks { check_shapes_closed, drawn_keeps_its_shapes, keeps_shapes_closed }
-import ./mirror { Mirror, twin_of }
+import ./mirror { Mirror, twin_of, twins_stay_near }
 import ./outline { find_outline }
 import ./palette { Ink, clear }
 import ./point { Point, are_near, neighbor_steps }
@@ -62,6 +62,7 @@ pub fn draw_tidy(edit sprite: Sprite, stroke: Stroke, ink: Ink, mirror: Mirror =
   claim keeps_shapes_closed(sprite, with_line(old sprite, rough, ink), rough)
 
   cleaned = tidy_without_leaks(sprite, stroke, ink, mirror)
+  proof twins_stay_near(mirror, cleaned.points, stroke.points, sprite.size)
   sprite = with_line(sprite, mirror.applied_to(cleaned.points, sprite.size), ink)
   cleaned
 }

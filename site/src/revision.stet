@@ -1,7 +1,7 @@
 // One state of the work: the sprite, and what to compare it with. Undo goes back one revision.
 import ./cleaned { Cleaned }
 import ./leaks { keeps_shapes_closed }
-import ./mirror { Mirror }
+import ./mirror { Mirror, twin_of }
 import ./palette { Ink, Palette, clear }
 import ./pen { adds_line }
 import ./picture { Picture }
@@ -53,6 +53,15 @@ pub fn Revision.picture_before(self) -> Picture {
   if @step is :imported(picture) { picture } else { @before.picture() }
 }
 
+// No pixel has changed without its twin being left just like it.
+spec fn changes_both_sides(sprite: Sprite, earlier: Sprite) -> Bool {
+  sprite.size == earlier.size and every point: Point {
+    if sprite.contains(point) and sprite.at(point) != earlier.at(point) {
+      sprite.at(twin_of(point, sprite.size)) == sprite.at(point)
+    }
+  }
+}
+
 pub fn Revision.with_tidy_line(self, stroke: Stroke, ink: Ink, mirror: Mirror = :off) -> Revision {
   // The picture "As drawn" is the earlier sprite with just the stroke and any twin on it.
   spec rough = mirror.applied_to(stroke.points, @sprite.size)
@@ -62,6 +71,9 @@ pub fn Revision.with_tidy_line(self, stroke: Stroke, ink: Ink, mirror: Mirror = 
     and cleaned.rough == stroke.points
     and adds_line(result.sprite, @sprite, mirror.applied_to(cleaned.points, @sprite.size), ink)
   claim keeps_shapes_closed(result.sprite, result.before, rough)
+  claim if mirror == :on {
+    changes_both_sides(result.sprite, @sprite) and changes_both_sides(result.before, @sprite)
+  }
 
   var sprite = copy @sprite
   cleaned = pen.draw_tidy(edit sprite, stroke, ink, mirror: mirror)
@@ -72,6 +84,7 @@ pub fn Revision.with_tidy_line(self, stroke: Stroke, ink: Ink, mirror: Mirror = 
 pub fn Revision.with_plain_line(self, stroke: Stroke, ink: Ink, mirror: Mirror = :off) -> Revision {
   claim result.before == @sprite
     and adds_line(result.sprite, @sprite, mirror.applied_to(stroke.points, @sprite.size), ink)
+  claim if mirror == :on { changes_both_sides(result.sprite, @sprite) }
 
   sprite = pen.with_line(@sprite, mirror.applied_to(stroke.points, @sprite.size), ink)
   Revision { before: copy @sprite, sprite, step: if ink == clear { :erased } else { :drew } }
