@@ -27,8 +27,7 @@ spec fn holds(bytes: [u8], sprite: Sprite, scale: Scale) -> Bool {
     and bytes[3] == colors.size
     and (every i, color in colors { color_at(bytes, i) == color })
     and every i in 0..size.width * size.height {
-      pixel_of(bytes[pixels_start + i])
-        == sprite.at(Point { x: i % size.width, y: i / size.width })
+      pixel_of(bytes[pixels_start + i]) == sprite.at(Point { x: i % size.width, y: i / size.width })
     }
 }
 
