@@ -72,3 +72,65 @@ These lie in gaps that README.md or a claim leaves. "Keep it as drawn" gets roun
 I also saw these limits, which README.md already gives, and which could still cost someone work: a
 shape one pixel wide can open, low battlements are smoothed, soft pixels stay when their line is
 cleared, and the sprite from before New is gone after a reload.
+
+## 2027-01-09, a second look, at commit 9b817ff
+
+Places and lines are given as above. Each case was seen on the built page in headless Chromium. The
+color picker is the browser's own, and its color was moved with the arrow keys.
+
+### What I tried
+
+- **The color picker,** closed by Enter, by Escape and by a click elsewhere, once and again. Also
+  the same color twice, and the limit of 35.
+- **The pen,** through a program of my own, with about 50,000 strokes: ruled lines, boxes from every
+  start, shaky arcs, circles of up to three laps, triangles and squares, over other art and along
+  the grid's edge. None panicked, and every ruled box stayed as drawn.
+- **Shade and Soften** on tiny shapes, long bars, thick lines and a shape of 62 by 62.
+- **The page:** shortcuts behind each dialog, Caps Lock, a second finger, a dropped folder, 205
+  steps and then Undo and Redo to each end, a reload just after a line, blocked storage (it warns),
+  and five window sizes from 320 by 568 up. All were right.
+
+### Bugs
+
+1. **After the color picker has been closed once by a click elsewhere, later picks are lost.**
+   - On the first screen, choose #21634a, press "Edit color", pick #48d59f, and click an empty part
+     of the top bar to close the picker. That works. Now choose #8f1f40, press "Edit color", pick
+     #ff3874, and close it in the same way.
+   - The swatch should be #ff3874. README.md says that palettes can be edited, and the same steps
+     worked a moment before. A bare color field in the same browser keeps its pick every time.
+   - It stays #8f1f40, and nothing is said. The third and fourth picks are lost too. The same steps
+     with "Add color" add a second #8f1f40 in place of #ff3874, and the pen takes that. A pick
+     that's closed with Enter is kept.
+2. **A line that's begun while the color picker is open is thrown away.**
+   - Load the page, and start a 16 by 16 sprite. Choose #8f1f40, press "Add color" and pick #ff3874.
+     Without closing the picker, draw through (2, 8) and (13, 8).
+   - There should be a line of 12 pixels in #ff3874. Picking a color and then drawing with it is the
+     ordinary way to use the button.
+   - The picker closes and the color is added, but the grid stays blank, and nothing is said. That
+     happened in 12 tries of 12, with either button, and with the pen or the pencil. A click with
+     Fill at that moment does paint, but in the old color, #8f1f40.
+3. **A small box with one wobble loses its corners.**
+   - On a 16 by 16 grid, draw through (2, 2), (8, 2), (8, 4), (9, 5), (8, 6), (8, 8), (2, 8) and
+     (2, 2). That's an exact box of 7 by 7, but for one pixel in the middle of its right side.
+   - All four corners should stay. SPEC.md says that deliberate sharp corners are kept, and each is
+     a sudden turn of 90°. README.md says that at least nine in ten are found from a shaky hand, and
+     gives no smallest size for that.
+   - The pen says "2 corners kept", removes (8, 2) and (8, 8), and leaves a letter D. It isn't the
+     one miss in ten. With the tests' own shaky hand, and 250 boxes of each size, the corners found
+     were 69% at 5 by 5, 82% at 6 by 6, 68% at 7 by 7 and 80% at 8 by 8, against 98% at 9 by 9. For
+     diamonds 9 and 11 pixels across, they were 10% and 47%. "Keep it as drawn" gets round it.
+4. **Fill stops partway along a line of one color, if the palette has that color twice.**
+   - On a 16 by 16 grid, pencil (1, 1) to (7, 1) in #231a2e, and (8, 1) to (14, 1) in #4d4560. Edit
+     #4d4560 to #231a2e. Choose #d1343f, and Fill at (2, 1).
+   - All 14 pixels should turn red. README.md says, under "Proved", that on a line Fill "recolors
+     all that's joined to it in the same color".
+   - Only the first 7 do. This is small, but bug 1 puts a color in a palette twice unasked.
+
+### For the owner to decide
+
+1. **Should a long bar that's lit from the top have an unbroken highlight?** On 48 by 48, pencil a
+   box from (1, 10) to (42, 14). Shade it in #d1343f, with Round, Bands and light from the top. The
+   top row has 13 pixels of highlight toward each end, and 12 plain ones in the middle. README.md
+   says that which pixel takes which shade is only tested.
+2. **Should "Add color" add the color that its picker starts on?** Choose Clear, press "Add color",
+   and accept the black that it shows with Enter. Nothing is added, though Orchard has no black.
