@@ -105,6 +105,8 @@ pub fn marks(tab: BrowserTab, version: Str, kind: Str) -> Text {
   tab.attribute(css("[aria-label='{version}'] path.{kind}"), "d") else ""
 }
 
+pub fn chosen_color(tab: BrowserTab) -> Text { tab.name_of(css(".swatches [aria-pressed=true]")) }
+
 pub fn heading(tab: BrowserTab) -> List<Text> { tab.texts(css(".comparison h2")) }
 
 pub fn drop(tab: BrowserTab, name: Str, bytes: [u8]) {

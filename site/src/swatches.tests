@@ -1,5 +1,5 @@
 import test_tabs { BrowserTab, TestColor, css, open_tab }
-import ./page_helpers { board_text, draw, draw_by_keys, open_blank_sprite, place_of }
+import ./page_helpers { board_text, chosen_color, draw, draw_by_keys, open_blank_sprite, place_of }
 
 with test_tabs
 
@@ -7,8 +7,6 @@ fn first_pixel(tab: BrowserTab) -> TestColor {
   (x, y) = place_of(tab, 0, 0)
   tab.color_at(css(".board canvas"), x, y)
 }
-
-fn chosen_color(tab: BrowserTab) -> Text { tab.name_of(css(".swatches [aria-pressed=true]")) }
 
 fn pick(tab: BrowserTab, field: Str, hex: Str) {
   tab.type(field, hex)
