@@ -1,6 +1,6 @@
 // These work the browser's own color picker. It sends its `change` only after the press that closed
 // it has reached the page, which a color that's typed into the field can't show.
-import test_tabs { BrowserTab, css, open_tab }
+import test_tabs { BrowserTab, becomes_true, css, open_tab }
 import ./page_helpers { board, chosen_color, saved_sprite, start_sprite }
 
 with test_tabs
@@ -49,4 +49,80 @@ test "a second pick that's closed by a click elsewhere takes effect, as the firs
   }
 
   expect chosen_color(tab) == "#ff3874"
+}
+
+type Opening = click | enter | space
+type Closing = enter | top_bar | tool | swatch | own_button | escape
+
+fn open_picker(tab: BrowserTab, field: Str, opening: Opening) {
+  if opening == :click { tab.click(field) } else { tab.press_in(field, opening.name) }
+}
+
+// Moves the open picker a little, and returns the color that it has reached.
+fn nudge(tab: BrowserTab, field: Str) -> Text {
+  start = tab.value(field)
+  for _ in 0..500 {
+    tab.press("up")
+    if tab.value(field) != start { return tab.value(field) }
+  }
+
+  panic("the picker never moved")
+}
+
+fn close_picker(tab: BrowserTab, field: Str, closing: Closing) {
+  match closing {
+    :enter => tab.press("enter")
+    :top_bar => click_top_bar(tab)
+    :tool => tab.click("Pencil")
+    :swatch => tab.click("#3f7ad1")
+    :own_button => tab.click(field)
+
+    // The first Escape takes the color back, and the second closes the picker.
+    :escape => for _ in 0..2 { tab.press("escape") }
+  }
+}
+
+test "a pick is exactly one step, however it's opened and closed, unless Escape cancels it" {
+  set_time_limit(2m)
+  tab = open_grid()
+  field = each("Edit color", "Add color")
+  opening = each(Opening.all)
+  var colors = solid_colors(tab), earlier = List<List<Text>>()
+  for at, closing in Closing.all {
+    tab.click(colors[at + 17])
+    var pen = chosen_color(tab)
+    open_picker(tab, field, opening)
+    picked = nudge(tab, field)
+    close_picker(tab, field, closing)
+    if closing != :escape {
+      earlier.push(colors)
+      if field == "Add color" { colors.push(picked) } else { colors[at + 17] = picked }
+      pen = if closing == :swatch { "#3f7ad1" } else { picked }
+    }
+
+    expect becomes_true(1s, () => solid_colors(tab) == colors) and chosen_color(tab) == pen
+  }
+
+  for before in earlier.reversed() {
+    tab.click("Undo")
+    expect solid_colors(tab) == before
+  }
+}
+
+test "a picker whose color isn't moved changes nothing, even after another pick" {
+  set_time_limit(2m)
+  tab = open_grid()
+  field = each("Edit color", "Add color")
+  orchard = solid_colors(tab)
+  open_picker(tab, field, :click)
+  _ = nudge(tab, field)
+  click_top_bar(tab)
+  tab.click("#8f1f40")
+  for closing in Closing.all {
+    open_picker(tab, field, :click)
+    close_picker(tab, field, closing)
+  }
+
+  tab.click("Undo")
+  expect solid_colors(tab) == orchard
 }
