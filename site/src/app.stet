@@ -52,10 +52,12 @@ fn receive(files: List<File>) {
   open_png.open_files(files)
 }
 
+// A press anywhere closes the color picker, and the pick has to come before whatever that press does.
 view Page() {
   <uploads.DropZone
     class="studio"
     on.files={receive(value)}
+    on.pointerdown={studio.finish_pick()}
     on.keydown={if @listener.press(event, commands) is some(id) { run(id, event) }}
   >
     <TopBar/>

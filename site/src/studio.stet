@@ -19,6 +19,12 @@ pub const undo_steps = 200
 // What Undo goes back to: a revision, and the ink that the pen held when that was left.
 pub data Snapshot { revision: Revision, ink: Ink }
 
+// What the color picker was opened for.
+pub type Purpose = editing | adding
+
+// A color that the open picker has been moved to, and that has yet to take effect.
+data Pick { purpose: Purpose, color: Color }
+
 live saved = storage.slot("sprite", sample.blank_sheet().sprite, on.outside_change: adopt_saved())
 
 pub var current = @saved.found.map(sprite => Revision(sprite)) else sample.cherries
@@ -29,9 +35,12 @@ pub var shading = Shading {}
 pub var scene = Scene.light
 pub var stroke: Stroke? = none
 pub var ink: Ink = 1
+var pick: Pick? = none
 
 pub live is_first_visit = @saved.found is none
 live stroke_ink: Ink = if @tool == :eraser { clear } else { @ink }
+live picker_start = @current.sprite.palette.color(@ink) else color.from_hex(0x000000)
+pub live picker_color = @pick?.color else @picker_start
 
 // The sprite, with the line that's being drawn on top of it.
 pub live shown = match @stroke {
@@ -121,8 +130,22 @@ pub fn cancel_stroke() { @stroke = none }
 
 pub fn use_preset(preset: Preset) { commit(@current.converted_to(preset.palette())) }
 
+// Escape cancels a pick by moving the picker back to where it started.
+pub fn move_picker(purpose: Purpose, color: Color) {
+  @pick = if color == @picker_start { none } else { Pick { purpose, color } }
+}
+
+// Several events tell that the picker has closed, in no fixed order, and just the first one counts.
+pub fn finish_pick() {
+  picked = @pick.take() else return
+  match picked.purpose {
+    :editing => edit_color(picked.color)
+    :adding => add_color(picked.color)
+  }
+}
+
 // Changes the chosen color, in the palette and so in every pixel that has it.
-pub fn edit_color(color: Color) {
+fn edit_color(color: Color) {
   edited = @ink
   if edited == clear { return }
   var colors = @current.sprite.palette.colors
@@ -131,7 +154,7 @@ pub fn edit_color(color: Color) {
   @ink = edited
 }
 
-pub fn add_color(color: Color) {
+fn add_color(color: Color) {
   colors = @current.sprite.palette.colors + [color]
   commit(@current.with_colors(Palette { colors }))
   choose_ink(colors.size)

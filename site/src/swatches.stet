@@ -2,8 +2,8 @@
 import icons { Icon }
 import widgets/menus
 import ./color { Color }
-import ./palette { Preset, max_colors }
-import ./studio
+import ./palette { Preset, clear, max_colors }
+import ./studio { Purpose }
 
 live inks = studio.current.sprite.palette
 
@@ -47,31 +47,30 @@ view PresetMenu() {
 
 // Each button is the label of a color field, so a press opens the browser's own picker.
 view ColorButtons() {
-  live chosen = @inks.color(studio.ink)
-  live hex = @chosen?.hex() else "#000000"
-
   <div class="color-buttons">
     <label class="button small">
       <Icon name={icons.sliders_horizontal}/>
       "Edit color"
-      <input
-        type="color"
-        value={@hex}
-        disabled={@chosen is none}
-        on.change={studio.edit_color(color.parse(value) else return)}
-      />
+      <ColorField purpose={:editing} is_disabled={studio.ink == clear}/>
     </label>
     <label class="button small">
       <Icon name={icons.plus}/>
       "Add color"
-      <input
-        type="color"
-        value={@hex}
-        disabled={@inks.colors.size == max_colors}
-        on.change={studio.add_color(color.parse(value) else return)}
-      />
+      <ColorField purpose={:adding} is_disabled={@inks.colors.size == max_colors}/>
     </label>
   </div>
+}
+
+// If a click closes the picker, `change` comes after that click, when the field may already show
+// another color. So the color is taken from `input`.
+view ColorField(purpose: Purpose, is_disabled: Bool) {
+  <input
+    type="color"
+    value={studio.picker_color.hex()}
+    disabled={is_disabled}
+    on.input={studio.move_picker(purpose, color.parse(value) else return)}
+    on.change={studio.finish_pick()}
+  />
 }
 
 // A square of one color, or of bare paper for clear.
