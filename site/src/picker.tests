@@ -1,7 +1,7 @@
 // These work the browser's own color picker. It sends its `change` only after the press that closed
 // it has reached the page, which a color that's typed into the field can't show.
 import test_tabs { BrowserTab, becomes_true, css, open_tab }
-import ./page_helpers { board, chosen_color, saved_sprite, start_sprite }
+import ./page_helpers { board, chosen_color, draw, saved_sprite, start_sprite }
 
 with test_tabs
 
@@ -125,4 +125,44 @@ test "a picker whose color isn't moved changes nothing, even after another pick"
 
   tab.click("Undo")
   expect solid_colors(tab) == orchard
+}
+
+// The color of each pixel that isn't clear.
+fn pixel_colors(tab: BrowserTab) -> List<Text> {
+  sprite = saved_sprite(tab)
+  sprite.points().filter_map(point => sprite.color_at(point)?.hex())
+}
+
+// Chooses #8f1f40, picks #ff3874, and leaves the picker open.
+fn pick_pink(tab: BrowserTab, field: Str) {
+  tab.click("#8f1f40")
+  tab.click(field)
+  lighten_to(tab, field, "#ff3874")
+}
+
+test "a line that's begun while the picker is open has the new color, and is a step of its own" {
+  set_time_limit(2m)
+  tab = open_grid()
+  (field, count) = each(("Add color", 30), ("Edit color", 29))
+  orchard = solid_colors(tab)
+  pick_pink(tab, field)
+  draw(tab, [(2, 8), (13, 8)])
+  expect pixel_colors(tab) == List.filled(12, Text("#ff3874"))
+  colors = solid_colors(tab)
+  expect colors.size == count and colors.has("#8f1f40") == (field == "Add color")
+  tab.click("Undo")
+  expect pixel_colors(tab) == [] and solid_colors(tab) == colors
+  tab.click("Undo")
+  expect solid_colors(tab) == orchard
+}
+
+test "a fill while the picker is open has the new color, or the old one after Escape" {
+  set_time_limit(2m)
+  tab = open_grid()
+  (is_canceled, hex, count) = each((false, "#ff3874", 30), (true, "#8f1f40", 29))
+  tab.click("Fill")
+  pick_pink(tab, "Add color")
+  if is_canceled { close_picker(tab, "Add color", :escape) }
+  draw(tab, [(3, 3)])
+  expect pixel_colors(tab) == List.filled(256, Text(hex)) and solid_colors(tab).size == count
 }
