@@ -1,12 +1,17 @@
 // These work the browser's own color picker. It sends its `change` only after the press that closed
 // it has reached the page, which a color that's typed into the field can't show.
 import test_tabs { BrowserTab, becomes_true, css, open_tab }
-import ./page_helpers { board, chosen_color, draw, saved_sprite, start_sprite }
+import ./helpers { sprite_of }
+import ./page_helpers {
+  begin_line, board, chosen_color, draw, open_kept, saved_sprite, start_sprite,
+}
+import ./sprite { Sprite }
+import ./tools { Tool }
 
 with test_tabs
 
-fn open_grid(browser: Str = "tab") -> BrowserTab {
-  tab = open_tab("/", browser: browser)
+fn open_grid() -> BrowserTab {
+  tab = open_tab("/")
 
   // Asking for layout moves the test to Chromium, since the simulated browser has no picker.
   _ = tab.bounding_box(board)
@@ -165,4 +170,52 @@ test "a fill while the picker is open has the new color, or the old one after Es
   if is_canceled { close_picker(tab, "Add color", :escape) }
   draw(tab, [(3, 3)])
   expect pixel_colors(tab) == List.filled(256, Text(hex)) and solid_colors(tab).size == count
+}
+
+// `sprites` has the latest sprite, and then each one that Undo goes back to.
+data Outcome { pen: Text, tool: List<Text>, sprites: List<Sprite> }
+
+// Picks a color, and then drags from inside a closed shape, beside a step that can be softened.
+fn pick_and_drag(tool: Tool, field: Str, presses_enter: Bool) -> Outcome {
+  tab = open_kept(sprite_of("####....\n#555####\n#555555#\n#555555#\n########"))
+  _ = tab.bounding_box(board)
+  tab.click("#707070")
+  tab.click(tool.title)
+  tab.click(field)
+  lighten_to(tab, field, "#828282")
+  if presses_enter {
+    tab.press("enter")
+    expect becomes_true(1s, () => chosen_color(tab) == "#828282")
+  }
+
+  draw(tab, [(2, 1), (5, 3)])
+  var outcome = Outcome {
+    pen: chosen_color(tab),
+    tool: tab.texts(css(".tools [aria-pressed=true]")),
+    sprites: [saved_sprite(tab)],
+  }
+
+  while tab.is_enabled("Undo") {
+    tab.click("Undo")
+    outcome.sprites.push(saved_sprite(tab))
+  }
+
+  tab.close()
+  outcome
+}
+
+test "with every tool, a press on the grid works as if Enter had closed the picker first" {
+  set_time_limit(2m)
+  (tool, field) = (each(Tool.all), each("Edit color", "Add color"))
+  outcome = pick_and_drag(tool, field, false)
+  expect outcome.sprites.size == (if tool == :picker { 2 } else { 3 })
+  expect outcome == pick_and_drag(tool, field, true)
+}
+
+test "a pick that's made while the pointer is still drawing keeps the line so far" {
+  tab = open_grid()
+  begin_line(tab, [(2, 8), (5, 8)])
+  tab.type("Add color", "#ff3874")
+  tab.pointer_up()
+  expect pixel_colors(tab) == List.filled(4, Text("#231a2e")) and chosen_color(tab) == "#ff3874"
 }
