@@ -52,7 +52,7 @@ fn receive(files: List<File>) {
   open_png.open_files(files)
 }
 
-// A press anywhere closes the color picker, and the pick has to come before whatever that press does.
+// A press anywhere closes the color picker, whose pick has to come before what the press does.
 view Page() {
   <uploads.DropZone
     class="studio"

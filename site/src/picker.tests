@@ -33,6 +33,15 @@ fn lighten_to(tab: BrowserTab, field: Str, hex: Str) {
   panic("the picker never reached {hex}")
 }
 
+// After Enter, `change` comes in a real frame, which one wait on the page's clock may not reach.
+fn comes_true(condition: fn() -> Bool) -> Bool {
+  for _ in 0..500 {
+    if becomes_true(20ms, condition) { return true }
+  }
+
+  false
+}
+
 fn click_top_bar(tab: BrowserTab) { tab.click(css(".top-bar h1")) }
 
 test "a second pick that's closed by a click elsewhere takes effect, as the first did" {
@@ -105,7 +114,7 @@ test "a pick is exactly one step, however it's opened and closed, unless Escape 
       pen = if closing == :swatch { "#3f7ad1" } else { picked }
     }
 
-    expect becomes_true(1s, () => solid_colors(tab) == colors) and chosen_color(tab) == pen
+    expect comes_true(() => solid_colors(tab) == colors) and chosen_color(tab) == pen
   }
 
   for before in earlier.reversed() {
@@ -185,7 +194,7 @@ fn pick_and_drag(tool: Tool, field: Str, presses_enter: Bool) -> Outcome {
   lighten_to(tab, field, "#828282")
   if presses_enter {
     tab.press("enter")
-    expect becomes_true(1s, () => chosen_color(tab) == "#828282")
+    expect comes_true(() => chosen_color(tab) == "#828282")
   }
 
   draw(tab, [(2, 1), (5, 3)])

@@ -69,6 +69,8 @@ pub fn set_scene(scene: Scene) { @scene = scene }
 
 // Uses the current tool at this pixel.
 pub fn press(point: Point) {
+  // The grid hears a press before the page does. A pick can change the pen's color and the tool.
+  finish_pick()
   match @tool {
     :pen | :pencil | :eraser => @stroke = Stroke(point)
     :shade => shade_at(point)
@@ -138,6 +140,7 @@ pub fn move_picker(purpose: Purpose, color: Color) {
 // Several events tell that the picker has closed, in no fixed order, and just the first one counts.
 pub fn finish_pick() {
   picked = @pick.take() else return
+  finish_stroke()
   match picked.purpose {
     :editing => edit_color(picked.color)
     :adding => add_color(picked.color)
