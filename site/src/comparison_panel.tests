@@ -93,3 +93,9 @@ test "what another tool changed is marked on the picture of now" {
   expect marks(tab, "Now", "added") == "M1.2 0.2h.6v.6h-.6zM2.2 0.2h.6v.6h-.6z"
   expect marks(tab, "Before", "removed") == ""
 }
+
+test "a corner that's square only where its sides meet is counted once" {
+  tab = open_blank_sprite()
+  draw(tab, [(14, 2), (3, 4), (4, 15)])
+  expect tab.is_visible("1 corner kept") and tab.attribute(css("circle.corner"), "cx") == "3.5"
+}

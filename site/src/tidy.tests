@@ -373,3 +373,26 @@ test "an open line goes on touching its own first pixel, or its last" {
   rough = if each(true, false) { hook } else { Stroke.through(hook.points.reversed()) }
   expect cleaned_points(rough).any(point => point.y == 2 and point.is_near(Point { x: 6, y: 1 }))
 }
+
+test "a small box with one wobble keeps its four corners, either way round and from any start" {
+  box = ring_through([(2, 2), (8, 2), (8, 4), (each(9, 7), 5), (8, 6), (8, 8), (2, 8)])
+  ring = if each(false, true) { box } else { box.reversed() }
+  cleaned = tidy(round_from(ring, each(0..24), each(0, -1, 3)), [], square(16))
+  expect points([(2, 2), (8, 2), (8, 8), (2, 8)]).all(corner => cleaned.points.has(corner))
+  expect cleaned.corners.size == 4
+}
+
+test "a corner between two slanting sides is kept if it's square where they meet" {
+  cleaned = tidy(through([(14, 2), (3, 4), (4, 15)]), [], square(16))
+  expect cleaned.corners == points([(3, 4)]) and cleaned.points.has(Point { x: 3, y: 4 })
+}
+
+test "a step that's two pixels high has no corner, and is smoothed into a hump" {
+  cleaned = tidy(through([(0, 8), (5, 8), (5, 6), (10, 6), (10, 8), (15, 8)]), [], square(16))
+  expect cleaned.corners == []
+  expect drawing(cleaned.points).lines()[6..].join("\n") == """
+    ......####......
+    ...###....###...
+    ###..........###
+    """
+}
