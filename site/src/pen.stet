@@ -8,6 +8,7 @@ import ./outline { find_outline }
 import ./palette { Ink, clear }
 import ./point { Point, are_near, neighbor_steps }
 import ./sprite { Pixel, Sprite, blank }
+import ./square_corners { square_corners }
 import ./steady { is_clean }
 import ./stroke { Stroke }
 import ./tidy { corners_of, tidy }
@@ -45,6 +46,7 @@ pub fn draw_tidy(edit sprite: Sprite, stroke: Stroke, ink: Ink, mirror: Mirror =
   claim result.rough == stroke.points and sprite.size == old sprite.size
   claim every pin in stroke.pins { result.points.has(stroke.points[pin]) }
   claim every at in find_corners(stroke.points) { result.points.has(stroke.points[at]) }
+  claim every at in square_corners(stroke.points) { result.points.has(stroke.points[at]) }
   claim if find_outline(stroke.points) is not none { keeps_inside(result.points, stroke.points) }
   claim if is_clean(stroke.points, corners_of(stroke).sorted()) { result.points == stroke.points }
 
