@@ -1,6 +1,7 @@
 // Tells a deliberate corner from a tight curve or a tremor.
 import ./outline { Outline, find_outline }
 import ./point { Point }
+import ./square_corners { square_corners }
 
 // The line is looked at from three distances, in pixels. The shortest is two diagonal steps.
 const tip_reach = 2.8
@@ -19,10 +20,26 @@ data Bend { from: Int, to: Int, degrees: F64, shorter_arm: F64, is_straight: Boo
 // The positions in `line` of its sharp corners, in order. An open line's two ends don't count, and
 // each corner of a closed outline counts once, however often the hand went over it.
 pub fn find_corners(line: [Point]) -> List<Int> {
-  match find_outline(line) {
-    some(outline) => corners_around(outline)
-    none => corners_along(line, line.size)
+  claim every at in square_corners(line) {
+    any corner in result { line.get(corner) == line.get(at) }
   }
+
+  // A corner that's judged to be right beside a square one is that same corner, misplaced.
+  square = square_corners(line)
+  outline = find_outline(line) else {
+    judged = corners_along(line, line.size)
+    return (square + judged.filter(at => square.all(other => (at - other).abs() > 2))).sorted()
+  }
+
+  var corners = corners_around(outline).filter(at => not square.any(other => {
+    is_one_corner(outline, outline.places[other], outline.places[at], corner_width)
+  }))
+
+  for at in square {
+    if not corners.any(other => line[other] == line[at]) { corners.push(at) }
+  }
+
+  corners.sorted()
 }
 
 fn corners_around(outline: Outline) -> List<Int> {

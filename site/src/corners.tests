@@ -70,3 +70,15 @@ test "a shaky circle has no corner at least nine times in ten" {
   found = List.filled_by(100, seed => corners_of(shaky_arc(seed, radius, 1.0)))
   expect found.count(corners => corners.is_empty()) >= 90
 }
+
+test "nine corners in ten are found on a shaky box from 9 pixels across, or a diamond from 12" {
+  vertices: List<(Int, Int)> = each(
+    [(2, 2), (10, 2), (10, 10), (2, 10)],
+    [(2, 2), (21, 2), (21, 10), (2, 10)],
+    [(7, 2), (13, 7), (8, 13), (2, 8)],
+    [(8, 2), (14, 8), (8, 14), (2, 8)],
+  )
+  found = List.filled_by(100, seed => corners_of(shaky_sides(seed, vertices + [vertices[0]])))
+  hits = found.sum(corners => points(vertices).count(at => corners.any(near => near.is_near(at))))
+  expect hits >= 360
+}

@@ -8,13 +8,13 @@ const length_per_inside_pixel = 20
 
 // `ring` has the drawn pixels, in order round the outline from the first. Where the hand went over
 // a stretch again, the pixels of both passes are mingled. `places` says where in `ring` each pixel
-// of the stroke is. `lap` is the stroke until it's back beside its first pixel, and `lap_size` is
-// how many pixels it takes to go round once, with any that later fill that gap.
+// of the stroke is, and `lap_size` is how many pixels it takes to go round once. `lap_end` is the
+// position in the stroke where it's back beside its first pixel.
 pub type Outline {
   pub readonly ring: List<Point>,
   pub readonly places: List<Int>,
-  pub readonly lap: List<Point>,
   pub readonly lap_size: Int,
+  pub readonly lap_end: Int,
 }
 
 // It's none unless the line goes round, comes back onto or beside its first pixel, and then either
@@ -89,7 +89,7 @@ fn mingled(line: [Point], lap: [Point], retraced: [Int]) -> Outline {
 
   // The lap stopped beside the first pixel, and whatever lies behind that completes it.
   behind = placed.count((key, _) => key.0 == 3 * lap.size - 1)
-  Outline { ring, places, lap, lap_size: lap.size + behind }
+  Outline { ring, places, lap_size: lap.size + behind, lap_end: lap.size - 1 }
 }
 
 // The place where the hand let go.

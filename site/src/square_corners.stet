@@ -2,23 +2,42 @@
 import ./outline { find_outline }
 import ./point { Point, side_steps }
 
+const arm_steps = 4
+
 // Their positions in `line`, in order. A closed outline is also followed across its join.
 pub fn square_corners(line: [Point]) -> List<Int> {
-  lap = find_outline(line)?.lap else []
-  laps = lap + lap + lap
+  claim every at in result { 0 <= at < line.size }
+
+  ends = lap_ends(line)
   List.filled_by(line.size, at => at).filter(at => {
-    is_square(line, at) or (at < lap.size and is_square(laps, lap.size + at))
+    is_midway = arm_steps <= at < line.size - arm_steps
+    (is_midway and is_square(line, at)) or ends.any(end => {
+      at <= end and min(at, end - at) < arm_steps and is_square(line[..end + 1], at)
+    })
   })
 }
 
+// The positions from which a closed outline goes on to its first pixel. There may be several, if
+// the hand brushes that pixel before it closes the outline, or goes round again.
+fn lap_ends(line: [Point]) -> List<Int> {
+  outline = find_outline(line) else return []
+  var ends = List.filled_by(line.size - 1, at => at).filter(at => line[at + 1] == line[0])
+
+  // Stopping beside the first pixel closes it too, unless that's partway through a repeated lap.
+  is_repeating = ends.any(end => line[end + 1..] == line[..line.size - end - 1])
+  if not is_repeating and line[line.size - 1].is_near(line[0]) { ends.push(line.size - 1) }
+  ends + [outline.lap_end]
+}
+
 fn is_square(line: [Point], at: Int) -> Bool {
-  if at < 4 or at + 4 >= line.size { return false }
-  (back, ahead) = (four_steps(line, at, -1), four_steps(line, at, 1))
+  (back, ahead) = (arm(line, at, -1), arm(line, at, 1))
   are_square(back, ahead) or are_square(ahead, back)
 }
 
-fn four_steps(line: [Point], at: Int, direction: Int) -> List<Point> {
-  List.filled_by(4, i => line[at + direction * (i + 1)].minus(line[at + direction * i]))
+// The first steps away from a pixel. Past one end of the line, they go on from the other.
+fn arm(line: [Point], at: Int, direction: Int) -> List<Point> {
+  pixels = List.filled_by(arm_steps + 1, i => line[(at + direction * i).floor_mod(line.size)])
+  List.filled_by(arm_steps, i => pixels[i + 1].minus(pixels[i]))
 }
 
 // One arm is exactly level or upright. The other leaves it at a right angle for two steps, and then

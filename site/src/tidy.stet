@@ -6,6 +6,7 @@ import ./inside { check_inside, inside_of, keeps_inside }
 import ./outline { Outline, find_outline }
 import ./point { Point }
 import ./search { best_line, best_ring }
+import ./square_corners { square_corners }
 import ./steady { is_clean }
 import ./stroke { Stroke }
 
@@ -15,6 +16,7 @@ pub fn tidy(stroke: Stroke, joints: [Point], size: Grid, holds_contacts: Bool = 
   claim result.rough == stroke.points
   claim every pin in stroke.pins { result.corners.has(stroke.points[pin]) }
   claim every at in find_corners(stroke.points) { result.corners.has(stroke.points[at]) }
+  claim every at in square_corners(stroke.points) { result.corners.has(stroke.points[at]) }
   claim if find_outline(stroke.points) is not none { keeps_inside(result.points, stroke.points) }
 
   // A clean line is left alone.
