@@ -161,6 +161,11 @@ test "even a scribble's proposal is accepted" (
     == propose(rough, find_corners(rough.points), loose_ends, square(12))
 }
 
+test "an outline is tidied even if the search finds no way across a gap between its two passes" {
+  rough = through([(4, 5), (0, 2), (2, 0), (4, 4), (1, 4), (2, 5), (5, 4), (0, 0)])
+  expect tidy(rough, points([(0, 5), (2, 1)]), square(12)).points != rough.points
+}
+
 test "a box stays as drawn, wherever it's begun and ended" {
   box = ring_through([(2, 2), (12, 2), (12, 10), (2, 10)])
   ring = if each(true, false) { box } else { box.reversed() }
