@@ -124,7 +124,9 @@ fn line_round(outline: Outline, corners: [Int], joints: [Point], size: Grid) -> 
   first = ring.find(outline.ring[0]) else panic("the ring keeps the first pixel")
   lap = ring[first..] + ring[..first]
   last = lap.find(outline.ring[outline.end()]) else panic("the ring keeps the last pixel")
-  if last == lap.size - 1 { lap } else { lap + lap[..last + 1] }
+
+  // Where the search finds no way, it gives back the ring's own pixels, and those may have a gap.
+  Stroke.through(if last == lap.size - 1 { lap } else { lap + lap[..last + 1] }).points
 }
 
 fn tidy_ring(outline: Outline, corners: [Int], joints: [Point], size: Grid) -> List<Point> {
