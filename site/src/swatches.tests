@@ -117,3 +117,22 @@ test "undoing a line leaves the pen with the color that was picked since" {
   tab.click("Undo")
   expect chosen_color(tab) == "#3f7ad1"
 }
+
+test "Fill follows a line through two swatches of one color, and each is still edited alone" {
+  tab = open_blank_sprite()
+  tab.click("Pencil")
+  draw(tab, [(1, 1), (7, 1)])
+  tab.click("#4d4560")
+  draw(tab, [(8, 1), (14, 1)])
+  pick(tab, "Edit color", "#231a2e")
+  tab.click("Fill")
+  tab.click("#d1343f")
+  draw(tab, [(2, 1)])
+  expect board_text(tab, 16, 2).lines()[1] == ".22222222222222."
+
+  tab.click("Undo")
+  tab.click(css(".swatches button:nth-child(3)"))
+  expect chosen_color(tab) == "#231a2e"
+  pick(tab, "Edit color", "#4d4560")
+  expect board_text(tab, 16, 2).lines()[1] == ".#######???????."
+}
