@@ -55,3 +55,21 @@ test "an area that reaches only the bottom or the right edge isn't shaded" {
   open = Revision(Sprite(size, grays)).with_plain_line(through(cup), 1)
   expect open.with_shading(Point { x: 1, y: 1 }, 3, Shading {}) fails :not_enclosed
 }
+
+type Row = Int where 0 <= it <= 3
+
+// Ink 6 is a second swatch of the black that ink 1 has.
+test "Fill and Soften give the same picture, whichever swatch of a color drew each pixel" (
+  rows: [Row; 3],
+  twins: List<u8>,
+) {
+  line = through([(0, rows[0]), (5, rows[1]), (11, rows[2])]).points
+  palette = Palette { colors: grays.colors + [grays.colors[0]] }
+  plain = pen.with_line(Sprite(Grid { width: 12, height: 4 }, palette), line, 1)
+  mixed = pen.with_line(plain, twins.map(at => line[at % line.size]), 6)
+  (expected, found) = (Revision(plain), Revision(mixed))
+  expect found.with_fill(line[0], 3).sprite.picture()
+    == expected.with_fill(line[0], 3).sprite.picture()
+  expect found.with_soft_line(line[0], :light).sprite.picture()
+    == expected.with_soft_line(line[0], :light).sprite.picture()
+}

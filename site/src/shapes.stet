@@ -55,10 +55,10 @@ pub fn shape_at(sprite: Sprite, start: Point) -> List<Point> {
   shape
 }
 
-// The pixels of one color that join up with the line at `start`.
+// The pixels of one color that join up with the line at `start`, whichever inks they have.
 pub fn line_at(sprite: Sprite, start: Point) -> List<Point> {
   claim every point in result {
-    sprite.is_line(point) and sprite.at(point).ink == sprite.at(start).ink
+    sprite.is_line(point) and sprite.color_at(point) == sprite.color_at(start)
   }
 
   claim grows_from(start, result, neighbor_steps)
@@ -69,7 +69,7 @@ pub fn line_at(sprite: Sprite, start: Point) -> List<Point> {
     every next: Point {
       if are_near(point, next)
           and sprite.is_line(next)
-          and sprite.at(next).ink == sprite.at(start).ink {
+          and sprite.color_at(next) == sprite.color_at(start) {
         result.has(next)
       }
     }
