@@ -75,8 +75,8 @@ pub fn line_at(sprite: Sprite, start: Point) -> List<Point> {
     }
   }
 
-  ink = sprite.at(start).ink
-  spread(start, neighbor_steps, point => sprite.is_line(point) and sprite.at(point).ink == ink)
+  color = sprite.color_at(start)
+  spread(start, neighbor_steps, point => sprite.is_line(point) and sprite.color_at(point) == color)
 }
 
 // A pixel of a line, at `point` or next to it, since a line that's one pixel wide is easy to miss.
