@@ -136,3 +136,32 @@ test "Fill follows a line through two swatches of one color, and each is still e
   pick(tab, "Edit color", "#4d4560")
   expect board_text(tab, 16, 2).lines()[1] == ".#######???????."
 }
+
+fn use_preset(tab: BrowserTab, preset: Preset) {
+  tab.click(css("[aria-label=Palette] header > button"))
+  tab.click("{preset.title}, {preset.palette().colors.size} colors")
+}
+
+test "Undo gives the pen back an added color, though the palette still has the one it took" {
+  tab = open_blank_sprite()
+  pick(tab, "Add color", "#ff00ff")
+  use_preset(tab, :orchard)
+  expect chosen_color(tab) == "#8d88a0"
+  tab.click("Undo")
+  expect chosen_color(tab) == "#ff00ff"
+}
+
+test "Undo gives the pen back an edited color, unless another has been chosen since" {
+  tab = open_blank_sprite()
+  tab.click("#d1343f")
+  pick(tab, "Edit color", "#2060ff")
+  use_preset(tab, :orchard)
+  expect chosen_color(tab) == "#3f7ad1"
+  tab.click("Undo")
+  expect chosen_color(tab) == "#2060ff"
+  tab.click("Redo")
+  expect chosen_color(tab) == "#3f7ad1"
+  tab.click("#21634a")
+  tab.click("Undo")
+  expect chosen_color(tab) == "#21634a"
+}
