@@ -1,5 +1,8 @@
 import test_tabs { BrowserTab, TestColor, css, open_tab }
-import ./page_helpers { board_text, chosen_color, draw, draw_by_keys, open_blank_sprite, place_of }
+import ./page_helpers {
+  board_text, chosen_color, draw, draw_by_keys, open_blank_sprite, place_of, saved_sprite,
+  start_sprite,
+}
 
 with test_tabs
 
@@ -29,7 +32,7 @@ test "another palette recolors the sprite and the pen, until it's undone" {
 test "undoing another palette gives the pen its color back" {
   tab = open_blank_sprite()
   tab.click("#3f7ad1")
-  use_arcade(tab)
+  use_preset(tab, :arcade)
   tab.click("Undo")
   expect chosen_color(tab) == "#3f7ad1"
 }
@@ -71,9 +74,9 @@ test "editing a color leaves the others alone, and its lines are still walls" {
   expect board_text(tab, 5, 3) == ".?..#\n?2?..\n.?..."
 }
 
-fn use_arcade(tab: BrowserTab) {
-  tab.click("Orchard")
-  tab.click("Arcade, 16 colors")
+fn use_preset(tab: BrowserTab, preset: Preset) {
+  tab.click(css("[aria-label=Palette] header > button"))
+  tab.click("{preset.title}, {preset.palette().colors.size} colors")
 }
 
 test "after Undo or Redo of a change of colors, the pen keeps its color or gets back the one it had" {
@@ -81,7 +84,7 @@ test "after Undo or Redo of a change of colors, the pen keeps its color or gets 
   held = each("Clear", "#fffaf0", "#3f7ad1")
   tab.click(held)
   match each("preset", "edit", "add") {
-    "preset" => use_arcade(tab)
+    "preset" => use_preset(tab, :arcade)
     "edit" if held != "Clear" => pick(tab, "Edit color", "#102030")
     else => pick(tab, "Add color", "#102030")
   }
@@ -96,7 +99,7 @@ test "after Undo or Redo of a change of colors, the pen keeps its color or gets 
 
 test "however another palette arrives, the pen takes its closest color" {
   tab = open_blank_sprite()
-  use_arcade(tab)
+  use_preset(tab, :arcade)
   tab.click("#008751")
   source = if each(true, false) { tab } else { open_tab("/") }
   if each(true, false) {
@@ -137,11 +140,6 @@ test "Fill follows a line through two swatches of one color, and each is still e
   expect board_text(tab, 16, 2).lines()[1] == ".#######???????."
 }
 
-fn use_preset(tab: BrowserTab, preset: Preset) {
-  tab.click(css("[aria-label=Palette] header > button"))
-  tab.click("{preset.title}, {preset.palette().colors.size} colors")
-}
-
 test "Undo gives the pen back an added color, though the palette still has the one it took" {
   tab = open_blank_sprite()
   pick(tab, "Add color", "#ff00ff")
@@ -164,4 +162,81 @@ test "Undo gives the pen back an edited color, unless another has been chosen si
   tab.click("#21634a")
   tab.click("Undo")
   expect chosen_color(tab) == "#21634a"
+}
+
+// Orchard has the red, so it can come to be in a palette twice, or at another place.
+table Hue | hex: Str {
+  magenta | "#ff00ff"
+  blue    | "#2060ff"
+  red     | "#d1343f"
+}
+
+type Step = add(Hue) | recolor(Hue) | switch(Preset) | line
+type Steps = List<Step> where it.size <= 5
+
+fn take_step(tab: BrowserTab, step: Step) {
+  match step {
+    :add(hue) => pick(tab, "Add color", hue.hex)
+    :recolor(hue) => pick(tab, "Edit color", hue.hex)
+    :switch(preset) => use_preset(tab, preset)
+    :line => draw_by_keys(tab, [:right])
+  }
+}
+
+fn choose_solid(tab: BrowserTab, at: Int) {
+  tab.click(css(".swatches button:nth-child({2 + at % (tab.count(css(".swatches button")) - 1)})"))
+}
+
+// Returns the pen's color before each step that changed something.
+fn take_steps(tab: BrowserTab, steps: Steps) -> List<Text> {
+  var held = List<Text>()
+  for step in steps {
+    (color, sprite) = (chosen_color(tab), saved_sprite(tab))
+    take_step(tab, step)
+    if saved_sprite(tab) != sprite { held.push(color) }
+  }
+
+  held
+}
+
+test "if no color is chosen, each Undo gives the pen the one it had before that step or its Redo" (
+  first: u8,
+  steps: Steps,
+) {
+  set_time_limit(2m)
+  tab = open_tab("/")
+  start_sprite(tab, 16)
+  choose_solid(tab, first)
+  var held = take_steps(tab, steps)
+  for _ in 0..2 {
+    for color in held.reversed() {
+      tab.click("Undo")
+      expect chosen_color(tab) == color
+    }
+
+    for edit color in held {
+      color = chosen_color(tab)
+      tab.click("Redo")
+    }
+  }
+}
+
+test "Undo leaves the pen with a color that was chosen since, for as long as the palette has it" (
+  steps: Steps,
+  choice: u8,
+) {
+  set_time_limit(2m)
+  tab = open_tab("/")
+  start_sprite(tab, 16)
+  held = take_steps(tab, steps)
+
+  // One of the two has to be a change.
+  for at in [Int(choice) + 1, choice] { choose_solid(tab, at) }
+
+  chosen = chosen_color(tab)
+  for _ in held {
+    tab.click("Undo")
+    if tab.count(css(".swatches [aria-label='{chosen}']")) == 0 { break }
+    expect chosen_color(tab) == chosen
+  }
 }
