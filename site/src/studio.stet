@@ -16,8 +16,8 @@ import ./tools { Tool }
 
 pub const undo_steps = 200
 
-// What Undo goes back to: a revision, and the ink that the pen held when that was left.
-pub data Snapshot { revision: Revision, ink: Ink }
+// What Undo goes back to: a revision, and the pen as it was when that was left.
+pub data Snapshot { revision: Revision, ink: Ink, has_chosen: Bool }
 
 // What the color picker was opened for.
 pub type Purpose = editing | adding
@@ -36,6 +36,9 @@ pub var scene = Scene.light
 pub var stroke: Stroke? = none
 pub var ink: Ink = 1
 var pick: Pick? = none
+
+// Whether another ink has been chosen since the latest step.
+var has_chosen = false
 
 pub live is_first_visit = @saved.found is none
 live stroke_ink: Ink = if @tool == :eraser { clear } else { @ink }
@@ -59,6 +62,7 @@ pub fn switch_mirror() {
 }
 
 pub fn choose_ink(ink: Ink) {
+  if ink != @ink { @has_chosen = true }
   @ink = ink
   if @tool == :eraser { choose_tool(:pen) }
 }
@@ -161,6 +165,9 @@ fn add_color(color: Color) {
   colors = @current.sprite.palette.colors + [color]
   commit(@current.with_colors(Palette { colors }))
   choose_ink(colors.size)
+
+  // That choice is a part of the step, and is undone with it.
+  @has_chosen = false
 }
 
 // Replaces the whole sprite, as a step that can be undone.
@@ -184,7 +191,8 @@ fn commit(take next: Revision) {
 }
 
 fn advance_to(take next: Revision) {
-  @history.record(Snapshot { revision: @current, ink: @ink })
+  @history.record(present())
+  @has_chosen = false
   if lost_color(next) is some(color) { @ink = next.sprite.palette.nearest(color.tone()) }
   @current = next
 }
@@ -195,22 +203,43 @@ fn lost_color(other: Revision) -> Color? {
   if palette.has(@ink) and palette.color(@ink) == held { none } else { held }
 }
 
-pub fn step_back() {
-  cancel_stroke()
-  var snapshot = Snapshot { revision: @current, ink: @ink }
-  if @history.undo(edit snapshot) { restore(snapshot) }
+// The ink that stands for the pen's color in `other`, if any does.
+fn same_color_in(other: Revision) -> Ink? {
+  color = lost_color(other) else return @ink
+  1 + try other.sprite.palette.colors.find(color)
 }
 
-pub fn step_forward() {
+fn present() -> Snapshot {
+  Snapshot { revision: @current, ink: @ink, has_chosen: @has_chosen }
+}
+
+// The pen goes back too, unless its color was chosen since and the earlier palette has that.
+pub fn step_back() {
   cancel_stroke()
-  var snapshot = Snapshot { revision: @current, ink: @ink }
-  if @history.redo(edit snapshot) { restore(snapshot) }
+  var snapshot = present()
+  if not @history.undo(edit snapshot) { return }
+  if @has_chosen and same_color_in(snapshot.revision) is some(kept) {
+    @ink = kept
+  } else {
+    @ink = snapshot.ink
+    @has_chosen = snapshot.has_chosen
+  }
+
+  restore(snapshot.revision)
 }
 
 // The pen keeps its color if the palette still does.
-fn restore(snapshot: Snapshot) {
+pub fn step_forward() {
+  cancel_stroke()
+  var snapshot = present()
+  if not @history.redo(edit snapshot) { return }
   if lost_color(snapshot.revision) is not none { @ink = snapshot.ink }
-  @current = snapshot.revision
+  @has_chosen = false
+  restore(snapshot.revision)
+}
+
+fn restore(revision: Revision) {
+  @current = revision
   @saved.set(@current.sprite)
 }
 

@@ -240,3 +240,26 @@ test "Undo leaves the pen with a color that was chosen since, for as long as the
     expect chosen_color(tab) == chosen
   }
 }
+
+test "a chosen color stays through Undo, even if the earlier palette has it in another swatch" {
+  tab = open_blank_sprite()
+  use_preset(tab, :newsprint)
+  pick(tab, "Add color", "#d1343f")
+  tab.click("#1c1a1e")
+  use_preset(tab, :orchard)
+  tab.click("#d1343f")
+  tab.click("Undo")
+  expect chosen_color(tab) == "#d1343f" and tab.count(css(".swatches button")) == 4
+}
+
+test "a choice outlasts the Undo of a later line, but a click on the pen's own color is no choice" {
+  tab = open_blank_sprite()
+  (clicked, expected) = each(("#21634a", "#21634a"), ("#8d88a0", "#ff00ff"))
+  pick(tab, "Add color", "#ff00ff")
+  use_preset(tab, :orchard)
+  tab.click(clicked)
+  draw_by_keys(tab, [:right])
+  for _ in 0..2 { tab.click("Undo") }
+
+  expect chosen_color(tab) == expected
+}
