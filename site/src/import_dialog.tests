@@ -2,7 +2,7 @@ import test_tabs { BoundingBox, BrowserTab, css, open_tab, role, wait }
 import ./grid { Grid }
 import ./helpers { sprite_of }
 import ./page_helpers {
-  canvas_text, draw, draw_by_keys, drop, heading, marks, open_kept, saved_sprite, start_sprite,
+  canvas_text, draw, draw_by_keys, drop, heading, marks, open_blank_sprite, open_kept, saved_sprite,
 }
 import ./palette { Preset }
 import ./png
@@ -180,8 +180,7 @@ test "my palette is the one in use, even if another tab changes it meanwhile" {
 }
 
 test "Cancel and Escape leave the sprite, Undo and Redo as they were" {
-  tab = open_tab("/")
-  start_sprite(tab, 16)
+  tab = open_blank_sprite(size: 16)
   draw_by_keys(tab, [:right])
   one_line = saved_sprite(tab)
   draw_by_keys(tab, [:down])

@@ -1,5 +1,5 @@
 import test_tabs { css, open_tab, role }
-import ./page_helpers { board, board_text, draw }
+import ./page_helpers { board, board_text, draw, open_blank_sprite }
 
 with test_tabs
 
@@ -12,9 +12,7 @@ test "a first visit shows the cherries, and what the pen did to their stems" {
 }
 
 test "a new sprite has the chosen size, and Undo brings back the old one" {
-  tab = open_tab("/")
-  tab.click("New")
-  tab.click("16 × 16")
+  tab = open_blank_sprite(size: 16)
   expect tab.bounding_box(role(:img, "Now, at real size")).width == 16.0
   draw(tab, [(1, 0), (1, 15)])
   expect board_text(tab, 3, 1) == ".#."
@@ -31,9 +29,7 @@ test "canceling changes nothing" {
 }
 
 test "the cursor isn't left outside a smaller sprite" {
-  tab = open_tab("/")
-  tab.click("New")
-  tab.click("16 × 16")
+  tab = open_blank_sprite(size: 16)
   tab.click("Undo")
   tab.press_in(board, "right")
   expect tab.texts(css(".hint .number")) == ["25, 24"]

@@ -1,7 +1,9 @@
 import test_tabs { BrowserTab, css, open_tab, role }
 import ./grid { square }
 import ./helpers { sprite_of }
-import ./page_helpers { draw, draw_by_keys, drop, heading, open_kept, saved_sprite, start_sprite }
+import ./page_helpers {
+  draw, draw_by_keys, drop, heading, open_blank_sprite, open_kept, saved_sprite, start_sprite,
+}
 import ./png
 import ./png_helpers { Format, box_pixel, box_png, file_of, header_of, rgba_png }
 import ./point { Point }
@@ -19,8 +21,7 @@ fn fill_the_ring(tab: BrowserTab) {
 
 test "a sprite that's saved at any scale opens at once as it was, and a fill does what it did" {
   set_time_limit(2m)
-  tab = open_tab("/")
-  start_sprite(tab, 32)
+  tab = open_blank_sprite(size: 32)
   tab.type("Add color", "#123456")
   tab.click("#541a38")
   draw(tab, [
@@ -76,8 +77,7 @@ test "the button opens a file too, as one step of Undo, even if it's the sprite 
 }
 
 test "a refusal says why, and leaves the sprite, Undo and Redo as they were" {
-  tab = open_tab("/")
-  start_sprite(tab, 16)
+  tab = open_blank_sprite(size: 16)
   draw_by_keys(tab, [:right])
   one_line = saved_sprite(tab)
   draw_by_keys(tab, [:down])

@@ -5,9 +5,9 @@ import ./sprite { Sprite }
 
 pub const board = "Drawing grid"
 
-pub fn open_blank_sprite() -> BrowserTab {
+pub fn open_blank_sprite(size: Int = 48) -> BrowserTab {
   tab = open_tab("/")
-  start_sprite(tab, 48)
+  start_sprite(tab, size)
   tab
 }
 

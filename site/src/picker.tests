@@ -1,21 +1,18 @@
 // These work the browser's own color picker. It sends its `change` only after the press that closed
 // it has reached the page, which a color that's typed into the field can't show.
-import test_tabs { BrowserTab, becomes_true, css, open_tab }
+import test_tabs { BrowserTab, becomes_true, css }
 import ./helpers { sprite_of }
 import ./page_helpers {
-  begin_line, board, chosen_color, draw, open_kept, saved_sprite, start_sprite,
+  begin_line, board, chosen_color, draw, open_blank_sprite, open_kept, saved_sprite,
 }
 import ./sprite { Sprite }
 import ./tools { Tool }
 
 with test_tabs
 
-fn open_grid() -> BrowserTab {
-  tab = open_tab("/")
-
-  // Asking for layout moves the test to Chromium, since the simulated browser has no picker.
+// Asking for layout moves the test to Chromium, since the simulated browser has no picker.
+fn in_chromium(tab: BrowserTab) -> BrowserTab {
   _ = tab.bounding_box(board)
-  start_sprite(tab, 16)
   tab
 }
 
@@ -46,7 +43,7 @@ fn click_top_bar(tab: BrowserTab) { tab.click(css(".top-bar h1")) }
 
 test "a second pick that's closed by a click elsewhere takes effect, as the first did" {
   set_time_limit(2m)
-  tab = open_grid()
+  tab = in_chromium(open_blank_sprite(size: 16))
   field = each("Edit color", "Add color")
   for (from, to) in [("#21634a", "#48d59f"), ("#8f1f40", "#ff3874")] {
     tab.click(from)
@@ -98,7 +95,7 @@ fn close_picker(tab: BrowserTab, field: Str, closing: Closing) {
 
 test "a pick is exactly one step, however it's opened and closed, unless Escape cancels it" {
   set_time_limit(2m)
-  tab = open_grid()
+  tab = in_chromium(open_blank_sprite(size: 16))
   field = each("Edit color", "Add color")
   opening = each(Opening.all)
   var colors = solid_colors(tab), earlier = List<List<Text>>()
@@ -125,7 +122,7 @@ test "a pick is exactly one step, however it's opened and closed, unless Escape 
 
 test "a picker whose color isn't moved changes nothing, even after another pick" {
   set_time_limit(2m)
-  tab = open_grid()
+  tab = in_chromium(open_blank_sprite(size: 16))
   field = each("Edit color", "Add color")
   orchard = solid_colors(tab)
   open_picker(tab, field, :click)
@@ -156,7 +153,7 @@ fn pick_pink(tab: BrowserTab, field: Str) {
 
 test "a line that's begun while the picker is open has the new color, and is a step of its own" {
   set_time_limit(2m)
-  tab = open_grid()
+  tab = in_chromium(open_blank_sprite(size: 16))
   (field, count) = each(("Add color", 30), ("Edit color", 29))
   orchard = solid_colors(tab)
   pick_pink(tab, field)
@@ -172,7 +169,7 @@ test "a line that's begun while the picker is open has the new color, and is a s
 
 test "a fill while the picker is open has the new color, or the old one after Escape" {
   set_time_limit(2m)
-  tab = open_grid()
+  tab = in_chromium(open_blank_sprite(size: 16))
   (is_canceled, hex, count) = each((false, "#ff3874", 30), (true, "#8f1f40", 29))
   tab.click("Fill")
   pick_pink(tab, "Add color")
@@ -186,8 +183,7 @@ data Outcome { pen: Text, tool: List<Text>, sprites: List<Sprite> }
 
 // Picks a color, and then drags from inside a closed shape, beside a step that can be softened.
 fn pick_and_drag(tool: Tool, field: Str, presses_enter: Bool) -> Outcome {
-  tab = open_kept(sprite_of("####....\n#555####\n#555555#\n#555555#\n########"))
-  _ = tab.bounding_box(board)
+  tab = in_chromium(open_kept(sprite_of("####....\n#555####\n#555555#\n#555555#\n########")))
   tab.click("#707070")
   tab.click(tool.title)
   tab.click(field)
@@ -222,7 +218,7 @@ test "with every tool, a press on the grid works as if Enter had closed the pick
 }
 
 test "a pick that's made while the pointer is still drawing keeps the line so far" {
-  tab = open_grid()
+  tab = in_chromium(open_blank_sprite(size: 16))
   begin_line(tab, [(2, 8), (5, 8)])
   tab.type("Add color", "#ff3874")
   tab.pointer_up()

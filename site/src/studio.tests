@@ -34,9 +34,7 @@ test "a reload keeps what Redo brought back" {
 test "a second tab's work shows in the first, and interrupts a line that no longer fits" {
   first = open_blank_sprite()
   begin_line(first, [(30, 30), (40, 40)])
-  second = open_tab("/")
-  second.click("New")
-  second.click("16 × 16")
+  second = open_blank_sprite(size: 16)
   draw(second, [(0, 0), (2, 0)])
   first.pointer_up()
   expect board_text(first, 4, 1) == "###."
@@ -45,8 +43,7 @@ test "a second tab's work shows in the first, and interrupts a line that no long
 }
 
 test "Undo brings back the sprite from before New, even after a dot in another tab" {
-  first = open_tab("/")
-  start_sprite(first, 16)
+  first = open_blank_sprite(size: 16)
   draw_by_keys(first, [:right, :right])
   drawing = saved_sprite(first)
   second = open_tab("/")
@@ -73,8 +70,7 @@ test "drawing goes on when the browser's storage is full" {
 test "the latest line can be kept as drawn, whatever it was drawn over" {
   set_time_limit(2m)
   var rng = random.new(each(0..4))
-  tab = open_tab("/")
-  start_sprite(tab, 16)
+  tab = open_blank_sprite(size: 16)
 
   // There are few paths, so most lines go over earlier ones. None is long enough to reach the edge.
   paths = List.filled_by(3, _ => List.filled_by(7, _ => Arrow.all[rng.below(4)]))

@@ -1,7 +1,6 @@
 import test_tabs { BrowserTab, TestColor, css, open_tab }
 import ./page_helpers {
   board_text, chosen_color, draw, draw_by_keys, open_blank_sprite, place_of, saved_sprite,
-  start_sprite,
 }
 
 with test_tabs
@@ -204,8 +203,7 @@ test "if no color is chosen, each Undo gives the pen the one it had before that 
   steps: Steps,
 ) {
   set_time_limit(2m)
-  tab = open_tab("/")
-  start_sprite(tab, 16)
+  tab = open_blank_sprite(size: 16)
   choose_solid(tab, first)
   var held = take_steps(tab, steps)
   for _ in 0..2 {
@@ -226,8 +224,7 @@ test "Undo leaves the pen with a color that was chosen since, for as long as the
   choice: u8,
 ) {
   set_time_limit(2m)
-  tab = open_tab("/")
-  start_sprite(tab, 16)
+  tab = open_blank_sprite(size: 16)
   held = take_steps(tab, steps)
 
   // One of the two has to be a change.

@@ -1,8 +1,8 @@
 import test_tabs { BrowserTab, css, open_tab, role }
 import ./helpers { points, sprite_of, text_of }
 import ./page_helpers {
-  begin_line, board_text, draw, draw_by_keys, drop, heading, open_kept, point_at, saved_sprite,
-  start_sprite,
+  begin_line, board_text, draw, draw_by_keys, drop, heading, open_blank_sprite, open_kept, point_at,
+  saved_sprite, start_sprite,
 }
 import ./png_helpers { rgba_png }
 import ./point { Point }
@@ -13,9 +13,8 @@ const mirror = role(:switch, "Mirror")
 
 // A blank 16 by 16 grid, with Mirror on.
 fn open_mirrored(tool: Str) -> BrowserTab {
-  tab = open_tab("/")
+  tab = open_blank_sprite(size: 16)
   tab.click(mirror)
-  start_sprite(tab, 16)
   tab.click(tool)
   tab
 }
@@ -66,6 +65,13 @@ test "a line may cross the middle, and each pixel is counted once" {
   expect saved_row(tab, 8) == ".....######....." and heading(tab) == ["You drew 6 pixels."]
 }
 
+test "Mirror stays on through New" {
+  tab = open_mirrored("Pencil")
+  start_sprite(tab, 24)
+  draw_by_keys(tab, [])
+  expect lines(tab) == points([(11, 12), (12, 12)]) and tab.is_checked(mirror)
+}
+
 test "Mirror stays on through Open PNG, and an odd width's middle column is its own twin" {
   tab = open_mirrored("Pencil")
   drop(tab, "clear.png", rgba_png(5, 3, (_, _) => 0))
@@ -79,8 +85,7 @@ test "Mirror stays on through Open PNG, and an odd width's middle column is its 
 }
 
 test "the eraser has a twin, and switching Mirror isn't a step of Undo" {
-  tab = open_tab("/")
-  start_sprite(tab, 16)
+  tab = open_blank_sprite(size: 16)
   tab.click("Pencil")
   draw(tab, [(0, 2), (15, 2)])
   tab.press("m")
