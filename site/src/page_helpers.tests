@@ -1,6 +1,7 @@
 // Ways to draw on the page as a person would, and to read its canvases back.
 import json
 import test_tabs { BrowserTab, TestColor, css, open_blank_tab, open_tab }
+import ./palette { Preset }
 import ./sprite { Sprite }
 
 pub const board = "Drawing grid"
@@ -112,4 +113,15 @@ pub fn heading(tab: BrowserTab) -> List<Text> { tab.texts(css(".comparison h2"))
 pub fn drop(tab: BrowserTab, name: Str, bytes: [u8]) {
   tab.add_file(name, "image/png", bytes)
   tab.drop_files(css(".studio"), [name])
+}
+
+// Puts a color straight into "Edit color" or "Add color", without opening the picker.
+pub fn type_color(tab: BrowserTab, field: Str, hex: Str) {
+  tab.type(field, hex)
+  tab.press("tab")
+}
+
+pub fn choose_preset(tab: BrowserTab, preset: Preset) {
+  tab.click(css("[aria-label=Palette] header > button"))
+  tab.click("{preset.title}, {preset.palette().colors.size} colors")
 }

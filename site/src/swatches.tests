@@ -1,18 +1,11 @@
-import test_tabs { BrowserTab, TestColor, css, open_tab }
-import ./page_helpers {
-  board_text, chosen_color, draw, draw_by_keys, open_blank_sprite, place_of, saved_sprite,
-}
+import test_tabs { BrowserTab, TestColor, css }
+import ./page_helpers { board_text, chosen_color, draw, open_blank_sprite, place_of, type_color }
 
 with test_tabs
 
 fn first_pixel(tab: BrowserTab) -> TestColor {
   (x, y) = place_of(tab, 0, 0)
   tab.color_at(css(".board canvas"), x, y)
-}
-
-fn pick(tab: BrowserTab, field: Str, hex: Str) {
-  tab.type(field, hex)
-  tab.press("tab")
 }
 
 test "another palette recolors the sprite and the pen, until it's undone" {
@@ -28,36 +21,19 @@ test "another palette recolors the sprite and the pen, until it's undone" {
   expect board_text(tab, 4, 1) == "222."
 }
 
-test "undoing another palette gives the pen its color back" {
-  tab = open_blank_sprite()
-  tab.click("#3f7ad1")
-  use_preset(tab, :arcade)
-  tab.click("Undo")
-  expect chosen_color(tab) == "#3f7ad1"
-}
-
 test "editing a color changes the pixels that have it" {
   tab = open_blank_sprite()
   draw(tab, [(0, 0)])
-  pick(tab, "Edit color", "#102030")
+  type_color(tab, "Edit color", "#102030")
   expect first_pixel(tab) == TestColor { r: 0x10, g: 0x20, b: 0x30, a: 255 }
   expect tab.is_visible("Your own")
   tab.click("Clear")
   expect tab.is_disabled("Edit color")
 }
 
-test "an added color is chosen, and the pen still works once Undo has taken that color away" {
-  tab = open_blank_sprite()
-  pick(tab, "Add color", "#102030")
-  expect chosen_color(tab) == "#102030"
-  tab.click("Undo")
-  draw(tab, [(0, 0)])
-  expect chosen_color(tab) == "#231a2e" and board_text(tab, 2, 1) == "#."
-}
-
 test "a full palette takes no more colors" {
   tab = open_blank_sprite()
-  for i in 0..6 { pick(tab, "Add color", "#10203{i}") }
+  for i in 0..6 { type_color(tab, "Add color", "#10203{i}") }
   expect tab.count(css(".swatches button")) == 36 and tab.is_disabled("Add color")
 }
 
@@ -66,58 +42,11 @@ test "editing a color leaves the others alone, and its lines are still walls" {
   draw(tab, [(4, 0)])
   tab.click("#f2705c")
   draw(tab, [(1, 0), (2, 1), (1, 2), (0, 1)])
-  pick(tab, "Edit color", "#102030")
+  type_color(tab, "Edit color", "#102030")
   tab.click("Fill")
   tab.click("#d1343f")
   draw(tab, [(1, 1)])
   expect board_text(tab, 5, 3) == ".?..#\n?2?..\n.?..."
-}
-
-fn use_preset(tab: BrowserTab, preset: Preset) {
-  tab.click(css("[aria-label=Palette] header > button"))
-  tab.click("{preset.title}, {preset.palette().colors.size} colors")
-}
-
-test "after Undo or Redo of a change of colors, the pen keeps its color or gets back the one it had" {
-  tab = open_blank_sprite()
-  held = each("Clear", "#fffaf0", "#3f7ad1")
-  tab.click(held)
-  match each("preset", "edit", "add") {
-    "preset" => use_preset(tab, :arcade)
-    "edit" if held != "Clear" => pick(tab, "Edit color", "#102030")
-    else => pick(tab, "Add color", "#102030")
-  }
-
-  changed = chosen_color(tab)
-  tab.click("Undo")
-  expect chosen_color(tab) == held
-  tab.click("Redo")
-  is_still_there = tab.count(css(".swatches [aria-label='{held}']")) == 1
-  expect chosen_color(tab) == (if is_still_there { Text(held) } else { changed })
-}
-
-test "however another palette arrives, the pen takes its closest color" {
-  tab = open_blank_sprite()
-  use_preset(tab, :arcade)
-  tab.click("#008751")
-  source = if each(true, false) { tab } else { open_tab("/") }
-  if each(true, false) {
-    source.click("New")
-    source.click("Open the cherries")
-  } else {
-    source.click("Arcade")
-    source.click("Orchard, 29 colors")
-  }
-
-  expect chosen_color(tab) == "#3c944c"
-}
-
-test "undoing a line leaves the pen with the color that was picked since" {
-  tab = open_blank_sprite()
-  draw_by_keys(tab, [:right])
-  tab.click("#3f7ad1")
-  tab.click("Undo")
-  expect chosen_color(tab) == "#3f7ad1"
 }
 
 test "Fill follows a line through two swatches of one color, and each is still edited alone" {
@@ -126,7 +55,7 @@ test "Fill follows a line through two swatches of one color, and each is still e
   draw(tab, [(1, 1), (7, 1)])
   tab.click("#4d4560")
   draw(tab, [(8, 1), (14, 1)])
-  pick(tab, "Edit color", "#231a2e")
+  type_color(tab, "Edit color", "#231a2e")
   tab.click("Fill")
   tab.click("#d1343f")
   draw(tab, [(2, 1)])
@@ -135,128 +64,6 @@ test "Fill follows a line through two swatches of one color, and each is still e
   tab.click("Undo")
   tab.click(css(".swatches button:nth-child(3)"))
   expect chosen_color(tab) == "#231a2e"
-  pick(tab, "Edit color", "#4d4560")
+  type_color(tab, "Edit color", "#4d4560")
   expect board_text(tab, 16, 2).lines()[1] == ".#######???????."
-}
-
-test "Undo gives the pen back an added color, though the palette still has the one it took" {
-  tab = open_blank_sprite()
-  pick(tab, "Add color", "#ff00ff")
-  use_preset(tab, :orchard)
-  expect chosen_color(tab) == "#8d88a0"
-  tab.click("Undo")
-  expect chosen_color(tab) == "#ff00ff"
-}
-
-test "Undo gives the pen back an edited color, unless another has been chosen since" {
-  tab = open_blank_sprite()
-  tab.click("#d1343f")
-  pick(tab, "Edit color", "#2060ff")
-  use_preset(tab, :orchard)
-  expect chosen_color(tab) == "#3f7ad1"
-  tab.click("Undo")
-  expect chosen_color(tab) == "#2060ff"
-  tab.click("Redo")
-  expect chosen_color(tab) == "#3f7ad1"
-  tab.click("#21634a")
-  tab.click("Undo")
-  expect chosen_color(tab) == "#21634a"
-}
-
-// Orchard has the red, so it can come to be in a palette twice, or at another place.
-table Hue | hex: Str {
-  magenta | "#ff00ff"
-  blue    | "#2060ff"
-  red     | "#d1343f"
-}
-
-type Step = add(Hue) | recolor(Hue) | switch(Preset) | line
-type Steps = List<Step> where it.size <= 5
-
-fn take_step(tab: BrowserTab, step: Step) {
-  match step {
-    :add(hue) => pick(tab, "Add color", hue.hex)
-    :recolor(hue) => pick(tab, "Edit color", hue.hex)
-    :switch(preset) => use_preset(tab, preset)
-    :line => draw_by_keys(tab, [:right])
-  }
-}
-
-fn choose_solid(tab: BrowserTab, at: Int) {
-  tab.click(css(".swatches button:nth-child({2 + at % (tab.count(css(".swatches button")) - 1)})"))
-}
-
-// Returns the pen's color before each step that changed something.
-fn take_steps(tab: BrowserTab, steps: Steps) -> List<Text> {
-  var held = List<Text>()
-  for step in steps {
-    (color, sprite) = (chosen_color(tab), saved_sprite(tab))
-    take_step(tab, step)
-    if saved_sprite(tab) != sprite { held.push(color) }
-  }
-
-  held
-}
-
-test "if no color is chosen, each Undo gives the pen the one it had before that step or its Redo" (
-  first: u8,
-  steps: Steps,
-) {
-  set_time_limit(2m)
-  tab = open_blank_sprite(size: 16)
-  choose_solid(tab, first)
-  var held = take_steps(tab, steps)
-  for _ in 0..2 {
-    for color in held.reversed() {
-      tab.click("Undo")
-      expect chosen_color(tab) == color
-    }
-
-    for edit color in held {
-      color = chosen_color(tab)
-      tab.click("Redo")
-    }
-  }
-}
-
-test "Undo leaves the pen with a color that was chosen since, for as long as the palette has it" (
-  steps: Steps,
-  choice: u8,
-) {
-  set_time_limit(2m)
-  tab = open_blank_sprite(size: 16)
-  held = take_steps(tab, steps)
-
-  // One of the two has to be a change.
-  for at in [Int(choice) + 1, choice] { choose_solid(tab, at) }
-
-  chosen = chosen_color(tab)
-  for _ in held {
-    tab.click("Undo")
-    if tab.count(css(".swatches [aria-label='{chosen}']")) == 0 { break }
-    expect chosen_color(tab) == chosen
-  }
-}
-
-test "a chosen color stays through Undo, even if the earlier palette has it in another swatch" {
-  tab = open_blank_sprite()
-  use_preset(tab, :newsprint)
-  pick(tab, "Add color", "#d1343f")
-  tab.click("#1c1a1e")
-  use_preset(tab, :orchard)
-  tab.click("#d1343f")
-  tab.click("Undo")
-  expect chosen_color(tab) == "#d1343f" and tab.count(css(".swatches button")) == 4
-}
-
-test "a choice outlasts the Undo of a later line, but a click on the pen's own color is no choice" {
-  tab = open_blank_sprite()
-  (clicked, expected) = each(("#21634a", "#21634a"), ("#8d88a0", "#ff00ff"))
-  pick(tab, "Add color", "#ff00ff")
-  use_preset(tab, :orchard)
-  tab.click(clicked)
-  draw_by_keys(tab, [:right])
-  for _ in 0..2 { tab.click("Undo") }
-
-  expect chosen_color(tab) == expected
 }
