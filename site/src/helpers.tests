@@ -8,6 +8,7 @@ import ./point { Point }
 import ./rhythm { Rhythm }
 import ./sprite { Pixel, Sprite }
 import ./stroke { Stroke }
+import ./tidy { tidy }
 
 pub fn points(pairs: [(Int, Int)]) -> List<Point> { pairs.map(((x, y)) => Point { x, y }) }
 
@@ -143,3 +144,6 @@ pub fn lumpiness(line: [Point]) -> F64 {
 
   cost + rhythm.final_cost()
 }
+
+// The line that the pen makes of this stroke, with nothing else on the largest grid.
+pub fn cleaned_points(stroke: Stroke) -> List<Point> { tidy(stroke, [], square(64)).points }
