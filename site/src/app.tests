@@ -1,9 +1,8 @@
-import test_tabs { BrowserTab, css, open_tab }
+import test_tabs { css, open_tab }
+import ./helpers { staircase }
 import ./page_helpers { begin_line, board, board_text, draw, open_blank_sprite, place_of, point_at }
 
 with test_tabs
-
-const staircase = [(0, 0), (2, 0), (2, 1), (4, 1), (4, 2), (5, 2)]
 
 test "a line shows as it's drawn, and is tidied when the button is let go" {
   tab = open_blank_sprite()

@@ -1,10 +1,8 @@
 import test_tabs { css, role }
+import ./helpers { bulge, staircase }
 import ./page_helpers { board_text, canvas_text, draw, heading, marks, open_blank_sprite }
 
 with test_tabs
-
-// Tidying this drops (2, 0) and (4, 1), which double two corners.
-const staircase = [(0, 0), (2, 0), (2, 1), (4, 1), (4, 2), (5, 2)]
 
 test "both versions of a line are shown, magnified and at real size" {
   tab = open_blank_sprite()
@@ -61,7 +59,7 @@ test "a lumpy line that the pen couldn't tidy isn't said to have needed no chang
   tab = open_blank_sprite()
   draw(tab, [(6, 3), (10, 7), (6, 11), (2, 7), (6, 3)])
   tab.click("Clear")
-  draw(tab, [(0, 3), (5, 3), (6, 2), (7, 3), (13, 3)])
+  draw(tab, bulge)
   expect heading(tab) == ["The pen changed no pixels."]
 }
 

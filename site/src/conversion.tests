@@ -1,5 +1,5 @@
 import ./grid { Side }
-import ./helpers { text_of }
+import ./helpers { hexes, text_of }
 import ./palette { Preset }
 import ./picture { Rgba }
 import ./png_helpers { box_pixel }
@@ -17,10 +17,6 @@ fn row_of(pixels: [Int]) -> Picture { picture_of(pixels.size, 1, (x, _) => pixel
 
 fn box(scale: Int) -> Picture {
   picture_of(16 * scale, 24 * scale, (x, y) => box_pixel(x / scale, y / scale))
-}
-
-fn hexes(sprite: Sprite) -> List<Text> {
-  sprite.points().map(point => sprite.color_at(point)?.hex() else "Clear")
 }
 
 test "an enlarged picture is reduced only if it's too large, and only if every block is whole" {

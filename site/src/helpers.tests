@@ -10,6 +10,12 @@ import ./sprite { Pixel, Sprite }
 import ./stroke { Stroke }
 import ./tidy { tidy }
 
+// This line bulges up by a pixel, which the pen irons out unless it has a reason not to.
+pub const bulge = [(0, 3), (5, 3), (6, 2), (7, 3), (13, 3)]
+
+// Tidying this drops (2, 0) and (4, 1), which double two corners.
+pub const staircase = [(0, 0), (2, 0), (2, 1), (4, 1), (4, 2), (5, 2)]
+
 pub fn points(pairs: [(Int, Int)]) -> List<Point> { pairs.map(((x, y)) => Point { x, y }) }
 
 pub fn through(pairs: [(Int, Int)]) -> Stroke { Stroke.through(points(pairs)) }
@@ -135,6 +141,11 @@ pub fn text_of(sprite: Sprite) -> Text {
   while rows.last() == ".".repeat(sprite.size.width) { _ = rows.pop() }
 
   rows.join("\n")
+}
+
+// The color of each pixel, row by row.
+pub fn hexes(sprite: Sprite) -> List<Text> {
+  sprite.points().map(point => sprite.color_at(point)?.hex() else "Clear")
 }
 
 // How ugly a whole line is. It's 0 for even stair steps.

@@ -1,6 +1,6 @@
 import test_tabs { BoundingBox, BrowserTab, css, open_tab, role, wait }
 import ./grid { Grid }
-import ./helpers { sprite_of }
+import ./helpers { hexes, sprite_of }
 import ./page_helpers {
   canvas_text, draw, draw_by_keys, drop, heading, marks, open_blank_sprite, open_kept, saved_sprite,
 }
@@ -20,10 +20,6 @@ fn listed(tab: BrowserTab) -> List<Text> { tab.texts(css(".line-colors label")) 
 
 fn ticked(tab: BrowserTab) -> List<Text> {
   listed(tab).filter(hex => tab.is_checked(role(:checkbox, hex)))
-}
-
-fn hexes(sprite: Sprite) -> List<Text> {
-  sprite.points().map(point => sprite.color_at(point)?.hex() else "Clear")
 }
 
 fn use_tool(tab: BrowserTab, tool: Str, color: Str, x: Int, y: Int) {

@@ -1,6 +1,6 @@
-import ./grid { square }
-import ./helpers { grays, points, sprite_of, text_of, through }
 import ./comparison { compare }
+import ./grid { square }
+import ./helpers { bulge, grays, points, sprite_of, text_of, through }
 import ./palette { clear }
 import ./revision { Revision }
 import ./sprite { Sprite }
@@ -22,13 +22,10 @@ test "a pixel that's tidied away leaves what was under it, on each side" {
   expect text_of(revision.sprite) == "#2.4#\n2#.#4"
 }
 
-// This line bulges up by a pixel, which the pen irons out unless it has a reason not to.
-const bulge = [(0, 3), (5, 3), (6, 2), (7, 3), (13, 3)]
-
-fn blank(size: Grid) -> Revision { Revision(Sprite(size, grays)) }
+fn blank_revision(size: Grid) -> Revision { Revision(Sprite(size, grays)) }
 
 test "the comparison marks what the twin lost and gained, and magnifies both lines" {
-  compared = compare(blank(square(32)).with_tidy_line(through(bulge), 1, mirror: :on))
+  compared = compare(blank_revision(square(32)).with_tidy_line(through(bulge), 1, mirror: :on))
   expect compared.removed == points([(6, 2), (25, 2)])
   expect compared.added == points([(6, 3), (25, 3)])
   expect compared.frame.left == 0 and compared.frame.width == 32
@@ -36,7 +33,7 @@ test "the comparison marks what the twin lost and gained, and magnifies both lin
 
 test "a clear line stays as drawn if tidying its twin would cut a wall" {
   diamond = through([(25, 3), (29, 7), (25, 11), (21, 7), (25, 3)])
-  earlier = blank(square(32)).with_plain_line(diamond, 1)
+  earlier = blank_revision(square(32)).with_plain_line(diamond, 1)
   expect earlier.with_tidy_line(through(bulge), clear, mirror: :on).sprite == earlier.sprite
 }
 
@@ -49,7 +46,7 @@ test "a sprite that's drawn wholly with Mirror on reads the same from the right"
     through(places.map(((x, y)) => (x % size.width, y % size.height)))
   })
 
-  revision = blank(size)
+  revision = blank_revision(size)
     .with_plain_line(strokes[0], 1, mirror: :on)
     .with_plain_line(strokes[1], clear, mirror: :on)
     .with_tidy_line(strokes[2], 1, mirror: :on)

@@ -1,5 +1,5 @@
 import ./grid { square }
-import ./helpers { grays, lumpiness, points, shaky_sides, sprite_of, text_of, through }
+import ./helpers { bulge, grays, lumpiness, points, shaky_sides, sprite_of, text_of, through }
 import ./shapes { is_enclosed, shape_at }
 
 test "a pixel that's tidied away leaves what was under it" {
@@ -13,9 +13,6 @@ test "the clear ink rubs out a line, and leaves no wall" {
   sprite = with_line(sprite, through([(1, 0), (1, 1)]).points, clear)
   expect text_of(sprite) == "#.#"
 }
-
-// This line bulges up by a pixel, which the pen would otherwise iron out.
-const bulge = [(0, 3), (5, 3), (6, 2), (7, 3), (13, 3)]
 
 test "a line still meets the loose end of an earlier one that it touched" {
   var sprite = sprite_of("......#.......\n......#.......")
@@ -130,25 +127,28 @@ test "a narrow shape that the hand closed can still be filled, and its line is s
 type Coordinate = Int where 0 <= it < 16
 type Scribble = List<(Coordinate, Coordinate)> where 1 <= it.size <= 8
 
+fn stroke_along(scribble: Scribble) -> Stroke {
+  through(scribble.map(((x, y)) => (Int(x), Int(y))))
+}
+
 // Giving up is safe, but it would leave someone's line lumpy.
-test "a scribble that keeps to all that it touched opens no shape" (
+test "a scribble that keeps to all that it or any twin touched opens no shape" (
   earlier: Scribble,
   scribble: Scribble,
 ) {
-  sprite = with_line(
-    Sprite(square(16), grays),
-    through(earlier.map(((x, y)) => (Int(x), Int(y)))).points,
-    1,
-  )
-  stroke = through(scribble.map(((x, y)) => (Int(x), Int(y))))
-  tidied = with_line(sprite, tidy_holding_on(sprite, stroke).points, 1)
-  expect check_shapes_closed(tidied, with_line(sprite, stroke.points, 1), stroke.points)
+  set_time_limit(2m)
+  (mirror, size) = each((Mirror.off, square(16)), (Mirror.on, square(16)), (Mirror.on, square(17)))
+  sprite = with_line(Sprite(size, grays), stroke_along(earlier).points, 1)
+  stroke = stroke_along(scribble)
+  rough = mirror.applied_to(stroke.points, size)
+  held = mirror.applied_to(tidy_holding_on(sprite, stroke, mirror: mirror).points, size)
+  expect check_shapes_closed(with_line(sprite, held, 1), with_line(sprite, rough, 1), rough)
 }
 
 test "a clear line stays as drawn if tidying it would cut a wall that the hand missed" {
   var sprite = Sprite(square(16), grays)
   sprite = with_line(sprite, through([(6, 3), (10, 7), (6, 11), (2, 7), (6, 3)]).points, 1)
-  stroke = through([(0, 3), (5, 3), (6, 2), (7, 3), (13, 3)])
+  stroke = through(bulge)
   expect draw_tidy(edit sprite, stroke, clear).points == stroke.points
   expect is_enclosed(shape_at(sprite, Point { x: 6, y: 7 }), square(16))
 }
@@ -196,19 +196,4 @@ test "a shape that only the twin closed stays closed, and the line is still tidi
   shape = shape_at(sprite, Point { x: 18, y: 10 })
   expect is_enclosed(shape, square(32))
   expect lumpiness(cleaned.points) < lumpiness(stroke.points)
-}
-
-test "a mirrored scribble that keeps to all that it or its twin touched opens no shape" (
-  earlier: Scribble,
-  scribble: Scribble,
-  is_odd: Bool,
-) {
-  set_time_limit(2m)
-  size = square(if is_odd { 17 } else { 16 })
-  walls = through(earlier.map(((x, y)) => (Int(x), Int(y))))
-  sprite = with_line(Sprite(size, grays), walls.points, 1)
-  stroke = through(scribble.map(((x, y)) => (Int(x), Int(y))))
-  rough = Mirror.on.applied_to(stroke.points, size)
-  held = Mirror.on.applied_to(tidy_holding_on(sprite, stroke, mirror: :on).points, size)
-  expect check_shapes_closed(with_line(sprite, held, 1), with_line(sprite, rough, 1), rough)
 }

@@ -16,7 +16,7 @@ fn in_chromium(tab: BrowserTab) -> BrowserTab {
   tab
 }
 
-fn solid_colors(tab: BrowserTab) -> List<Text> {
+fn saved_palette(tab: BrowserTab) -> List<Text> {
   saved_sprite(tab).palette.colors.map(color => color.hex())
 }
 
@@ -52,7 +52,7 @@ test "a second pick that's closed by a click elsewhere takes effect, as the firs
     click_top_bar(tab)
   }
 
-  colors = solid_colors(tab)
+  colors = saved_palette(tab)
   if field == "Edit color" {
     expect colors.size == 29 and colors[18] == "#48d59f" and colors[6] == "#ff3874"
   } else {
@@ -98,7 +98,7 @@ test "a pick is exactly one step, however it's opened and closed, unless Escape 
   tab = in_chromium(open_blank_sprite(size: 16))
   field = each("Edit color", "Add color")
   opening = each(Opening.all)
-  var colors = solid_colors(tab), earlier = List<List<Text>>()
+  var colors = saved_palette(tab), earlier = List<List<Text>>()
   for at, closing in Closing.all {
     tab.click(colors[at + 17])
     var pen = chosen_color(tab)
@@ -111,12 +111,12 @@ test "a pick is exactly one step, however it's opened and closed, unless Escape 
       pen = if closing == :swatch { "#3f7ad1" } else { picked }
     }
 
-    expect comes_true(() => solid_colors(tab) == colors) and chosen_color(tab) == pen
+    expect comes_true(() => saved_palette(tab) == colors) and chosen_color(tab) == pen
   }
 
   for before in earlier.reversed() {
     tab.click("Undo")
-    expect solid_colors(tab) == before
+    expect saved_palette(tab) == before
   }
 }
 
@@ -124,7 +124,7 @@ test "a picker whose color isn't moved changes nothing, even after another pick"
   set_time_limit(2m)
   tab = in_chromium(open_blank_sprite(size: 16))
   field = each("Edit color", "Add color")
-  orchard = solid_colors(tab)
+  orchard = saved_palette(tab)
   open_picker(tab, field, :click)
   _ = nudge(tab, field)
   click_top_bar(tab)
@@ -135,7 +135,7 @@ test "a picker whose color isn't moved changes nothing, even after another pick"
   }
 
   tab.click("Undo")
-  expect solid_colors(tab) == orchard
+  expect saved_palette(tab) == orchard
 }
 
 // The color of each pixel that isn't clear.
@@ -155,16 +155,16 @@ test "a line that's begun while the picker is open has the new color, and is a s
   set_time_limit(2m)
   tab = in_chromium(open_blank_sprite(size: 16))
   (field, count) = each(("Add color", 30), ("Edit color", 29))
-  orchard = solid_colors(tab)
+  orchard = saved_palette(tab)
   pick_pink(tab, field)
   draw(tab, [(2, 8), (13, 8)])
   expect pixel_colors(tab) == List.filled(12, Text("#ff3874"))
-  colors = solid_colors(tab)
+  colors = saved_palette(tab)
   expect colors.size == count and colors.has("#8f1f40") == (field == "Add color")
   tab.click("Undo")
-  expect pixel_colors(tab) == [] and solid_colors(tab) == colors
+  expect pixel_colors(tab) == [] and saved_palette(tab) == colors
   tab.click("Undo")
-  expect solid_colors(tab) == orchard
+  expect saved_palette(tab) == orchard
 }
 
 test "a fill while the picker is open has the new color, or the old one after Escape" {
@@ -175,7 +175,7 @@ test "a fill while the picker is open has the new color, or the old one after Es
   pick_pink(tab, "Add color")
   if is_canceled { close_picker(tab, "Add color", :escape) }
   draw(tab, [(3, 3)])
-  expect pixel_colors(tab) == List.filled(256, Text(hex)) and solid_colors(tab).size == count
+  expect pixel_colors(tab) == List.filled(256, Text(hex)) and saved_palette(tab).size == count
 }
 
 // `sprites` has the latest sprite, and then each one that Undo goes back to.

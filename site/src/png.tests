@@ -5,14 +5,14 @@ import ./helpers { sprite_of }
 import ./palette { Preset }
 import ./sprite { Pixel }
 
-fn body_of(file: [u8], name: Str) -> List<u8> {
+fn chunk_named(file: [u8], name: Str) -> List<u8> {
   at = file.find_bytes(name) else panic("there's no such chunk")
   file[at + 4..at + 4 + Int(file.be32(at - 4) else 0)]
 }
 
 // Joins the stored blocks of the file's one zlib stream.
 fn scanlines_of(file: [u8]) -> List<u8> {
-  stream = body_of(file, "IDAT")
+  stream = chunk_named(file, "IDAT")
   var bytes = List<u8>(), at = 2
   loop {
     size = Int(stream.le16(at + 1) else panic("the last block wasn't marked"))
@@ -39,7 +39,7 @@ test "an enlarged sprite repeats each pixel, and blends none" {
 
 test "the largest file is split into blocks, and loses nothing" {
   file = encode(sprite_of(("4".repeat(64) + "\n").repeat(64)), 8)
-  expect body_of(file, "IHDR").be32(0) == 512
+  expect chunk_named(file, "IHDR").be32(0) == 512
   scanlines = scanlines_of(file)
   expect scanlines.size == 512 * 513 and scanlines.count(byte => byte == 4) == 512 * 512
 }
@@ -59,8 +59,8 @@ test "each pixel of the file has the sprite's color there, or is see-through" (
 
   file = encode(sprite, scale)
   (width, height) = (size.width * scale, size.height * scale)
-  (colors, opacities) = (body_of(file, "PLTE"), body_of(file, "tRNS"))
-  expect body_of(file, "IHDR").be32(0) == width and body_of(file, "IHDR").be32(4) == height
+  (colors, opacities) = (chunk_named(file, "PLTE"), chunk_named(file, "tRNS"))
+  expect chunk_named(file, "IHDR").be32(0) == width and chunk_named(file, "IHDR").be32(4) == height
   scanlines = scanlines_of(file)
   expect scanlines.size == height * (width + 1)
   for y in 0..height {
@@ -82,7 +82,7 @@ test "each pixel of the file has the sprite's color there, or is see-through" (
 
 // Python's zlib gives this checksum for these rows. It's the only one here whose sums wrap round.
 test "the largest file's blocks and checksum are ones that a viewer accepts" {
-  stream = body_of(encode(sprite_of(("4".repeat(64) + "\n").repeat(64)), 8), "IDAT")
+  stream = chunk_named(encode(sprite_of(("4".repeat(64) + "\n").repeat(64)), 8), "IDAT")
   expect stream.be32(stream.size - 4) == 0xe6b00f1
   expect stream[2..7] == [0, 0xff, 0xff, 0, 0]
 }

@@ -90,7 +90,7 @@ pub fn rgba_png(width: Int, height: Int, pixel_at: fn(Int, Int) -> Int) -> List<
   })))
 }
 
-// The ticket's box, which is 16 by 24: an outline from (2, 2) to (13, 21), filled with blue.
+// A picture of 16 by 24 that has a box: an outline from (2, 2) to (13, 21), filled with blue.
 pub fn box_pixel(x: Int, y: Int) -> Int {
   if 2 < x < 13 and 2 < y < 21 {
     0x3050c0ff

@@ -8,14 +8,16 @@ const corner = Point { x: 10, y: 10 }
 
 type Quarter = Int where 0 <= it <= 3
 type Wobble = Int where -1 <= it <= 1
-type Coordinate = Int where 0 <= it <= 20
-type Places = List<(Coordinate, Coordinate)> where it.size <= 3
+
+// Up to ten pixels to either side of `corner`, which leaves room for arms that go any way.
+type AroundCorner = Int where 0 <= it <= 20
+type Places = List<(AroundCorner, AroundCorner)> where it.size <= 3
 
 // Any of the ways that nine pixels can fit the rule.
-data Bend { heading: Quarter, turns_left: Bool, third: Wobble, fourth: Wobble }
+data Elbow { heading: Quarter, turns_left: Bool, third: Wobble, fourth: Wobble }
 
 // From the far end of the ruled arm, through `corner`, to the far end of the other.
-fn Bend.pixels(self) -> List<Point> {
+fn Elbow.pixels(self) -> List<Point> {
   along = side_steps[@heading]
   across = side_steps[(@heading + (if @turns_left { 3 } else { 1 })) % 4]
   ruled: List<(Int, Int)> = [(4, 0), (3, 0), (2, 0), (1, 0), (0, 0)]
@@ -33,23 +35,23 @@ fn is_kept(stroke: Stroke) -> Bool {
 }
 
 test "a square corner keeps its pixel, whatever is drawn before and after it" (
-  bend: Bend,
+  elbow: Elbow,
   before: Places,
   after: Places,
   is_reversed: Bool,
 ) {
-  line = Stroke.through(points_of(before) + bend.pixels() + points_of(after)).points
+  line = Stroke.through(points_of(before) + elbow.pixels() + points_of(after)).points
   expect is_kept(Stroke.through(if is_reversed { line.reversed() } else { line }))
 }
 
 test "a closed outline's square corner keeps its pixel, wherever the hand begins and ends" (
-  bend: Bend,
+  elbow: Elbow,
   rest: Places,
   is_reversed: Bool,
   past: u8,
 ) {
   set_time_limit(2m)
-  arms = bend.pixels()
+  arms = elbow.pixels()
   line = Stroke.through(arms + points_of(rest) + [arms[0]]).points
   ring = if is_reversed { line[1..].reversed() } else { line[1..] }
   at = ring.find(corner) else panic("the ring goes through the corner")
