@@ -1,3 +1,4 @@
+// Mirror on the page: its switch, its key, and the tools that it reaches.
 import test_tabs { BrowserTab, css, open_tab, role }
 import ./helpers { points, sprite_of, text_of }
 import ./page_helpers {
