@@ -1,6 +1,8 @@
 import test_tabs { css, open_tab }
-import ./helpers { staircase }
-import ./page_helpers { begin_line, board, board_text, draw, open_blank_sprite, place_of, point_at }
+import ./helpers { points, staircase }
+import ./page_helpers {
+  begin_line, board, board_text, draw, heading, open_blank_sprite, place_of, point_at, saved_lines,
+}
 
 with test_tabs
 
@@ -123,6 +125,24 @@ test "Shift pins a corner that the pen would have cut" {
   tab.pointer_up()
   expect board_text(tab, 2, 2) == "##\n.#"
   expect tab.is_visible("1 corner kept")
+}
+
+const roof = [(1, 8), (8, 4), (15, 8)]
+
+test "a roof is too gentle to have a corner, so its tip is lowered" {
+  tab = open_blank_sprite(size: 16)
+  draw(tab, roof)
+  expect tab.count(css(".legend .corner")) == 0
+  expect saved_lines(tab).filter(point => point.x == 8) == points([(8, 5)])
+}
+
+test "a roof whose tip is pinned stays as drawn" {
+  tab = open_blank_sprite(size: 16)
+  begin_line(tab, roof[..2])
+  tab.press("shift")
+  point_at(tab, 15, 8)
+  tab.pointer_up()
+  expect heading(tab) == ["The pen changed no pixels."] and tab.is_visible("1 corner kept")
 }
 
 test "the page fits a phone and a tablet" {

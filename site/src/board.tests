@@ -1,7 +1,9 @@
-import test_tabs { css, role }
+import test_tabs { BrowserTab, css, role }
 import ./grid { Grid }
-import ./helpers { grays }
-import ./page_helpers { board, draw, open_kept, point_at, saved_sprite }
+import ./helpers { grays, points }
+import ./page_helpers {
+  board, board_text, draw, open_blank_sprite, open_kept, point_at, saved_lines, saved_sprite,
+}
 import ./sprite { Sprite }
 
 with test_tabs
@@ -52,4 +54,25 @@ test "a thin guide runs down the middle just while Mirror is on" {
   expect (line.height - grid.height).abs() <= 2.0 and tab.count(guide) == 1
   tab.press("m")
   expect tab.count(guide) == 0
+}
+
+fn begin_line_by_keys() -> BrowserTab {
+  tab = open_blank_sprite(size: 16)
+  tab.hover(css(".top-bar h1"))
+  tab.focus(board)
+  for key in ["enter", "right", "right", "right"] { tab.press(key) }
+
+  tab
+}
+
+test "a click on the Mirror switch or a tool ends a line that the keys are drawing, as it was begun" {
+  tab = begin_line_by_keys()
+  tab.click(each(role(:switch, "Mirror"), role(:button, "Eraser")))
+  expect saved_lines(tab) == points([(8, 8), (9, 8), (10, 8), (11, 8)])
+}
+
+test "a tool's key drops a line that the keys are drawing" {
+  tab = begin_line_by_keys()
+  tab.press("e")
+  expect saved_lines(tab) == [] and board_text(tab, 16, 9).lines()[8] == "................"
 }

@@ -3,10 +3,9 @@ import test_tabs { BrowserTab, css, open_tab, role }
 import ./helpers { points, sprite_of, text_of }
 import ./page_helpers {
   begin_line, board_text, draw, draw_by_keys, drop, heading, open_blank_sprite, open_kept, point_at,
-  saved_sprite, start_sprite,
+  saved_lines, saved_sprite, start_sprite,
 }
 import ./png_helpers { rgba_png }
-import ./point { Point }
 
 with test_tabs
 
@@ -20,11 +19,6 @@ fn open_mirrored(tool: Str) -> BrowserTab {
   tab
 }
 
-fn lines(tab: BrowserTab) -> List<Point> {
-  sprite = saved_sprite(tab)
-  sprite.points().filter(point => sprite.is_line(point))
-}
-
 fn saved_row(tab: BrowserTab, y: Int) -> Text { text_of(saved_sprite(tab)).lines()[y] }
 
 test "a twin shows as the line is drawn, and the two are one step" {
@@ -36,9 +30,9 @@ test "a twin shows as the line is drawn, and the two are one step" {
   expect board_text(tab, 16, 4).lines()[3] == "..####....####.."
   expect heading(tab) == ["You drew 8 pixels."]
   tab.click("Undo")
-  expect lines(tab) == []
+  expect saved_lines(tab) == []
   tab.click("Redo")
-  expect saved_row(tab, 3) == "..####....####.." and lines(tab).size == 8
+  expect saved_row(tab, 3) == "..####....####.." and saved_lines(tab).size == 8
 }
 
 test "the twin is the tidied line's reflection, and both can be kept as drawn" {
@@ -47,10 +41,11 @@ test "the twin is the tidied line's reflection, and both can be kept as drawn" {
 
   // The step remembers its twin, whatever the switch says by now.
   if each(false, true) { tab.click(mirror) }
-  expect lines(tab) == points([(1, 1), (14, 1), (2, 2), (13, 2), (3, 3), (12, 3), (4, 4), (11, 4)])
+  expect saved_lines(tab)
+    == points([(1, 1), (14, 1), (2, 2), (13, 2), (3, 3), (12, 3), (4, 4), (11, 4)])
   expect tab.texts(css(".legend li")) == ["6 removed", "0 added"]
   tab.click("Keep it as drawn")
-  expect lines(tab).size == 14 and saved_row(tab, 1) == ".##..........##."
+  expect saved_lines(tab).size == 14 and saved_row(tab, 1) == ".##..........##."
 }
 
 test "the run lengths and the corners are those of my own line" {
@@ -70,7 +65,7 @@ test "Mirror stays on through New" {
   tab = open_mirrored("Pencil")
   start_sprite(tab, 24)
   draw_by_keys(tab, [])
-  expect lines(tab) == points([(11, 12), (12, 12)]) and tab.is_checked(mirror)
+  expect saved_lines(tab) == points([(11, 12), (12, 12)]) and tab.is_checked(mirror)
 }
 
 test "Mirror stays on through Open PNG, and an odd width's middle column is its own twin" {
@@ -80,9 +75,9 @@ test "Mirror stays on through Open PNG, and an odd width's middle column is its 
   expect tab.is_checked(mirror)
   tab.click("Pencil")
   draw(tab, [(2, 1)])
-  expect lines(tab) == points([(2, 1)]) and heading(tab) == ["You drew 1 pixel."]
+  expect saved_lines(tab) == points([(2, 1)]) and heading(tab) == ["You drew 1 pixel."]
   draw(tab, [(0, 0)])
-  expect lines(tab) == points([(0, 0), (4, 0), (2, 1)])
+  expect saved_lines(tab) == points([(0, 0), (4, 0), (2, 1)])
 }
 
 test "the eraser has a twin, and switching Mirror isn't a step of Undo" {
@@ -95,10 +90,10 @@ test "the eraser has a twin, and switching Mirror isn't a step of Undo" {
   expect saved_row(tab, 2) == "###.########.###" and heading(tab) == ["You erased 2 pixels."]
   for _ in 0..2 { tab.click("Undo") }
 
-  expect lines(tab) == [] and tab.is_checked(mirror)
+  expect saved_lines(tab) == [] and tab.is_checked(mirror)
   tab.press("m")
   tab.click("Redo")
-  expect lines(tab).size == 16 and not tab.is_checked(mirror)
+  expect saved_lines(tab).size == 16 and not tab.is_checked(mirror)
 }
 
 test "a fill has no twin, and neither a saved PNG nor a reload knows of Mirror" {
@@ -142,7 +137,7 @@ test "M drops the line that's being drawn" {
   tab.press("m")
   point_at(tab, 3, 0)
   tab.pointer_up()
-  expect lines(tab) == [] and board_text(tab, 16, 1) == "................"
+  expect saved_lines(tab) == [] and board_text(tab, 16, 1) == "................"
   expect not tab.is_checked(mirror)
 }
 
@@ -160,9 +155,9 @@ test "each tab has its own Mirror, and takes back the other's line and twin at o
   second = open_tab("/")
   draw_by_keys(second, [:up])
   draw_by_keys(first, [:right])
-  expect lines(second) == points([(8, 7), (6, 8), (7, 8), (8, 8), (9, 8)])
+  expect saved_lines(second) == points([(8, 7), (6, 8), (7, 8), (8, 8), (9, 8)])
   second.click("Undo")
-  expect lines(first) == points([(8, 7), (8, 8)]) and first.is_checked(mirror)
+  expect saved_lines(first) == points([(8, 7), (8, 8)]) and first.is_checked(mirror)
 }
 
 test "the switch fits a phone" {

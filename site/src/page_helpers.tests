@@ -2,6 +2,7 @@
 import json
 import test_tabs { BrowserTab, TestColor, css, open_blank_tab, open_tab }
 import ./palette { Preset }
+import ./point { Point }
 import ./sprite { Sprite }
 
 pub const board = "Drawing grid"
@@ -28,6 +29,17 @@ pub fn open_kept(sprite: Sprite) -> BrowserTab {
 // The sprite that a reload would bring back.
 pub fn saved_sprite(tab: BrowserTab) -> Sprite {
   json.try_decode<Sprite>(tab.stored(:local, "sprite") else "") else panic("no sprite is saved")
+}
+
+// Its pixels that are lines, row by row.
+pub fn saved_lines(tab: BrowserTab) -> List<Point> {
+  sprite = saved_sprite(tab)
+  sprite.points().filter(point => sprite.is_line(point))
+}
+
+// Its solid colors.
+pub fn saved_palette(tab: BrowserTab) -> List<Text> {
+  saved_sprite(tab).palette.colors.map(color => color.hex())
 }
 
 pub table Arrow | x: Int | y: Int | opposite: Str {

@@ -1,8 +1,8 @@
 // Which color the pen has after a step, an Undo or a Redo.
 import test_tabs { BrowserTab, css, open_tab }
 import ./page_helpers {
-  board_text, choose_preset, chosen_color, draw, draw_by_keys, open_blank_sprite, saved_sprite,
-  type_color,
+  board_text, choose_preset, chosen_color, draw, draw_by_keys, open_blank_sprite, saved_palette,
+  saved_sprite, type_color,
 }
 import ./palette { Preset }
 
@@ -112,6 +112,30 @@ test "a choice outlasts the Undo of a later line, but a click on the pen's own c
   for _ in 0..2 { tab.click("Undo") }
 
   expect chosen_color(tab) == expected
+}
+
+test "a chosen color that the earlier palette lacks is lost to Undo, and comes back with Redo" {
+  tab = open_blank_sprite(size: 16)
+  tab.click("#d1343f")
+  choose_preset(tab, :arcade)
+  expect chosen_color(tab) == "#ff004d"
+  tab.click("#00e436")
+  tab.click("Undo")
+  expect chosen_color(tab) == "#d1343f"
+  tab.click("Redo")
+  expect chosen_color(tab) == "#00e436"
+}
+
+test "a color that Pick color took from a pixel is a choice, which Undo leaves alone" {
+  tab = open_blank_sprite(size: 16)
+  tab.click("#21634a")
+  draw(tab, [(2, 2)])
+  tab.click("#d1343f")
+  type_color(tab, "Add color", "#ff00ff")
+  tab.click("Pick color")
+  draw(tab, [(2, 2)])
+  tab.click("Undo")
+  expect saved_palette(tab).size == 29 and chosen_color(tab) == "#21634a"
 }
 
 // Orchard has the red, so it can come to be in a palette twice, or at another place.

@@ -3,7 +3,7 @@
 import test_tabs { BrowserTab, becomes_true, css }
 import ./helpers { sprite_of }
 import ./page_helpers {
-  begin_line, board, chosen_color, draw, open_blank_sprite, open_kept, saved_sprite,
+  begin_line, board, chosen_color, draw, open_blank_sprite, open_kept, saved_palette, saved_sprite, type_color,
 }
 import ./sprite { Sprite }
 import ./tools { Tool }
@@ -14,10 +14,6 @@ with test_tabs
 fn in_chromium(tab: BrowserTab) -> BrowserTab {
   _ = tab.bounding_box(board)
   tab
-}
-
-fn saved_palette(tab: BrowserTab) -> List<Text> {
-  saved_sprite(tab).palette.colors.map(color => color.hex())
 }
 
 // Holds the Up key in the open picker, which lightens its color, until it has reached this one.
@@ -223,4 +219,18 @@ test "a pick that's made while the pointer is still drawing keeps the line so fa
   tab.type("Add color", "#ff3874")
   tab.pointer_up()
   expect pixel_colors(tab) == List.filled(4, Text("#231a2e")) and chosen_color(tab) == "#ff3874"
+}
+
+test "with Clear chosen, Add color starts on black, and Undo of another color gives Clear back" {
+  set_time_limit(2m)
+  tab = in_chromium(open_blank_sprite(size: 16))
+  tab.click("Clear")
+  open_picker(tab, "Add color", :click)
+  expect tab.value("Add color") == "#000000"
+  close_picker(tab, "Add color", :top_bar)
+  expect saved_palette(tab).size == 29
+  type_color(tab, "Add color", "#010101")
+  expect saved_palette(tab).size == 30
+  tab.click("Undo")
+  expect saved_palette(tab).size == 29 and chosen_color(tab) == "Clear"
 }

@@ -1,9 +1,10 @@
 import random
 import test_tabs { open_blank_tab, open_tab }
 import ./grid { square }
-import ./helpers { text_of }
+import ./helpers { points, text_of }
 import ./page_helpers {
-  Arrow, begin_line, board_text, draw, draw_by_keys, open_blank_sprite, saved_sprite, start_sprite,
+  Arrow, begin_line, board, board_text, draw, draw_by_keys, open_blank_sprite, saved_lines,
+  saved_sprite, start_sprite,
 }
 import ./pen { with_line }
 import ./sprite { Sprite }
@@ -51,6 +52,31 @@ test "Undo brings back the sprite from before New, even after a dot in another t
   draw_by_keys(second, [])
   for _ in 0..2 { first.press("ctrl+z") }
   expect text_of(saved_sprite(first)) == text_of(drawing)
+}
+
+test "Undo goes back 200 steps, and no further" {
+  set_time_limit(2m)
+  tab = open_blank_sprite(size: 16)
+  tab.click("Pencil")
+  tab.focus(board)
+  for _ in 0..8 {
+    for key in ["left", "up"] { tab.press(key) }
+  }
+
+  // The dots go to and fro, a row at a time, from the top left corner.
+  for dot in 0..205 {
+    for _ in 0..2 { tab.press("space") }
+    tab.press(if dot % 16 == 15 { "down" } else if dot / 16 % 2 == 0 { "right" } else { "left" })
+  }
+
+  expect saved_lines(tab).size == 205
+  for _ in 0..200 {
+    expect tab.is_enabled("Undo")
+    tab.click("Undo")
+  }
+
+  expect tab.is_disabled("Undo")
+  expect saved_lines(tab) == points([(0, 0), (1, 0), (2, 0), (3, 0), (4, 0)])
 }
 
 test "a damaged save is set aside, and the page opens on the cherries" {

@@ -52,6 +52,12 @@ test "a corner between two slanting sides is kept if it's square where they meet
   expect cleaned.corners == points([(3, 4)]) and cleaned.points.has(Point { x: 3, y: 4 })
 }
 
+test "a judged corner gives way to a square one that's two pixels from it" {
+  cleaned = tidy(through([(2, 8), (8, 8), (8, 6), (7, 5), (7, 4), (2, 4)]), [], square(16))
+  expect cleaned.corners == points([(8, 8)])
+  expect cleaned.points == through([(2, 8), (8, 8), (8, 6), (7, 5), (6, 4), (2, 4)]).points
+}
+
 test "a step that's two pixels high has no corner, and is smoothed into a hump" {
   cleaned = tidy(through([(0, 8), (5, 8), (5, 6), (10, 6), (10, 8), (15, 8)]), [], square(16))
   expect cleaned.corners == []

@@ -1,5 +1,5 @@
 import test_tabs { BrowserTab, css }
-import ./page_helpers { board_text, draw, open_blank_sprite }
+import ./page_helpers { board_text, draw, open_blank_sprite, saved_sprite }
 
 with test_tabs
 
@@ -42,6 +42,20 @@ test "a shape with a gap isn't shaded, and the page says why" {
   draw(tab, [(5, 1)])
   expect tab.has_text(css(".toast"), "open to the edge")
   expect board_text(tab, 4, 3) == "####\n....\n#..."
+}
+
+test "Shade refuses a line or Clear, says why, and makes no step of either" {
+  tab = open_blank_sprite(size: 16)
+  blank_sheet = saved_sprite(tab)
+  draw(tab, [(2, 2), (8, 2), (8, 8), (2, 8), (2, 2)])
+  tab.click("Shade")
+  draw(tab, [(5, 2)])
+  expect tab.is_visible("That's a line. Click inside a shape to shade it.")
+  tab.click("Clear")
+  draw(tab, [(5, 5)])
+  expect tab.is_visible("Pick a color to shade with first.")
+  tab.click("Undo")
+  expect saved_sprite(tab) == blank_sheet
 }
 
 test "a click beside a line softens it, and a second click says there's no more to do" {
