@@ -86,11 +86,11 @@ view TopBar() {
       <Icon name={icons.circle_play}/>
       <span>"How it works"</span>
     </button>
-    <button class="ghost" disabled={not studio.history.can_undo()} on.click={studio.step_back()}>
+    <button class="ghost" disabled={not studio.can_undo} on.click={studio.step_back()}>
       <Icon name={icons.undo_2}/>
       <span>"Undo"</span>
     </button>
-    <button class="ghost" disabled={not studio.history.can_redo()} on.click={studio.step_forward()}>
+    <button class="ghost" disabled={not studio.can_redo} on.click={studio.step_forward()}>
       <Icon name={icons.redo_2}/>
       <span>"Redo"</span>
     </button>

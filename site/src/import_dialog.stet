@@ -16,16 +16,15 @@ table Source | title: Str {
   own        | "Its own colors"
 }
 
-live in_use = studio.current.sprite.palette
-
 pub view ImportDialog(name: Str, picture: Picture, on.close) {
-  var source = if needs_own_colors(picture, @in_use) { Source.own } else { :in_use }
+  var source = if needs_own_colors(picture, studio.palette) { Source.own } else { :in_use }
 
   // It's none until a box is changed, and just the darkest color is ticked until then.
   var ticked: List<Color>? = none
 
   live own = own_palette(picture)
-  live paint = as_paint(picture, if @source == :own and @own is some(own) { own } else { @in_use })
+  live paint =
+    as_paint(picture, if @source == :own and @own is some(own) { own } else { studio.palette })
   live colors = solid_colors(@paint.picture())
   live lines: List<Color> = @ticked else @colors[..min(@colors.size, 1)]
   live sprite = with_lines(@paint, @lines)

@@ -24,7 +24,7 @@ pub view NewSpriteDialog(on.close) {
       for size in sizes {
         <button
           autofocus={square(size) == studio.current.sprite.size}
-          on.click={open(Revision(Sprite(square(size), studio.current.sprite.palette)))}
+          on.click={open(Revision(Sprite(square(size), studio.palette)))}
         >
           <span class="sheet" style.width="{size}px"></span>
           "{size} × {size}"

@@ -5,6 +5,7 @@ import widgets/toasts
 import ./color { Color }
 import ./mirror { Mirror }
 import ./palette { Ink, Palette, Preset, clear }
+import ./pen_color { PenColor }
 import ./point { Point }
 import ./revision { Revision }
 import ./sample
@@ -16,8 +17,8 @@ import ./tools { Tool }
 
 pub const undo_steps = 200
 
-// What Undo goes back to: a revision, and the pen as it was when that was left.
-pub data Snapshot { revision: Revision, ink: Ink, has_chosen: Bool }
+// What Undo goes back to: a revision, and the pen's color as it was when that was left.
+data Snapshot { revision: Revision, pen_color: PenColor }
 
 // What the color picker was opened for.
 pub type Purpose = editing | adding
@@ -28,21 +29,22 @@ data Pick { purpose: Purpose, color: Color }
 live saved = storage.slot("sprite", sample.blank_sheet().sprite, on.outside_change: adopt_saved())
 
 pub var current = @saved.found.map(sprite => Revision(sprite)) else sample.cherries
-pub var history = undo.History<Snapshot>.new(max_steps: undo_steps)
+var history = undo.History<Snapshot>.new(max_steps: undo_steps)
 pub var tool = Tool.pen
 pub var mirror = Mirror.off
 pub var shading = Shading {}
 pub var scene = Scene.light
 pub var stroke: Stroke? = none
-pub var ink: Ink = 1
+var pen_color = PenColor(1)
 var pick: Pick? = none
 
-// Whether another ink has been chosen since the latest step.
-var has_chosen = false
-
+pub live palette = @current.sprite.palette
+pub live ink = @pen_color.ink
+pub live can_undo = @history.can_undo()
+pub live can_redo = @history.can_redo()
 pub live is_first_visit = @saved.found is none
 live stroke_ink: Ink = if @tool == :eraser { clear } else { @ink }
-live picker_start = @current.sprite.palette.color(@ink) else color.from_hex(0x000000)
+live picker_start = @palette.color(@ink) else color.from_hex(0x000000)
 pub live picker_color = @pick?.color else @picker_start
 
 // The sprite, with the line that's being drawn on top of it.
@@ -62,8 +64,12 @@ pub fn switch_mirror() {
 }
 
 pub fn choose_ink(ink: Ink) {
-  if ink != @ink { @has_chosen = true }
-  @ink = ink
+  @pen_color = @pen_color.after_choice(ink)
+  put_down_eraser()
+}
+
+// Someone who has just taken a color wants to draw with it.
+fn put_down_eraser() {
   if @tool == :eraser { choose_tool(:pen) }
 }
 
@@ -153,21 +159,16 @@ pub fn finish_pick() {
 
 // Changes the chosen color, in the palette and so in every pixel that has it.
 fn edit_color(color: Color) {
-  edited = @ink
-  if edited == clear { return }
-  var colors = @current.sprite.palette.colors
-  colors[edited - 1] = color
-  commit(@current.with_colors(Palette { colors }))
-  @ink = edited
+  if @ink == clear { return }
+  var colors = @palette.colors
+  colors[@ink - 1] = color
+  commit(@current.with_colors(Palette { colors }), gives_ink: @ink)
 }
 
 fn add_color(color: Color) {
-  colors = @current.sprite.palette.colors + [color]
-  commit(@current.with_colors(Palette { colors }))
-  choose_ink(colors.size)
-
-  // That choice is a part of the step, and is undone with it.
-  @has_chosen = false
+  colors = @palette.colors + [color]
+  commit(@current.with_colors(Palette { colors }), gives_ink: colors.size)
+  put_down_eraser()
 }
 
 // Replaces the whole sprite, as a step that can be undone.
@@ -182,60 +183,41 @@ pub fn keep_as_drawn() {
 
 // A step that changes nothing isn't worth an Undo. But a line that was tidied into no change is,
 // since it still has to be compared, and may be kept as drawn. So is opening a file.
-fn commit(take next: Revision) {
+fn commit(take next: Revision, gives_ink: Ink? = none) {
   cancel_stroke()
   is_same = next.sprite == @current.sprite and next.before == @current.sprite
   if is_same and next.step is not :imported(_) { return }
-  advance_to(next)
+  advance_to(next, gives_ink: gives_ink)
   @saved.set(@current.sprite)
 }
 
-fn advance_to(take next: Revision) {
+// A step that edits or adds a color says which ink it gives the pen.
+fn advance_to(take next: Revision, gives_ink: Ink? = none) {
   @history.record(present())
-  @has_chosen = false
-  if lost_color(next) is some(color) { @ink = next.sprite.palette.nearest(color.tone()) }
+  @pen_color = match gives_ink {
+    some(ink) => PenColor(ink)
+    none => @pen_color.after_step(@palette, next.sprite.palette)
+  }
+
   @current = next
 }
 
-// The pen's color, if its ink doesn't stand for that in `other`.
-fn lost_color(other: Revision) -> Color? {
-  (held, palette) = (@current.sprite.palette.color(@ink), other.sprite.palette)
-  if palette.has(@ink) and palette.color(@ink) == held { none } else { held }
-}
+fn present() -> Snapshot { Snapshot { revision: @current, pen_color: @pen_color } }
 
-// The ink that stands for the pen's color in `other`, if any does.
-fn same_color_in(other: Revision) -> Ink? {
-  color = lost_color(other) else return @ink
-  1 + try other.sprite.palette.colors.find(color)
-}
-
-fn present() -> Snapshot {
-  Snapshot { revision: @current, ink: @ink, has_chosen: @has_chosen }
-}
-
-// The pen goes back too, unless its color was chosen since and the earlier palette has that.
 pub fn step_back() {
   cancel_stroke()
-  var snapshot = present()
-  if not @history.undo(edit snapshot) { return }
-  if @has_chosen and same_color_in(snapshot.revision) is some(kept) {
-    @ink = kept
-  } else {
-    @ink = snapshot.ink
-    @has_chosen = snapshot.has_chosen
-  }
-
-  restore(snapshot.revision)
+  var earlier = present()
+  if not @history.undo(edit earlier) { return }
+  @pen_color = @pen_color.after_undo(@palette, earlier.revision.sprite.palette, earlier.pen_color)
+  restore(earlier.revision)
 }
 
-// The pen keeps its color if the palette still does.
 pub fn step_forward() {
   cancel_stroke()
-  var snapshot = present()
-  if not @history.redo(edit snapshot) { return }
-  if lost_color(snapshot.revision) is not none { @ink = snapshot.ink }
-  @has_chosen = false
-  restore(snapshot.revision)
+  var later = present()
+  if not @history.redo(edit later) { return }
+  @pen_color = @pen_color.after_redo(@palette, later.revision.sprite.palette, later.pen_color)
+  restore(later.revision)
 }
 
 fn restore(revision: Revision) {

@@ -148,9 +148,9 @@ test "each tab can go back through every sprite and forward again, whichever tab
 
 test "a sprite that was kept while every grid was square still opens, and is kept again" {
   tab = open_blank_tab()
-  palette = `{"colors":[{"red":35,"green":26,"blue":46}]}`
+  one_color = `{"colors":[{"red":35,"green":26,"blue":46}]}`
   rows = `[[{"ink":1,"role":"line"},{"ink":0}],[{"ink":0},{"ink":1,"role":"soft"}]]`
-  tab.store(:local, "sprite", "\{\"size\":2,\"palette\":{palette},\"rows\":{rows}}")
+  tab.store(:local, "sprite", "\{\"size\":2,\"palette\":{one_color},\"rows\":{rows}}")
   tab.visit("/")
   expect board_text(tab, 2, 2) == "#.\n.#"
   draw(tab, [(1, 0)])

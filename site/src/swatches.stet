@@ -5,8 +5,6 @@ import ./color { Color }
 import ./palette { Preset, clear, max_colors }
 import ./studio { Purpose }
 
-live inks = studio.current.sprite.palette
-
 pub view Swatches() {
   <section aria-label="Palette">
     <header>
@@ -14,8 +12,8 @@ pub view Swatches() {
       <PresetMenu/>
     </header>
     <div class="swatches">
-      for ink in 0..@inks.ink_count() {
-        swatch = @inks.color(ink)
+      for ink in 0..studio.palette.ink_count() {
+        swatch = studio.palette.color(ink)
         <button
           class="plain"
           aria-label={swatch?.hex() else "Clear"}
@@ -31,7 +29,7 @@ pub view Swatches() {
 }
 
 view PresetMenu() {
-  live in_use = Preset.all.first_where(preset => preset.palette() == @inks)
+  live in_use = Preset.all.first_where(preset => preset.palette() == studio.palette)
 
   <menus.Menu class="ghost small" id="presets">
     view label() {
@@ -56,7 +54,7 @@ view ColorButtons() {
     <label class="button small">
       <Icon name={icons.plus}/>
       "Add color"
-      <ColorField purpose={:adding} is_disabled={@inks.colors.size == max_colors}/>
+      <ColorField purpose={:adding} is_disabled={studio.palette.colors.size == max_colors}/>
     </label>
   </div>
 }

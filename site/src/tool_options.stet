@@ -7,8 +7,7 @@ import ./studio
 import ./swatches { Chip }
 
 pub view ShadeOptions() {
-  live palette = studio.current.sprite.palette
-  live ramp = ramp_of(@palette, studio.ink)
+  live ramp = ramp_of(studio.palette, studio.ink)
 
   <section aria-label="Shading">
     <h2>"Shading"</h2>
@@ -26,7 +25,7 @@ pub view ShadeOptions() {
       </div>
       <div class="ramp" role="img" aria-label="The shadow, base and highlight colors">
         for i, ink in [@ramp.shadow, @ramp.base, @ramp.highlight] key i {
-          <Chip color={@palette.color(ink)}/>
+          <Chip color={studio.palette.color(ink)}/>
         }
       </div>
       <div class="segmented" role="group" aria-label="Form">
