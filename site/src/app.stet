@@ -9,6 +9,7 @@ import ./comparison_panel { ComparisonPanel }
 import ./help { HelpDialog }
 import ./new_sprite { NewSpriteDialog }
 import ./open_png { OpenButton, WaitingFile }
+import ./picker
 import ./save_menu { SaveMenu }
 import ./studio
 import ./swatches { Swatches }
@@ -52,12 +53,12 @@ fn receive(files: List<File>) {
   open_png.open_files(files)
 }
 
-// A press anywhere closes the color picker, whose pick has to come before what the press does.
+// A press anywhere closes the picker, whose pick has to come before what the press does.
 view Page() {
   <uploads.DropZone
     class="studio"
     on.files={receive(value)}
-    on.pointerdown={studio.finish_pick()}
+    on.pointerdown={picker.finish_pick()}
     on.keydown={if @listener.press(event, commands) is some(id) { run(id, event) }}
   >
     <TopBar/>

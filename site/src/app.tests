@@ -25,7 +25,7 @@ test "the pencil keeps every pixel, and the eraser clears them" {
   expect board_text(tab, 6, 3) == "22....\n...22.\n....22"
 }
 
-test "the picker takes a pixel's color, and goes back to the pen" {
+test "Pick color takes a pixel's color, and goes back to the pen" {
   tab = open_blank_sprite()
   tab.click("#d1343f")
   draw(tab, [(0, 0)])

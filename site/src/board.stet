@@ -1,5 +1,6 @@
 // The grid that's drawn on. It turns the pointer and the arrow keys into the studio's steps.
 import ./changes { whole_grid }
+import ./picker
 import ./pixel_canvas { CornerRings, GridLines, PixelCanvas }
 import ./point { Point }
 import ./studio
@@ -33,11 +34,18 @@ fn pixel_under(event: PointerEvent) -> Point {
 
 fn is_stray(event: PointerEvent) -> Bool { studio.stroke is not none and @pointer != event.id }
 
+// The grid hears a press before the page does, so it finishes any pick itself. That can change the
+// pen's color and the tool.
+fn use_tool(point: Point) {
+  picker.finish_pick()
+  studio.press(point)
+}
+
 fn press(event: PointerEvent) {
   if event.button != 0 or is_stray(event) { return }
   @pointer = event.id
   @cursor = pixel_under(event)
-  studio.press(pixel_under(event))
+  use_tool(pixel_under(event))
 }
 
 fn move_to(point: Point) {
@@ -72,7 +80,7 @@ fn press_key(event: KeyEvent) {
 fn raise_or_lower(point: Point) {
   @pointer = none
   @cursor = point
-  if studio.stroke is none { studio.press(point) } else { studio.finish_stroke() }
+  if studio.stroke is none { use_tool(point) } else { studio.finish_stroke() }
 }
 
 pub view Board() {

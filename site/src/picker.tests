@@ -3,7 +3,8 @@
 import test_tabs { BrowserTab, becomes_true, css }
 import ./helpers { sprite_of }
 import ./page_helpers {
-  begin_line, board, chosen_color, draw, open_blank_sprite, open_kept, saved_palette, saved_sprite, type_color,
+  begin_line, board, chosen_color, draw, open_blank_sprite, open_kept, saved_palette, saved_sprite,
+  type_color,
 }
 import ./sprite { Sprite }
 import ./tools { Tool }
@@ -209,7 +210,7 @@ test "with every tool, a press on the grid works as if Enter had closed the pick
   set_time_limit(2m)
   (tool, field) = (each(Tool.all), each("Edit color", "Add color"))
   outcome = pick_and_drag(tool, field, false)
-  expect outcome.sprites.size == (if tool == :picker { 2 } else { 3 })
+  expect outcome.sprites.size == (if tool == :eyedropper { 2 } else { 3 })
   expect outcome == pick_and_drag(tool, field, true)
 }
 

@@ -20,12 +20,6 @@ pub const undo_steps = 200
 // What Undo goes back to: a revision, and the pen's color as it was when that was left.
 data Snapshot { revision: Revision, pen_color: PenColor }
 
-// What the color picker was opened for.
-pub type Purpose = editing | adding
-
-// A color that the open picker has been moved to, and that has yet to take effect.
-data Pick { purpose: Purpose, color: Color }
-
 live saved = storage.slot("sprite", sample.blank_sheet().sprite, on.outside_change: adopt_saved())
 
 pub var current = @saved.found.map(sprite => Revision(sprite)) else sample.cherries
@@ -36,7 +30,6 @@ pub var shading = Shading {}
 pub var scene = Scene.light
 pub var stroke: Stroke? = none
 var pen_color = PenColor(1)
-var pick: Pick? = none
 
 pub live palette = @current.sprite.palette
 pub live ink = @pen_color.ink
@@ -44,8 +37,6 @@ pub live can_undo = @history.can_undo()
 pub live can_redo = @history.can_redo()
 pub live is_first_visit = @saved.found is none
 live stroke_ink: Ink = if @tool == :eraser { clear } else { @ink }
-live picker_start = @palette.color(@ink) else color.from_hex(0x000000)
-pub live picker_color = @pick?.color else @picker_start
 
 // The sprite, with the line that's being drawn on top of it.
 pub live shown = match @stroke {
@@ -79,14 +70,12 @@ pub fn set_scene(scene: Scene) { @scene = scene }
 
 // Uses the current tool at this pixel.
 pub fn press(point: Point) {
-  // The grid hears a press before the page does. A pick can change the pen's color and the tool.
-  finish_pick()
   match @tool {
     :pen | :pencil | :eraser => @stroke = Stroke(point)
     :shade => shade_at(point)
     :soften => soften_at(point)
     :fill => commit(@current.with_fill(point, @ink))
-    :picker => {
+    :eyedropper => {
       choose_ink(@current.sprite.at(point).ink)
       choose_tool(:pen)
     }
@@ -142,30 +131,15 @@ pub fn cancel_stroke() { @stroke = none }
 
 pub fn use_preset(preset: Preset) { commit(@current.converted_to(preset.palette())) }
 
-// Escape cancels a pick by moving the picker back to where it started.
-pub fn move_picker(purpose: Purpose, color: Color) {
-  @pick = if color == @picker_start { none } else { Pick { purpose, color } }
-}
-
-// Several events tell that the picker has closed, in no fixed order, and just the first one counts.
-pub fn finish_pick() {
-  picked = @pick.take() else return
-  finish_stroke()
-  match picked.purpose {
-    :editing => edit_color(picked.color)
-    :adding => add_color(picked.color)
-  }
-}
-
 // Changes the chosen color, in the palette and so in every pixel that has it.
-fn edit_color(color: Color) {
+pub fn edit_color(color: Color) {
   if @ink == clear { return }
   var colors = @palette.colors
   colors[@ink - 1] = color
   commit(@current.with_colors(Palette { colors }), gives_ink: @ink)
 }
 
-fn add_color(color: Color) {
+pub fn add_color(color: Color) {
   colors = @palette.colors + [color]
   commit(@current.with_colors(Palette { colors }), gives_ink: colors.size)
   put_down_eraser()

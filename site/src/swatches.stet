@@ -3,7 +3,8 @@ import icons { Icon }
 import widgets/menus
 import ./color { Color }
 import ./palette { Preset, clear, max_colors }
-import ./studio { Purpose }
+import ./picker { Purpose }
+import ./studio
 
 pub view Swatches() {
   <section aria-label="Palette">
@@ -64,10 +65,10 @@ view ColorButtons() {
 view ColorField(purpose: Purpose, is_disabled: Bool) {
   <input
     type="color"
-    value={studio.picker_color.hex()}
+    value={picker.shown_color.hex()}
     disabled={is_disabled}
-    on.input={studio.move_picker(purpose, color.parse(value) else return)}
-    on.change={studio.finish_pick()}
+    on.input={picker.move_to(purpose, color.parse(value) else return)}
+    on.change={picker.finish_pick()}
   />
 }
 

@@ -36,6 +36,6 @@ view ToolIcon(tool: Tool) {
     :fill => <Icon name={icons.paint_bucket}/>
     :pencil => <Icon name={icons.pencil}/>
     :eraser => <Icon name={icons.eraser}/>
-    :picker => <Icon name={icons.pipette}/>
+    :eyedropper => <Icon name={icons.pipette}/>
   }
 }

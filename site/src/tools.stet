@@ -7,5 +7,5 @@ pub table Tool | title: Str   | key: Str | hint: Str {
   fill         | "Fill"       | "f"      | "Click inside a shape to paint it, or on a line to recolor that."
   pencil       | "Pencil"     | "b"      | "The pencil leaves every pixel just where you put it."
   eraser       | "Eraser"     | "e"      | "Drag over pixels to clear them."
-  picker       | "Pick color" | "i"      | "Click a pixel to draw in its color."
+  eyedropper   | "Pick color" | "i"      | "Click a pixel to draw in its color."
 }
