@@ -45,7 +45,7 @@ pub fn find_corners(line: [Point]) -> List<Int> {
 fn corners_around(outline: Outline) -> List<Int> {
   // The stroke is continued round the ring at both ends, further than any arm reaches. No arm goes
   // more than halfway round, so each pixel is judged as if the join were on the far side.
-  (extra, max_steps) = (40, outline.lap_size / 2)
+  (extra, max_steps) = (40, outline.circumference / 2)
   places = outline.places_from(-extra, extra)
     + outline.places
     + outline.places_from(outline.end() + 1, extra)

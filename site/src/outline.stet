@@ -6,15 +6,20 @@ import ./point { Point }
 // back may leave a sliver between its two ways, but seldom that much.
 const length_per_inside_pixel = 20
 
-// `ring` has the drawn pixels, in order round the outline from the first. Where the hand went over
-// a stretch again, the pixels of both passes are mingled. `places` says where in `ring` each pixel
-// of the stroke is, and `lap_size` is how many pixels it takes to go round once. `lap_end` is the
-// position in the stroke where it's back beside its first pixel.
+// A "position" is an index of the stroke's pixels, and a "place" is an index of the ring's.
 pub type Outline {
+  // The drawn pixels, in order round the outline from the first. Where the hand went over a stretch
+  // again, the pixels of both passes are mingled.
   pub readonly ring: List<Point>,
+
+  // The place of each position.
   pub readonly places: List<Int>,
-  pub readonly lap_size: Int,
-  pub readonly lap_end: Int,
+
+  // How many pixels it takes to go round once, which is fewer than a mingled ring has.
+  pub readonly circumference: Int,
+
+  // The positions from which the stroke can be followed across its join, to its first pixel.
+  pub readonly lap_ends: List<Int>,
 }
 
 // It's none unless the line goes round, comes back onto or beside its first pixel, and then either
@@ -89,7 +94,19 @@ fn mingled(line: [Point], lap: [Point], retraced: [Int]) -> Outline {
 
   // The lap stopped beside the first pixel, and whatever lies behind that completes it.
   behind = placed.count((key, _) => key.0 == 3 * lap.size - 1)
-  Outline { ring, places, lap_size: lap.size + behind, lap_end: lap.size - 1 }
+  Outline { ring, places, circumference: lap.size + behind, lap_ends: lap_ends(line, lap.size) }
+}
+
+// The ring is laid out along just one lap. But a square corner at the join has to be kept whichever
+// pass drew it, so this also has each other way in which the hand came back to its first pixel, by
+// brushing it early or by going round again.
+fn lap_ends(line: [Point], lap_size: Int) -> List<Int> {
+  var ends = List.filled_by(line.size - 1, at => at).filter(at => line[at + 1] == line[0])
+
+  // Stopping beside the first pixel closes it too, unless that's partway through a repeated lap.
+  is_repeating = ends.any(end => line[end + 1..] == line[..line.size - end - 1])
+  if not is_repeating and line[line.size - 1].is_near(line[0]) { ends.push(line.size - 1) }
+  ends + [lap_size - 1]
 }
 
 // The place where the hand let go.

@@ -41,7 +41,7 @@ test "pixels that were gone over again are in the ring once" {
   ring = ring_through([(2, 2), (12, 2), (12, 10), (2, 10)])
   stroke = round_from(ring, 0, each(-1, 0, 5, 80))
   outline = find_outline(stroke.points) else panic("it's closed")
-  expect outline.ring == ring and outline.lap_size == 36
+  expect outline.ring == ring and outline.circumference == 36
   expect outline.places.map(place => ring[place]) == stroke.points
 }
 

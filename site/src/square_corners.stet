@@ -8,25 +8,13 @@ const arm_steps = 4
 pub fn square_corners(line: [Point]) -> List<Int> {
   claim every at in result { 0 <= at < line.size }
 
-  ends = lap_ends(line)
+  ends: List<Int> = find_outline(line)?.lap_ends else []
   List.filled_by(line.size, at => at).filter(at => {
     is_midway = arm_steps <= at < line.size - arm_steps
     (is_midway and is_square(line, at)) or ends.any(end => {
       at <= end and min(at, end - at) < arm_steps and is_square(line[..end + 1], at)
     })
   })
-}
-
-// The positions from which a closed outline goes on to its first pixel. There may be several, if
-// the hand brushes that pixel before it closes the outline, or goes round again.
-fn lap_ends(line: [Point]) -> List<Int> {
-  outline = find_outline(line) else return []
-  var ends = List.filled_by(line.size - 1, at => at).filter(at => line[at + 1] == line[0])
-
-  // Stopping beside the first pixel closes it too, unless that's partway through a repeated lap.
-  is_repeating = ends.any(end => line[end + 1..] == line[..line.size - end - 1])
-  if not is_repeating and line[line.size - 1].is_near(line[0]) { ends.push(line.size - 1) }
-  ends + [outline.lap_end]
 }
 
 fn is_square(line: [Point], at: Int) -> Bool {
