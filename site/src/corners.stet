@@ -1,6 +1,7 @@
 // Tells a deliberate corner from a tight curve or a tremor.
-import ./outline { Outline, find_outline }
+import ./outline { Outline }
 import ./point { Point }
+import ./sketch { Sketch }
 import ./square_corners { square_corners }
 
 // The line is looked at from three distances, in pixels. The shortest is two diagonal steps.
@@ -17,16 +18,16 @@ const ruled = 180.0
 // The turn at one pixel, between two arms that reach out from it to the positions `from` and `to`.
 data Bend { from: Int, to: Int, degrees: F64, shorter_arm: F64, is_straight: Bool }
 
-// The positions in `line` of its sharp corners, in order. An open line's two ends don't count, and
+// The positions of the sketch's sharp corners, in order. An open line's two ends don't count, and
 // each corner of a closed outline counts once, however often the hand went over it.
-pub fn find_corners(line: [Point]) -> List<Int> {
-  claim every at in square_corners(line) {
-    any corner in result { line.get(corner) == line.get(at) }
+pub fn find_corners(sketch: Sketch) -> List<Int> {
+  claim every at in square_corners(sketch) {
+    any corner in result { sketch.points.get(corner) == sketch.points.get(at) }
   }
 
   // A corner that's judged to be right beside a square one is that same corner, misplaced.
-  square = square_corners(line)
-  outline = find_outline(line) else {
+  (line, square) = (sketch.points, square_corners(sketch))
+  outline = sketch.outline else {
     judged = corners_along(line, line.size)
     return (square + judged.filter(at => square.all(other => (at - other).abs() > 2))).sorted()
   }

@@ -2,7 +2,7 @@ import ./helpers { points, ring_through, round_from, shaky_arc, shaky_sides, thr
 import ./stroke { Stroke }
 
 fn found_corners(line: Stroke) -> List<Point> {
-  find_corners(line.points).map(at => line.points[at])
+  find_corners(Sketch(line.points)).map(at => line.points[at])
 }
 
 test "a box has a corner at each turn, however small it is" {

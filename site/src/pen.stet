@@ -7,6 +7,7 @@ import ./mirror { Mirror, twin_of, twins_stay_near }
 import ./outline { find_outline }
 import ./palette { Ink, clear }
 import ./point { Point, are_near, neighbor_steps }
+import ./sketch { Sketch }
 import ./sprite { Pixel, Sprite, blank }
 import ./square_corners { square_corners }
 import ./steady { is_clean }
@@ -43,12 +44,15 @@ pub fn with_line(sprite: Sprite, line: [Point], ink: Ink) -> Sprite {
 
 pub fn draw_tidy(edit sprite: Sprite, stroke: Stroke, ink: Ink, mirror: Mirror = :off) -> Cleaned {
   spec rough = mirror.applied_to(stroke.points, old sprite.size)
+  spec as_drawn = Sketch(stroke.points)
   claim result.rough == stroke.points and sprite.size == old sprite.size
   claim every pin in stroke.pins { result.points.has(stroke.points[pin]) }
-  claim every at in find_corners(stroke.points) { result.points.has(stroke.points[at]) }
-  claim every at in square_corners(stroke.points) { result.points.has(stroke.points[at]) }
+  claim every at in find_corners(as_drawn) { result.points.has(stroke.points[at]) }
+  claim every at in square_corners(as_drawn) { result.points.has(stroke.points[at]) }
   claim if find_outline(stroke.points) is not none { keeps_inside(result.points, stroke.points) }
-  claim if is_clean(stroke.points, corners_of(stroke).sorted()) { result.points == stroke.points }
+  claim if is_clean(as_drawn, corners_of(as_drawn, stroke.pins).sorted()) {
+    result.points == stroke.points
+  }
 
   // The whole cleaned line lands on the sprite, with any twin, and nothing else does.
   claim adds_line(sprite, old sprite, mirror.applied_to(result.points, sprite.size), ink)

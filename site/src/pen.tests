@@ -86,8 +86,9 @@ test "a shape that the hand closed stays closed and no larger, and its lines are
       stroke = shaky_sides(100 * i + seed, places)
       drawn = shape_at(with_line(sprite, stroke.points, 1), Point { x: 16, y: 15 })
       cleaned = draw_tidy(edit sprite, stroke, 1)
+      sketch = Sketch(stroke.points)
       expect lumpiness(cleaned.points) < lumpiness(stroke.points)
-        or is_clean(stroke.points, corners_of(stroke).sorted())
+        or is_clean(sketch, corners_of(sketch, stroke.pins).sorted())
       if not is_enclosed(drawn, square(32)) { continue }
 
       closed += 1

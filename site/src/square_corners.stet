@@ -1,14 +1,15 @@
 // The corners that take no judgment, since the steps beside them show that they were meant.
-import ./outline { find_outline }
 import ./point { Point, side_steps }
+import ./sketch { Sketch }
 
 const arm_steps = 4
 
-// Their positions in `line`, in order. A closed outline is also followed across its join.
-pub fn square_corners(line: [Point]) -> List<Int> {
-  claim every at in result { 0 <= at < line.size }
+// Their positions in the sketch, in order. A closed outline is also followed across its join.
+pub fn square_corners(sketch: Sketch) -> List<Int> {
+  claim every at in result { 0 <= at < sketch.points.size }
 
-  ends: List<Int> = find_outline(line)?.lap_ends else []
+  line = sketch.points
+  ends: List<Int> = sketch.outline?.lap_ends else []
   List.filled_by(line.size, at => at).filter(at => {
     is_midway = arm_steps <= at < line.size - arm_steps
     (is_midway and is_square(line, at)) or ends.any(end => {

@@ -1,5 +1,6 @@
 import ./grid { square }
 import ./helpers { points, ring_through, round_from, through }
+import ./outline { find_outline }
 import ./point { neighbor_steps }
 import ./stroke { Stroke }
 import ./tidy { tidy }
@@ -69,15 +70,15 @@ test "of all the ways to go on for four steps from a ruled arm, just 18 make a s
       stroke.extend_to(stroke.end().plus(neighbor_steps[ways / place % 8]))
     }
 
-    if square_corners(stroke.points).has(4) { count += 1 }
+    if square_corners(Sketch(stroke.points)).has(4) { count += 1 }
   }
 
   expect count == 18
 }
 
 test "an arm isn't ruled if it's diagonal, or three steps long" {
-  expect square_corners(through([(0, 4), (4, 0), (8, 4)]).points) == []
-  expect square_corners(through([(0, 1), (1, 0), (4, 0), (4, 3), (3, 4)]).points) == []
+  expect square_corners(Sketch(through([(0, 4), (4, 0), (8, 4)]).points)) == []
+  expect square_corners(Sketch(through([(0, 1), (1, 0), (4, 0), (4, 3), (3, 4)]).points)) == []
 }
 
 test "an outline that brushes its own beginning on the way round keeps the corner at its join" {
@@ -86,7 +87,8 @@ test "an outline that brushes its own beginning on the way round keeps the corne
 }
 
 test "an open line isn't followed from its end to its start" {
-  expect square_corners(through([(0, 0), (8, 0), (8, 3), (9, 4), (0, 8), (0, 2)]).points) == [8]
+  expect square_corners(Sketch(through([(0, 0), (8, 0), (8, 3), (9, 4), (0, 8), (0, 2)]).points))
+    == [8]
 }
 
 test "two passes that are square at different pixels keep both" {
@@ -99,11 +101,11 @@ test "two passes that are square at different pixels keep both" {
 test "a side that passes the start on its way to a tip makes no corner there" {
   triangle = ring_through([(13, 14), (0, 14), (4, 0), (14, 14)])
   line = round_from(triangle, 0, each(-1..triangle.size)).points
-  expect square_corners(line).all(at => line[at] != line[0])
+  expect square_corners(Sketch(line)).all(at => line[at] != line[0])
 }
 
 test "a corner at the join is kept, even if the hand cuts it as it runs on past its start" {
   first_half = [(9, 10), (10, 10), (10, 12), (11, 13), (10, 14), (10, 16), (4, 16)]
   stroke = through(first_half[..] + [(4, 10), (8, 10), (10, 12)])
-  expect square_corners(stroke.points).has(1) and is_kept(stroke)
+  expect square_corners(Sketch(stroke.points)).has(1) and is_kept(stroke)
 }

@@ -1,18 +1,20 @@
 // Tells a line that's already clean, which the pen has no reason to touch. The search can't be
 // trusted with one, since it would trade a good curve for another that scores a little better.
-import ./outline { Outline, find_outline }
+import ./outline { Outline }
 import ./point { Point, side_steps }
+import ./sketch { Sketch }
 
 // A level or upright row of pixels. `entry` and `exit` are the diagonal steps at its two ends.
 data Run { entry: Point?, along: Point? = none, length: Int = 1, exit: Point? = none }
 
 // A line is clean if it's steady as a whole, or else from each of its corners to the next.
 // `corners` are positions in the line, in order.
-pub fn is_clean(line: [Point], corners: [Int]) -> Bool {
-  if find_outline(line) is some(outline) {
+pub fn is_clean(sketch: Sketch, corners: [Int]) -> Bool {
+  if sketch.outline is some(outline) {
     return is_clean_ring(outline, corners.map(at => outline.places[at]).sorted())
   }
 
+  line = sketch.points
   stops = [0] + corners + [line.size - 1]
   is_steady(line) or every i in 1..stops.size { is_steady(line[stops[i - 1]..stops[i] + 1]) }
 }

@@ -1,5 +1,7 @@
 import ./helpers { midpoint_circle, points, ring_through, round_from, stairs, through }
 
+fn is_clean_line(line: [Point], corners: [Int]) -> Bool { is_clean(Sketch(line), corners) }
+
 // In all eight ways of turning or mirroring it, and from either end.
 fn is_always(expected: Bool, line: [Point]) -> Bool {
   var turned: List<Point> = line
@@ -10,7 +12,7 @@ fn is_always(expected: Bool, line: [Point]) -> Bool {
       Point { x: -at.x, y: at.y }
     })
 
-    if is_clean(turned, []) != expected or is_clean(turned.reversed(), []) != expected {
+    if is_clean_line(turned, []) != expected or is_clean_line(turned.reversed(), []) != expected {
       return false
     }
   }
@@ -42,21 +44,21 @@ test "a level run meets an upright one cleanly only if neither is longer than tw
 
 test "a doubled corner is clean only if it's deliberate, and the stretch on each side is steady" {
   square = through([(0, 0), (4, 0), (4, 4)]).points
-  expect is_always(false, square) and is_clean(square, [4]) and not is_clean(square, [3])
-  expect not is_clean(through([(0, 0), (4, 0), (4, 2), (5, 3), (4, 4), (4, 6)]).points, [4])
-  expect not is_clean(through([(0, 0), (1, 0), (2, 1), (3, 0), (6, 0), (6, 4)]).points, [6])
+  expect is_always(false, square) and is_clean_line(square, [4]) and not is_clean_line(square, [3])
+  expect not is_clean_line(through([(0, 0), (4, 0), (4, 2), (5, 3), (4, 4), (4, 6)]).points, [4])
+  expect not is_clean_line(through([(0, 0), (1, 0), (2, 1), (3, 0), (6, 0), (6, 4)]).points, [6])
 }
 
 test "a pin doesn't spoil a steady line, though it cuts a run in two" {
-  expect is_clean(stairs([2, 4, 8]), [each(0..14)])
-  expect is_clean(round_from(midpoint_circle(9), 0, 0).points, [each(0..52)])
+  expect is_clean_line(stairs([2, 4, 8]), [each(0..14)])
+  expect is_clean_line(round_from(midpoint_circle(9), 0, 0).points, [each(0..52)])
 }
 
 test "a ring with one bump isn't clean, wherever it's begun" {
   ring = ring_through([(0, 1), (3, 1), (4, 0), (5, 1), (8, 1), (8, 6), (0, 6)])
   line = round_from(ring, each(0..26), -1).points
   corners = line.filter(at => at.x % 8 == 0 and at.y % 5 == 1).filter_map(at => line.find(at))
-  expect corners.size == 4 and not is_clean(line, corners)
+  expect corners.size == 4 and not is_clean_line(line, corners)
 }
 
 test "a circle is clean unless it has a doubled corner or uneven runs" {
@@ -67,7 +69,7 @@ test "a circle is clean unless it has a doubled corner or uneven runs" {
 
 test "a second pass that slips off a clean circle spoils it" {
   circle = midpoint_circle(9)
-  expect not is_clean(circle + circle[..4].map(at => at.plus(Point { x: 0, y: -1 })), [])
+  expect not is_clean_line(circle + circle[..4].map(at => at.plus(Point { x: 0, y: -1 })), [])
 }
 
 test "pixels with a gap between them aren't clean" {

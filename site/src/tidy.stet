@@ -6,6 +6,7 @@ import ./inside { check_inside, inside_of, keeps_inside }
 import ./outline { Outline, find_outline }
 import ./point { Point }
 import ./search { best_line, best_ring }
+import ./sketch { Sketch }
 import ./square_corners { square_corners }
 import ./steady { is_clean }
 import ./stroke { Stroke }
@@ -13,32 +14,36 @@ import ./stroke { Stroke }
 // `joints` are pixels of other lines, which this one should go on touching if it did. If it
 // `holds_contacts`, it also stays put wherever it touches another part of itself.
 pub fn tidy(stroke: Stroke, joints: [Point], size: Grid, holds_contacts: Bool = false) -> Cleaned {
+  spec as_drawn = Sketch(stroke.points)
   claim result.rough == stroke.points
   claim every pin in stroke.pins { result.corners.has(stroke.points[pin]) }
-  claim every at in find_corners(stroke.points) { result.corners.has(stroke.points[at]) }
-  claim every at in square_corners(stroke.points) { result.corners.has(stroke.points[at]) }
+  claim every at in find_corners(as_drawn) { result.corners.has(stroke.points[at]) }
+  claim every at in square_corners(as_drawn) { result.corners.has(stroke.points[at]) }
   claim if find_outline(stroke.points) is not none { keeps_inside(result.points, stroke.points) }
 
   // A clean line is left alone.
-  claim if is_clean(stroke.points, corners_of(stroke).sorted()) { result.points == stroke.points }
+  claim if is_clean(as_drawn, corners_of(as_drawn, stroke.pins).sorted()) {
+    result.points == stroke.points
+  }
 
-  corners = corners_of(stroke)
-  proposal = propose(stroke, corners.sorted(), joints, size, holds_contacts: holds_contacts)
+  sketch = Sketch(stroke.points)
+  corners = corners_of(sketch, stroke.pins)
+  proposal = propose(sketch, corners.sorted(), joints, size, holds_contacts: holds_contacts)
   Cleaned(stroke, corners.map(at => stroke.points[at]), proposal, size)
 }
 
 // The positions of the corners that were found or pinned.
-pub fn corners_of(stroke: Stroke) -> List<Int> {
-  claim every at in find_corners(stroke.points) { result.has(at) }
-  claim every pin in stroke.pins {
-    any at in result { stroke.points.get(at) == stroke.points[pin] }
+pub fn corners_of(sketch: Sketch, pins: [Int]) -> List<Int> {
+  claim every at in find_corners(sketch) { result.has(at) }
+  claim every pin in pins {
+    any at in result { sketch.points.get(at) == sketch.points.get(pin) }
   }
 
-  var corners = find_corners(stroke.points)
-  for pin in stroke.pins {
+  var corners = find_corners(sketch)
+  for pin in pins {
     // On a closed outline, a pixel is one corner even if the hand went over it twice.
-    is_repeat = corners.any(at => stroke.points[at] == stroke.points[pin])
-      and find_outline(stroke.points) is not none
+    is_repeat =
+      corners.any(at => sketch.points[at] == sketch.points[pin]) and sketch.outline is not none
     if not corners.has(pin) and not is_repeat { corners.push(pin) }
   }
 
@@ -46,31 +51,32 @@ pub fn corners_of(stroke: Stroke) -> List<Int> {
 }
 
 fn propose(
-  stroke: Stroke,
+  sketch: Sketch,
   corners: [Int],
   joints: [Point],
   size: Grid,
   holds_contacts: Bool = false,
 ) -> List<Point> {
-  claim if find_outline(stroke.points) is not none { keeps_inside(result, stroke.points) }
-  claim if is_clean(stroke.points, corners) { result == stroke.points }
+  claim if sketch.outline is not none { keeps_inside(result, sketch.points) }
+  claim if is_clean(sketch, corners) { result == sketch.points }
 
-  if is_clean(stroke.points, corners) { return stroke.points }
-  if find_outline(stroke.points) is some(outline) {
+  rough = sketch.points
+  if is_clean(sketch, corners) { return rough }
+  if sketch.outline is some(outline) {
     var places = corners.map(at => outline.places[at])
     if holds_contacts {
       places.append(contacts(outline.ring, (a, b) => outline.between(a, b)))
     }
 
-    return propose_closed(stroke, outline, places, joints, size)
+    return propose_closed(rough, outline, places, joints, size)
   }
 
   var stops: List<Int> = corners
   if holds_contacts {
-    stops.append(contacts(stroke.points, (a, b) => stroke.points[min(a, b)..max(a, b)]))
+    stops.append(contacts(rough, (a, b) => rough[min(a, b)..max(a, b)]))
   }
 
-  propose_open(stroke, stops.sorted(), joints, size)
+  propose_open(rough, stops.sorted(), joints, size)
 }
 
 // A loop that closes round anything worth keeping goes at least this far before it comes back.
@@ -85,12 +91,12 @@ fn contacts(line: [Point], between: fn(Int, Int) -> List<Point>) -> List<Int> {
   }))
 }
 
-fn propose_open(stroke: Stroke, stops: [Int], others: [Point], size: Grid) -> List<Point> {
+fn propose_open(rough: [Point], stops: [Int], others: [Point], size: Grid) -> List<Point> {
   // Moving away from the end of a line, even from its own, could open a shape that the hand closed.
-  joints = others + [stroke.start(), stroke.end()]
-  var line: List<Point> = [stroke.start()], from = 0
-  for to in stops + [stroke.points.size - 1] {
-    line.extend(best_line(stroke.points[from..to + 1], joints, size)[1..])
+  joints = others + [rough[0], rough[rough.size - 1]]
+  var line: List<Point> = [rough[0]], from = 0
+  for to in stops + [rough.size - 1] {
+    line.extend(best_line(rough[from..to + 1], joints, size)[1..])
     from = to
   }
 
@@ -99,22 +105,22 @@ fn propose_open(stroke: Stroke, stops: [Int], others: [Point], size: Grid) -> Li
 
 // The line stays put at these `places` in the outline.
 fn propose_closed(
-  stroke: Stroke,
+  rough: [Point],
   outline: Outline,
   places: [Int],
   joints: [Point],
   size: Grid,
 ) -> List<Point> {
-  claim result == stroke.points or keeps_inside(result, stroke.points)
+  claim result == rough or keeps_inside(result, rough)
 
   line = line_round(outline, places, joints, size)
-  if check_inside(line, stroke.points) { return line }
+  if check_inside(line, rough) { return line }
 
   // A thin inside was smoothed over, so this time the pixels around it stay put.
-  inside = inside_of(stroke.points)
+  inside = inside_of(rough)
   walls = outline.places.filter(at => inside.any(point => point.is_near(outline.ring[at])))
   careful = line_round(outline, places + walls, joints, size)
-  if check_inside(careful, stroke.points) { careful } else { stroke.points }
+  if check_inside(careful, rough) { careful } else { rough }
 }
 
 // The line goes once round the tidied ring, and then on over the same pixels to where the hand let

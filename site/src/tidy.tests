@@ -79,8 +79,9 @@ test "even a scribble's proposal is accepted" (
   var rough = Stroke(Point { x: start.0 % 12, y: start.1 % 12 })
   for (x, y) in moves[..min(moves.size, 12)] { rough.extend_to(Point { x: x % 12, y: y % 12 }) }
 
+  sketch = Sketch(rough.points)
   expect tidy(rough, loose_ends, square(12)).points
-    == propose(rough, find_corners(rough.points), loose_ends, square(12))
+    == propose(sketch, find_corners(sketch), loose_ends, square(12))
 }
 
 test "a hook at the end of an open line is ironed out" {
