@@ -1,22 +1,14 @@
 // Tells a deliberate corner from a tight curve or a tremor.
 import ./outline { Outline }
 import ./point { Point }
+import ./sharpness { Sharpness, no_corner, outermost, sharpness_at }
 import ./sketch { Sketch }
 import ./square_corners { square_corners }
 
-// The line is looked at from three distances, in pixels. The shortest is two diagonal steps.
-const tip_reach = 2.8
-const short_reach = 4.0
-const long_reach = 8.0
-
-// Sharp pixels that are closer together than this belong to one corner, unless they're ruled.
+// Sharp pixels that are closer together than this belong to one corner. There's no doubt where an
+// exact corner is, so only its neighbors can be a part of it.
 const corner_width = 3.0
-
-// Just the ruled corners are sharper than this.
-const ruled = 180.0
-
-// The turn at one pixel, between two arms that reach out from it to the positions `from` and `to`.
-data Bend { from: Int, to: Int, degrees: F64, shorter_arm: F64, is_straight: Bool }
+const exact_corner_width = 2.0
 
 // The positions of the sketch's sharp corners, in order. An open line's two ends don't count, and
 // each corner of a closed outline counts once, however often the hand went over it.
@@ -63,7 +55,11 @@ fn corners_around(outline: Outline) -> List<Int> {
   // A corner at the join may be found just beyond either end. Of several sightings of one corner,
   // the sharpest counts, and a tie goes by place so that the start can't decide it.
   found.retain(at => extra - 3 <= at < line.size - extra + 3)
-  found.sort_by(at => (-sharpness_within(line, at, max_steps), line[at].y, line[at].x))
+  found.sort_by(at => {
+    sharpness = sharpness_within(line, at, max_steps)
+    (not sharpness.is_exact, -sharpness.degrees, line[at].y, line[at].x)
+  })
+
   var corners = List<Int>()
   for at in found {
     width = width_of(sharpness_within(line, at, max_steps))
@@ -82,9 +78,8 @@ fn is_one_corner(outline: Outline, place: Int, other: Int, width: F64) -> Bool {
       and outline.between(place, other).all(point => point.distance_to(tip) < corner_width))
 }
 
-// There's no doubt where a ruled corner is, so only its neighbors can be a part of it.
-fn width_of(sharpness: F64) -> F64 {
-  if sharpness > ruled { 2.0 } else { corner_width }
+fn width_of(sharpness: Sharpness) -> F64 {
+  if sharpness.is_exact { exact_corner_width } else { corner_width }
 }
 
 // No arm is longer than `max_steps`.
@@ -92,7 +87,7 @@ fn corners_along(line: [Point], max_steps: Int) -> List<Int> {
   sharpnesses = List.filled_by(line.size, at => sharpness_within(line, at, max_steps))
   var corners = List<Int>()
   for at, here in sharpnesses {
-    if here == 0.0 or not is_sharpest_nearby(line, sharpnesses, at) { continue }
+    if here == no_corner or not is_sharpest_nearby(line, sharpnesses, at) { continue }
     corner = outermost(line, at)
     if corner > (corners.last() else 0) and corner < line.size - 1 { corners.push(corner) }
   }
@@ -100,100 +95,17 @@ fn corners_along(line: [Point], max_steps: Int) -> List<Int> {
   corners
 }
 
-fn sharpness_within(line: [Point], at: Int, max_steps: Int) -> F64 {
+fn sharpness_within(line: [Point], at: Int, max_steps: Int) -> Sharpness {
   from = max(at - max_steps, 0)
-  sharpness(line[from..min(at + max_steps + 1, line.size)], at - from)
-}
-
-// How sharply the line turns at this pixel, or 0 if that isn't a corner.
-fn sharpness(line: [Point], at: Int) -> F64 {
-  tip = bend(line, at, tip_reach)
-  if tip.shorter_arm < tip_reach { return 0.0 }
-
-  // In the middle of a short side, the longer arms would bend round the corners at both its ends.
-  if tip.is_straight and tip.degrees == 0.0 { return 0.0 }
-
-  // Arms that are ruler straight show care, so they count even if they're short or the angle's
-  // wide.
-  if tip.is_straight and tip.degrees >= 89.0 { return ruled + tip.degrees }
-  if is_square_end(line, at) { return ruled + 90.0 }
-  (short, long) = (bend(line, at, short_reach), bend(line, at, long_reach))
-  is_ruled = long.is_straight and long.shorter_arm >= long_reach and long.degrees >= 44.0
-
-  // A curve turns twice as far over twice the distance, and a corner turns no further. So this is
-  // the part of the turn that happens at the pixel itself.
-  sudden = 2.0 * short.degrees - long.degrees
-  is_sudden = sudden >= 62.0 and short.degrees >= 68.0 and long.degrees >= 58.0
-
-  if is_ruled or is_sudden { (tip.degrees + short.degrees) / 2.0 } else { 0.0 }
-}
-
-// Whether it's a corner at the end of a thin bar, which is too short a side to be an arm. The line
-// goes three steps straight, two across, and three straight back.
-fn is_square_end(line: [Point], at: Int) -> Bool {
-  [at - 3, at - 5].any(from => {
-    if from < 0 or from + 8 >= line.size { return false }
-    steps = List.filled_by(8, i => line[from + i + 1].minus(line[from + i]))
-    (out, across) = (steps[0], steps[3])
-    back = Point { x: -out.x, y: -out.y }
-    out.dot(across) == 0 and steps == [out, out, out, across, across, back, back, back]
-  })
+  sharpness_at(line[from..min(at + max_steps + 1, line.size)], at - from)
 }
 
 // Several pixels around one corner may look sharp, and only one of them should count.
-fn is_sharpest_nearby(line: [Point], sharpnesses: [F64], at: Int) -> Bool {
+fn is_sharpest_nearby(line: [Point], sharpnesses: [Sharpness], at: Int) -> Bool {
   for other in max(at - 5, 0)..min(at + 6, line.size) {
     if line[other].minus(line[at]).length() >= width_of(sharpnesses[at]) { continue }
     if (sharpnesses[other], -other) > (sharpnesses[at], -at) { return false }
   }
 
   true
-}
-
-// The position of the pixel that sticks out furthest from the corner that was found at `at`.
-fn outermost(line: [Point], at: Int) -> Int {
-  tip = bend(line, at, tip_reach)
-  outward = line[at].minus(line[tip.from]).plus(line[at].minus(line[tip.to]))
-  var best = at
-  for other in tip.from..=tip.to {
-    if line[other].minus(line[best]).dot(outward) > 0 { best = other }
-  }
-
-  best
-}
-
-fn bend(line: [Point], at: Int, reach: F64) -> Bend {
-  (from, to) = (arm_end(line, at, -1, reach), arm_end(line, at, 1, reach))
-  (inward, outward) = (line[at].minus(line[from]), line[to].minus(line[at]))
-
-  Bend {
-    from,
-    to,
-    degrees: F64(inward.cross(outward).abs()).atan2(F64(inward.dot(outward))).to_degrees(),
-    shorter_arm: min(inward.length(), outward.length()),
-    is_straight: is_straight(line[from..at + 1]) and is_straight(line[at..to + 1]),
-  }
-}
-
-// The position of the first pixel that's `reach` away, going forward or backward. If the line ends
-// or curls up before then, it's the furthest pixel instead.
-fn arm_end(line: [Point], at: Int, direction: Int, reach: F64) -> Int {
-  var furthest = at, distance = 0.0
-  for steps in 1..=(3.0 * reach).to_int_clamped() {
-    end = at + direction * steps
-    point = line.get(end) else break
-    if point.minus(line[at]).length() > distance {
-      furthest = end
-      distance = point.minus(line[at]).length()
-    }
-
-    if distance >= reach { break }
-  }
-
-  furthest
-}
-
-fn is_straight(arm: [Point]) -> Bool {
-  chord = arm[arm.size - 1].minus(arm[0])
-  arm.all(point => chord.cross(point.minus(arm[0])) == 0)
 }
