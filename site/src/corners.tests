@@ -1,4 +1,5 @@
 import ./helpers { points, ring_through, round_from, shaky_arc, shaky_sides, through }
+import ./point { Point }
 import ./stroke { Stroke }
 
 fn found_corners(line: Stroke) -> List<Point> {

@@ -1,6 +1,6 @@
 // Puts strokes on a sprite. The claims here carry the pen's promises through to the pixels.
 import ./cleaned { Cleaned }
-import ./corners { find_corners }
+import ./corners { corner_positions, find_corners }
 import ./inside { keeps_inside }
 import ./leaks { check_shapes_closed, drawn_keeps_its_shapes, keeps_shapes_closed }
 import ./mirror { Mirror, twin_of, twins_stay_near }
@@ -12,7 +12,7 @@ import ./sprite { Pixel, Sprite, blank }
 import ./square_corners { square_corners }
 import ./steady { is_clean }
 import ./stroke { Stroke }
-import ./tidy { corners_of, tidy }
+import ./tidy { tidy }
 
 // A line in the clear ink rubs out what it crosses, and isn't a wall.
 pub fn line_pixel(ink: Ink) -> Pixel {
@@ -50,7 +50,7 @@ pub fn draw_tidy(edit sprite: Sprite, stroke: Stroke, ink: Ink, mirror: Mirror =
   claim every at in find_corners(as_drawn) { result.points.has(stroke.points[at]) }
   claim every at in square_corners(as_drawn) { result.points.has(stroke.points[at]) }
   claim if find_outline(stroke.points) is not none { keeps_inside(result.points, stroke.points) }
-  claim if is_clean(as_drawn, corners_of(as_drawn, stroke.pins).sorted()) {
+  claim if is_clean(as_drawn, corner_positions(as_drawn, stroke.pins).sorted()) {
     result.points == stroke.points
   }
 

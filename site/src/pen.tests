@@ -88,7 +88,7 @@ test "a shape that the hand closed stays closed and no larger, and its lines are
       cleaned = draw_tidy(edit sprite, stroke, 1)
       sketch = Sketch(stroke.points)
       expect lumpiness(cleaned.points) < lumpiness(stroke.points)
-        or is_clean(sketch, corners_of(sketch, stroke.pins).sorted())
+        or is_clean(sketch, corner_positions(sketch, stroke.pins).sorted())
       if not is_enclosed(drawn, square(32)) { continue }
 
       closed += 1

@@ -1,6 +1,6 @@
 // Cleans a stroke: its corners stay put, and each stretch between them is drawn afresh.
 import ./cleaned { Cleaned }
-import ./corners { find_corners }
+import ./corners { corner_positions, find_corners }
 import ./grid { Grid }
 import ./inside { check_inside, inside_of, keeps_inside }
 import ./outline { Outline, find_outline }
@@ -22,32 +22,14 @@ pub fn tidy(stroke: Stroke, joints: [Point], size: Grid, holds_contacts: Bool = 
   claim if find_outline(stroke.points) is not none { keeps_inside(result.points, stroke.points) }
 
   // A clean line is left alone.
-  claim if is_clean(as_drawn, corners_of(as_drawn, stroke.pins).sorted()) {
+  claim if is_clean(as_drawn, corner_positions(as_drawn, stroke.pins).sorted()) {
     result.points == stroke.points
   }
 
   sketch = Sketch(stroke.points)
-  corners = corners_of(sketch, stroke.pins)
+  corners = corner_positions(sketch, stroke.pins)
   proposal = propose(sketch, corners.sorted(), joints, size, holds_contacts: holds_contacts)
   Cleaned(stroke, corners.map(at => stroke.points[at]), proposal, size)
-}
-
-// The positions of the corners that were found or pinned.
-pub fn corners_of(sketch: Sketch, pins: [Int]) -> List<Int> {
-  claim every at in find_corners(sketch) { result.has(at) }
-  claim every pin in pins {
-    any at in result { sketch.points.get(at) == sketch.points.get(pin) }
-  }
-
-  var corners = find_corners(sketch)
-  for pin in pins {
-    // On a closed outline, a pixel is one corner even if the hand went over it twice.
-    is_repeat =
-      corners.any(at => sketch.points[at] == sketch.points[pin]) and sketch.outline is not none
-    if not corners.has(pin) and not is_repeat { corners.push(pin) }
-  }
-
-  corners
 }
 
 fn propose(
