@@ -76,6 +76,8 @@ pub fn draw_tidy(edit sprite: Sprite, stroke: Stroke, ink: Ink, mirror: Mirror =
 fn tidy_without_leaks(sprite: Sprite, stroke: Stroke, ink: Ink, mirror: Mirror) -> Cleaned {
   rough = mirror.applied_to(stroke.points, sprite.size)
   drawn = with_line(sprite, rough, ink)
+
+  // At first the only joints are the ends of earlier lines.
   free = tidy(stroke, loose_ends(sprite), sprite.size)
   with_free = with_line(sprite, mirror.applied_to(free.points, sprite.size), ink)
   if check_shapes_closed(with_free, drawn, rough) { return free }
@@ -89,15 +91,16 @@ fn tidy_without_leaks(sprite: Sprite, stroke: Stroke, ink: Ink, mirror: Mirror) 
   held.as_drawn()
 }
 
-// A twin touches a wall just where the line touches that wall's reflection. And the twin is a wall
-// itself, with which the line may have closed a shape.
+// Here every pixel of every line is a joint. A twin touches one just where the line touches its
+// reflection. And the twin's own pixels are joints, since the line may have closed a shape with it.
 fn tidy_holding_on(sprite: Sprite, stroke: Stroke, mirror: Mirror = :off) -> Cleaned {
-  var walls = mirror.applied_to(sprite.points().filter(point => sprite.is_line(point)), sprite.size)
+  line_pixels = sprite.points().filter(point => sprite.is_line(point))
+  var joints = mirror.applied_to(line_pixels, sprite.size)
   if mirror == :on {
-    walls.append(stroke.points.map(point => twin_of(point, sprite.size)))
+    joints.append(stroke.points.map(point => twin_of(point, sprite.size)))
   }
 
-  tidy(stroke, walls, sprite.size, holds_contacts: true)
+  tidy(stroke, joints, sprite.size, holds_contacts: true)
 }
 
 // A line ends at a pixel whose neighbors on it are all bunched to one side.

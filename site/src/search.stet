@@ -33,7 +33,8 @@ type Search {
 }
 
 // Wherever the rough line touches one of the `joints`, so will the result. It also goes through
-// the rough pixels at the positions `kept`, though unlike corners, those mustn't be doubled.
+// the rough pixels at the positions `kept`, though unlike corners, those mustn't be doubled. If
+// the search finds no such line, the result is `rough` itself, with any gap that it has.
 pub fn best_line(rough: [Point], joints: [Point], size: Grid, kept: [Int] = []) -> List<Point> {
   best_tips(rough, joints, size, kept).map(tip => tip.point)
 }
@@ -54,7 +55,8 @@ pub fn best_ring(rough: [Point], joints: [Point], size: Grid, end: Int) -> List<
   best_tips(round, joints, size, kept, lead_in: middle.rhythm)[1..].map(tip => tip.point)
 }
 
-// Only a ring has a `lead_in`, which is the rhythm that it starts with.
+// The tips of the cheapest way along the rough line, or if no way gets to its end, those of the rough
+// line itself. Only a ring has a `lead_in`, which is the rhythm that it starts with.
 fn best_tips(
   rough: [Point],
   joints: [Point],
@@ -81,6 +83,7 @@ fn best_tips(
     }
   }
 
+  // Every way came to a dead end, as they may at a gap.
   List.filled_by(rough.size, at => Tip { ..start, point: rough[at], progress: at })
 }
 
@@ -175,8 +178,8 @@ fn Search.changed_pixels(self, from: Int, to: Int, point: Point) -> Int {
   count
 }
 
-// This breaks ties in favor of what was drawn, so that a clean line is left alone. It's much higher
-// in a tiny mark, such as an eye, where each pixel was probably meant.
+// This breaks ties in favor of what was drawn. It's much higher in a tiny mark, such as an eye,
+// where each pixel was probably meant.
 fn Search.changed_pixel_cost(self) -> F64 { 0.03 + min((13.0 / F64(@rough.size)).powi(4), 20.0) }
 
 // The position of the rough pixel that `point` stands in for, which is the closest in reach.

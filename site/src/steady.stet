@@ -8,24 +8,24 @@ import ./sketch { Sketch }
 data Run { entry: Point?, along: Point? = none, length: Int = 1, exit: Point? = none }
 
 // A line is clean if it's steady as a whole, or else from each of its corners to the next.
-// `corners` are positions in the line, in order.
-pub fn is_clean(sketch: Sketch, corners: [Int]) -> Bool {
+// Their positions have to be in order.
+pub fn is_clean(sketch: Sketch, corner_positions: [Int]) -> Bool {
   if sketch.outline is some(outline) {
-    return is_clean_ring(outline, corners.map(at => outline.places[at]).sorted())
+    return is_clean_ring(outline, corner_positions.map(at => outline.places[at]).sorted())
   }
 
   line = sketch.points
-  stops = [0] + corners + [line.size - 1]
+  stops = [0] + corner_positions + [line.size - 1]
   is_steady(line) or every i in 1..stops.size { is_steady(line[stops[i - 1]..stops[i] + 1]) }
 }
 
-fn is_clean_ring(outline: Outline, corners: [Int]) -> Bool {
+fn is_clean_ring(outline: Outline, corner_places: [Int]) -> Bool {
   // In three laps, each run is seen whole beside the next, wherever the hand began.
   laps = outline.ring + outline.ring + outline.ring
   if runs_of(laps) is some(runs) and are_steady(runs[1..runs.size - 1]) { return true }
 
-  first = corners.first() else return false
-  stops = corners + [first + outline.ring.size]
+  first = corner_places.first() else return false
+  stops = corner_places + [first + outline.ring.size]
   every i in 1..stops.size { is_steady(laps[stops[i - 1]..stops[i] + 1]) }
 }
 

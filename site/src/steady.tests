@@ -1,6 +1,6 @@
 import ./helpers { midpoint_circle, points, ring_through, round_from, stairs, through }
 
-fn is_clean_line(line: [Point], corners: [Int]) -> Bool { is_clean(Sketch(line), corners) }
+fn is_clean_line(line: [Point], positions: [Int]) -> Bool { is_clean(Sketch(line), positions) }
 
 // In all eight ways of turning or mirroring it, and from either end.
 fn is_always(expected: Bool, line: [Point]) -> Bool {

@@ -1,18 +1,22 @@
-// Cleans a stroke: its corners stay put, and each stretch between them is drawn afresh.
+// Cleans a stroke. The line is held at its corners, and each stretch between them is drawn afresh
+// by the search. That gives a proposal, which Cleaned checks.
+//
+// A "position" is an index of the stroke's pixels, a "place" is an index of its outline's ring, and
+// plain `corners` are pixels. `joints` are pixels that the line should go on touching, if it did.
 import ./cleaned { Cleaned }
 import ./corners { corner_positions, find_corners }
 import ./grid { Grid }
-import ./inside { check_inside, inside_of, keeps_inside }
-import ./outline { Outline, find_outline }
+import ./inside { keeps_inside }
+import ./outline { find_outline }
 import ./point { Point }
-import ./search { best_line, best_ring }
+import ./search { best_line }
 import ./sketch { Sketch }
 import ./square_corners { square_corners }
 import ./steady { is_clean }
 import ./stroke { Stroke }
+import ./tidy_outline { propose_closed }
 
-// `joints` are pixels of other lines, which this one should go on touching if it did. If it
-// `holds_contacts`, it also stays put wherever it touches another part of itself.
+// If it `holds_contacts`, the line is also held wherever it touches another part of itself.
 pub fn tidy(stroke: Stroke, joints: [Point], size: Grid, holds_contacts: Bool = false) -> Cleaned {
   spec as_drawn = Sketch(stroke.points)
   claim result.rough == stroke.points
@@ -27,112 +31,62 @@ pub fn tidy(stroke: Stroke, joints: [Point], size: Grid, holds_contacts: Bool = 
   }
 
   sketch = Sketch(stroke.points)
-  corners = corner_positions(sketch, stroke.pins)
-  proposal = propose(sketch, corners.sorted(), joints, size, holds_contacts: holds_contacts)
-  Cleaned(stroke, corners.map(at => stroke.points[at]), proposal, size)
+  positions = corner_positions(sketch, stroke.pins)
+  corners = positions.map(at => stroke.points[at])
+  proposal = propose(sketch, positions.sorted(), joints, size, holds_contacts: holds_contacts)
+  Cleaned(stroke, corners, proposal, size)
 }
 
+// The sketch's corners are at these `positions`, which are in order.
 fn propose(
   sketch: Sketch,
-  corners: [Int],
+  positions: [Int],
   joints: [Point],
   size: Grid,
   holds_contacts: Bool = false,
 ) -> List<Point> {
   claim if sketch.outline is not none { keeps_inside(result, sketch.points) }
-  claim if is_clean(sketch, corners) { result == sketch.points }
+  claim if is_clean(sketch, positions) { result == sketch.points }
 
   rough = sketch.points
-  if is_clean(sketch, corners) { return rough }
+  if is_clean(sketch, positions) { return rough }
   if sketch.outline is some(outline) {
-    var places = corners.map(at => outline.places[at])
+    var held_places = positions.map(at => outline.places[at])
     if holds_contacts {
-      places.append(contacts(outline.ring, (a, b) => outline.between(a, b)))
+      held_places.append(contacts(outline.ring, (a, b) => outline.between(a, b)))
     }
 
-    return propose_closed(rough, outline, places, joints, size)
+    return propose_closed(rough, outline, held_places, joints, size)
   }
 
-  var stops: List<Int> = corners
+  var held_positions: List<Int> = positions
   if holds_contacts {
-    stops.append(contacts(rough, (a, b) => rough[min(a, b)..max(a, b)]))
+    held_positions.append(contacts(rough, (a, b) => rough[min(a, b)..max(a, b)]))
   }
 
-  propose_open(rough, stops.sorted(), joints, size)
+  propose_open(rough, held_positions.sorted(), joints, size)
 }
 
-// A loop that closes round anything worth keeping goes at least this far before it comes back.
-const loop_reach = 3.0
-
-// The positions where the line has gone away and come back beside itself.
-fn contacts(line: [Point], between: fn(Int, Int) -> List<Point>) -> List<Int> {
-  positions = List.filled_by(line.size, at => at)
-  positions.filter(at => positions.any(other => {
-    line[other].is_near(line[at])
-      and between(at, other).any(point => point.distance_to(line[at]) >= loop_reach)
-  }))
-}
-
-fn propose_open(rough: [Point], stops: [Int], others: [Point], size: Grid) -> List<Point> {
+fn propose_open(rough: [Point], held_positions: [Int], joints: [Point], size: Grid) -> List<Point> {
   // Moving away from the end of a line, even from its own, could open a shape that the hand closed.
-  joints = others + [rough[0], rough[rough.size - 1]]
+  all_joints = joints + [rough[0], rough[rough.size - 1]]
   var line: List<Point> = [rough[0]], from = 0
-  for to in stops + [rough.size - 1] {
-    line.extend(best_line(rough[from..to + 1], joints, size)[1..])
+  for to in held_positions + [rough.size - 1] {
+    line.extend(best_line(rough[from..to + 1], all_joints, size)[1..])
     from = to
   }
 
   line
 }
 
-// The line stays put at these `places` in the outline.
-fn propose_closed(
-  rough: [Point],
-  outline: Outline,
-  places: [Int],
-  joints: [Point],
-  size: Grid,
-) -> List<Point> {
-  claim result == rough or keeps_inside(result, rough)
+// A loop that closes round anything worth keeping goes at least this far before it comes back.
+const loop_reach = 3.0
 
-  line = line_round(outline, places, joints, size)
-  if check_inside(line, rough) { return line }
-
-  // A thin inside was smoothed over, so this time the pixels around it stay put.
-  inside = inside_of(rough)
-  walls = outline.places.filter(at => inside.any(point => point.is_near(outline.ring[at])))
-  careful = line_round(outline, places + walls, joints, size)
-  if check_inside(careful, rough) { careful } else { rough }
-}
-
-// The line goes once round the tidied ring, and then on over the same pixels to where the hand let
-// go. `corners` are places in the outline.
-fn line_round(outline: Outline, corners: [Int], joints: [Point], size: Grid) -> List<Point> {
-  ring = tidy_ring(outline, corners, joints, size)
-  first = ring.find(outline.ring[0]) else panic("the ring keeps the first pixel")
-  lap = ring[first..] + ring[..first]
-  last = lap.find(outline.ring[outline.end()]) else panic("the ring keeps the last pixel")
-
-  // Where the search finds no way, it gives back the ring's own pixels, and those may have a gap.
-  Stroke.through(if last == lap.size - 1 { lap } else { lap + lap[..last + 1] }).points
-}
-
-fn tidy_ring(outline: Outline, corners: [Int], joints: [Point], size: Grid) -> List<Point> {
-  (rough, ends) = (outline.ring, [0, outline.end()])
-  if corners.is_empty() { return best_ring(rough, joints, size, outline.end()) }
-
-  // An end that's beside a corner is a part of it, and not worth bending a side for.
-  stops = outline.places_from(0, rough.size).filter(place => {
-    corners.has(place) or (ends.has(place) and corners.any(at => rough[at].is_near(rough[place])))
-  })
-
-  var ring = List<Point>()
-  for i, from in stops {
-    to = stops.get(i + 1) else stops[0] + rough.size
-    places = outline.places_from(from, to - from + 1)
-    kept = ends.filter_map(end => places.find(end))
-    ring.extend(best_line(places.map(at => rough[at]), joints, size, kept: kept)[1..])
-  }
-
-  ring
+// The indexes where a line or a ring has gone away and come back beside itself.
+fn contacts(line: [Point], between: fn(Int, Int) -> List<Point>) -> List<Int> {
+  indexes = List.filled_by(line.size, at => at)
+  indexes.filter(at => indexes.any(other => {
+    line[other].is_near(line[at])
+      and between(at, other).any(point => point.distance_to(line[at]) >= loop_reach)
+  }))
 }

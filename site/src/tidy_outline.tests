@@ -4,10 +4,8 @@ import ./helpers {
   cleaned_points, drawing, grays, lumpiness, midpoint_circle, points, ring_through, round_from,
   shaky_arc, through,
 }
-import ./point { Point }
 import ./shapes { is_enclosed, shape_at }
 import ./sprite { Pixel, Sprite }
-import ./stroke { Stroke }
 import ./tidy { tidy }
 
 // This goes by the picture alone, since an outline may be drawn over some of its pixels twice.
