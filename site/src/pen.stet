@@ -34,11 +34,12 @@ pub spec fn adds_line(sprite: Sprite, earlier: Sprite, line: [Point], ink: Ink) 
     }
 }
 
-pub fn with_line(sprite: Sprite, line: [Point], ink: Ink) -> Sprite {
-  claim adds_line(result, sprite, line, ink)
+// The sprite with this line on it, and its twin too if `mirror` is on.
+pub fn with_line(sprite: Sprite, line: [Point], ink: Ink, mirror: Mirror = :off) -> Sprite {
+  claim adds_line(result, sprite, mirror.applied_to(line, sprite.size), ink)
 
   var result = copy sprite
-  result.stamp(line, line_pixel(ink))
+  result.stamp(mirror.applied_to(line, sprite.size), line_pixel(ink))
   result
 }
 
@@ -69,22 +70,22 @@ pub fn draw_tidy(edit sprite: Sprite, stroke: Stroke, ink: Ink, mirror: Mirror =
 
   cleaned = tidy_without_leaks(sprite, stroke, ink, mirror)
   proof twins_stay_near(mirror, cleaned.points, stroke.points, sprite.size)
-  sprite = with_line(sprite, mirror.applied_to(cleaned.points, sprite.size), ink)
+  sprite = with_line(sprite, cleaned.points, ink, mirror: mirror)
   cleaned
 }
 
 fn tidy_without_leaks(sprite: Sprite, stroke: Stroke, ink: Ink, mirror: Mirror) -> Cleaned {
   rough = mirror.applied_to(stroke.points, sprite.size)
-  drawn = with_line(sprite, rough, ink)
+  drawn = with_line(sprite, stroke.points, ink, mirror: mirror)
 
   // At first the only joints are the ends of earlier lines.
   free = tidy(stroke, loose_ends(sprite), sprite.size)
-  with_free = with_line(sprite, mirror.applied_to(free.points, sprite.size), ink)
+  with_free = with_line(sprite, free.points, ink, mirror: mirror)
   if check_shapes_closed(with_free, drawn, rough) { return free }
 
   // The line moved off something that it only grazed, so this time it keeps to all that it touched.
   held = tidy_holding_on(sprite, stroke, mirror: mirror)
-  with_held = with_line(sprite, mirror.applied_to(held.points, sprite.size), ink)
+  with_held = with_line(sprite, held.points, ink, mirror: mirror)
   if check_shapes_closed(with_held, drawn, rough) { return held }
 
   proof drawn_keeps_its_shapes(drawn, rough)

@@ -77,7 +77,7 @@ pub fn Revision.with_tidy_line(self, stroke: Stroke, ink: Ink, mirror: Mirror = 
 
   var sprite = copy @sprite
   cleaned = pen.draw_tidy(edit sprite, stroke, ink, mirror: mirror)
-  before = pen.with_line(@sprite, mirror.applied_to(stroke.points, @sprite.size), ink)
+  before = pen.with_line(@sprite, stroke.points, ink, mirror: mirror)
   Revision { before, sprite, step: :tidied(cleaned, mirror) }
 }
 
@@ -86,7 +86,7 @@ pub fn Revision.with_plain_line(self, stroke: Stroke, ink: Ink, mirror: Mirror =
     and adds_line(result.sprite, @sprite, mirror.applied_to(stroke.points, @sprite.size), ink)
   claim if mirror == :on { changes_both_sides(result.sprite, @sprite) }
 
-  sprite = pen.with_line(@sprite, mirror.applied_to(stroke.points, @sprite.size), ink)
+  sprite = pen.with_line(@sprite, stroke.points, ink, mirror: mirror)
   Revision { before: copy @sprite, sprite, step: if ink == clear { :erased } else { :drew } }
 }
 
