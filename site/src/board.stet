@@ -1,5 +1,5 @@
 // The grid that's drawn on. It turns the pointer and the arrow keys into the studio's steps.
-import ./changes { whole_grid }
+import ./frame { whole_grid }
 import ./picker
 import ./pixel_canvas { CornerRings, GridLines, PixelCanvas }
 import ./point { Point }

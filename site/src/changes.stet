@@ -1,4 +1,5 @@
 // What the comparison shows: the pixels that changed, and the part of the sprite that holds them.
+import ./frame { Frame, whole_grid }
 import ./grid { Grid }
 import ./picture { Picture, rgba_of }
 import ./point { Point }
@@ -13,17 +14,6 @@ pub fn changed_pixels(before: Picture, after: Sprite) -> List<Point> {
   }
 
   after.points().filter(point => before.at(point) != rgba_of(after.color_at(point)))
-}
-
-// A part of the grid.
-pub data Frame { left: Int, top: Int, width: Int, height: Int }
-
-pub fn Frame.contains(self, point: Point) -> Bool {
-  @left <= point.x < @left + @width and @top <= point.y < @top + @height
-}
-
-pub fn whole_grid(size: Grid) -> Frame {
-  Frame { left: 0, top: 0, width: size.width, height: size.height }
 }
 
 const margin = 2

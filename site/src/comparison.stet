@@ -1,5 +1,6 @@
 // Decides what the magnified comparison shows for a revision.
-import ./changes { Frame, changed_pixels, frame_around }
+import ./changes { changed_pixels, frame_around }
+import ./frame { Frame }
 import ./palette { Ink }
 import ./pen { adds_line }
 import ./picture { rgba_of }

@@ -1,6 +1,6 @@
 // The latest step, magnified before and after, with each version beside it at its real size.
-import ./changes { Frame, whole_grid }
 import ./comparison { Comparison, compare }
+import ./frame { whole_grid }
 import ./picture { Picture }
 import ./pixel_canvas { CornerRings, GridLines, PixelCanvas }
 import ./point { Point }

@@ -1,6 +1,6 @@
 // The dialog that explains the page, while the cherries are drawn again beside the words.
 import widgets/dialog
-import ./changes { whole_grid }
+import ./frame { whole_grid }
 import ./pixel_canvas { PixelCanvas }
 import ./sample { Move }
 import ./stroke { Stroke }

@@ -1,8 +1,9 @@
 // The dialog that asks which colors another program's picture should have, and which are lines.
 import widgets/dialog
-import ./changes { Frame, changed_pixels }
+import ./changes { changed_pixels }
 import ./color { Color }
 import ./conversion { as_paint, needs_own_colors, own_palette, solid_colors, with_lines }
+import ./frame { Frame }
 import ./palette { max_colors }
 import ./picture { Picture, Rgba, full, rgba_of }
 import ./pixel_canvas { PixelCanvas }

@@ -8,18 +8,11 @@ import ./outline { find_outline }
 import ./palette { Ink, clear }
 import ./point { Point, are_near, neighbor_steps }
 import ./sketch { Sketch }
-import ./sprite { Pixel, Sprite, blank }
+import ./sprite { Pixel, Sprite, line_pixel }
 import ./square_corners { square_corners }
 import ./steady { is_clean }
 import ./stroke { Stroke }
 import ./tidy { tidy }
-
-// A line in the clear ink rubs out what it crosses, and isn't a wall.
-pub fn line_pixel(ink: Ink) -> Pixel {
-  claim result.ink == ink
-
-  if ink == clear { blank } else { Pixel { ink, role: :line } }
-}
 
 // `sprite` is `earlier` with all of the line on it, as a wall unless it's clear, and nothing else.
 pub spec fn adds_line(sprite: Sprite, earlier: Sprite, line: [Point], ink: Ink) -> Bool {

@@ -1,5 +1,5 @@
 import browser
-import ./changes { Frame }
+import ./frame { Frame }
 import ./picture { Picture, see_through }
 import ./point { Point }
 

@@ -2,10 +2,9 @@
 // a shape that's been shaded in several colors is still one shape.
 import ./grid { Grid }
 import ./palette { Ink, clear }
-import ./pen { line_pixel }
 import ./point { Point, are_near, neighbor_steps, share_a_side, side_steps }
 import ./spread { grows_from, spread, stays_on_one_side }
-import ./sprite { Pixel, Sprite }
+import ./sprite { Pixel, Sprite, line_pixel }
 
 // A pixel of the sprite that isn't a wall.
 pub spec fn is_open(sprite: Sprite, point: Point) -> Bool {

@@ -15,6 +15,13 @@ pub Pixel is Json
 
 pub const blank = Pixel { ink: clear }
 
+// A line in the clear ink rubs out what it crosses, and isn't a wall.
+pub fn line_pixel(ink: Ink) -> Pixel {
+  claim result.ink == ink
+
+  if ink == clear { blank } else { Pixel { ink, role: :line } }
+}
+
 pub type Sprite { pub readonly size: Grid, pub readonly palette: Palette, rows: List<List<Pixel>> }
   claim @rows.size == @size.height and every row in @rows { row.size == @size.width }
   claim every row in @rows {
