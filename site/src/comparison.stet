@@ -17,7 +17,7 @@ spec fn has_changed(revision: Revision, point: Point) -> Bool {
 
   now = revision.sprite.color_at(point)
   match revision.step {
-    :imported(picture) => picture.at(point) != rgba_of(now)
+    :opened_png(picture) => picture.at(point) != rgba_of(now)
     else => revision.before.color_at(point) != now
   }
 }

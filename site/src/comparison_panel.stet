@@ -19,9 +19,9 @@ fn summary(step: Step, compared: Comparison) -> Text {
   (removed, added) = (compared.removed.size, compared.added.size)
   pixels = (removed + added).with_noun("pixel", "pixels")
   match step {
-    :opened => "Draw a line, and see here what the pen changed."
-    :imported(_) if removed + added == 0 => "Opening changed no pixels."
-    :imported(_) => "Opening changed {pixels}."
+    :arrived => "Draw a line, and see here what the pen changed."
+    :opened_png(_) if removed + added == 0 => "Opening changed no pixels."
+    :opened_png(_) => "Opening changed {pixels}."
     :tidied(_, _) if removed + added == 0 => "The pen changed no pixels."
     :tidied(_, _) => "The pen changed {pixels}."
     :untidied => "Your own line is back, which changed {pixels}."
@@ -50,7 +50,7 @@ pub view ComparisonPanel() {
         line={cleaned.points}
       />
     } else {
-      if @step != :opened {
+      if @step != :arrived {
         <Version title="Before" picture={@before} removed={@compared.removed}/>
       }
       <Version title="Now" picture={@now} added={@compared.added}/>

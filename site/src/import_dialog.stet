@@ -42,7 +42,7 @@ pub view ImportDialog(name: Str, picture: Picture, on.close) {
   }
 
   fn open() {
-    studio.open(Revision.from_file(picture, @sprite))
+    studio.replace_sprite(Revision.from_file(picture, @sprite))
     on.close()
   }
 

@@ -9,8 +9,8 @@ import ./studio
 const sizes: List<Side> = [16, 24, 32, 48, 64]
 
 pub view NewSpriteDialog(on.close) {
-  fn open(revision: Revision) {
-    studio.open(revision)
+  fn start_with(revision: Revision) {
+    studio.replace_sprite(revision)
     on.close()
   }
 
@@ -24,7 +24,7 @@ pub view NewSpriteDialog(on.close) {
       for size in sizes {
         <button
           autofocus={square(size) == studio.current.sprite.size}
-          on.click={open(Revision(Sprite(square(size), studio.palette)))}
+          on.click={start_with(Revision(Sprite(square(size), studio.palette)))}
         >
           <span class="sheet" style.width="{size}px"></span>
           "{size} × {size}"
@@ -32,7 +32,7 @@ pub view NewSpriteDialog(on.close) {
       }
     </div>
     <footer>
-      <button class="ghost" on.click={open(sample.cherries)}>"Open the cherries"</button>
+      <button class="ghost" on.click={start_with(sample.cherries)}>"Open the cherries"</button>
       <button on.click={on.close()}>"Cancel"</button>
     </footer>
   </dialog.Dialog>

@@ -35,7 +35,7 @@ fn open_file(file: File) {
   match opening.read(await bytes_of(file) else return) {
     :saved_here(sprite) => {
       @waiting = none
-      studio.open(Revision.from_file(sprite.picture(), sprite))
+      studio.replace_sprite(Revision.from_file(sprite.picture(), sprite))
     }
     :other(picture) => {
       @files_read += 1

@@ -12,9 +12,10 @@ import ./soften { Scene, soften }
 import ./sprite { Sprite, has_layout_of }
 import ./stroke { Stroke }
 
+// A sprite has `arrived` whole after New, a reload or another tab's step, with nothing to compare.
 pub type Step =
-  | opened
-  | imported(Picture)
+  | arrived
+  | opened_png(Picture)
   | tidied(Cleaned, Mirror)
   | untidied
   | drew
@@ -24,33 +25,33 @@ pub type Step =
   | softened
   | recolored
 
-// After a tidied line, `before` has that line as it was drawn. A sprite that has just been opened
-// is its own `before`, and after any other step that's the earlier sprite.
+// After a tidied line, `before` has that line as it was drawn. A sprite that has just arrived or
+// come from a PNG is its own `before`, and after any other step that's the earlier sprite.
 pub type Revision {
   pub readonly before: Sprite,
   pub readonly sprite: Sprite,
   pub readonly step: Step,
 }
   claim @before.size == @sprite.size
-  claim if @step is :imported(picture) { picture.has_size(@sprite.size) }
+  claim if @step is :opened_png(picture) { picture.has_size(@sprite.size) }
 
 pub fn Revision.new(sprite: Sprite) -> Revision {
   claim result.sprite == sprite and result.before == sprite
 
-  Revision { before: sprite, sprite, step: :opened }
+  Revision { before: sprite, sprite, step: :arrived }
 }
 
 // The sprite was made from a file, which has this picture.
 pub fn Revision.from_file(picture: Picture, sprite: Sprite) -> Revision {
   require picture.has_size(sprite.size)
-  claim result.sprite == sprite and result.step == :imported(picture)
+  claim result.sprite == sprite and result.step == :opened_png(picture)
 
-  Revision { before: sprite, sprite, step: :imported(picture) }
+  Revision { before: sprite, sprite, step: :opened_png(picture) }
 }
 
 // What the sprite is compared with.
 pub fn Revision.picture_before(self) -> Picture {
-  if @step is :imported(picture) { picture } else { @before.picture() }
+  if @step is :opened_png(picture) { picture } else { @before.picture() }
 }
 
 // No pixel has changed without its twin being left just like it.

@@ -145,8 +145,8 @@ pub fn add_color(color: Color) {
   put_down_eraser()
 }
 
-// Replaces the whole sprite, as a step that can be undone.
-pub fn open(revision: Revision) {
+// New and Open PNG are steps that can be undone.
+pub fn replace_sprite(revision: Revision) {
   commit(revision)
   choose_tool(:pen)
 }
@@ -160,7 +160,7 @@ pub fn keep_as_drawn() {
 fn commit(take next: Revision, gives_ink: Ink? = none) {
   cancel_stroke()
   is_same = next.sprite == @current.sprite and next.before == @current.sprite
-  if is_same and next.step is not :imported(_) { return }
+  if is_same and next.step is not :opened_png(_) { return }
   advance_to(next, gives_ink: gives_ink)
   @saved.set(@current.sprite)
 }
