@@ -1,7 +1,7 @@
-// A pixel artist's taste in lines, as costs. A line is a series of runs, which are level or upright
-// rows of pixels that meet at their corners. It looks clean if the runs lengthen or shorten
+// A pixel artist's taste in lines, as costs. A line looks clean if its runs lengthen or shorten
 // steadily.
 import ./point { Point }
+import ./run { Run, no_step }
 
 // These are weighed against straying from the hand's path, which costs 1 for a pixel that's a whole
 // pixel out.
@@ -10,11 +10,6 @@ const wobble_cost = 5.0
 const point_cost = 4.0
 const jump_cost = 1.6
 const change_cost = 0.15
-
-const no_step = Point { x: 0, y: 0 }
-
-// `entry` and `exit` are the diagonal steps at its two ends, and `along` is the step within it.
-data Run { entry: Point = no_step, along: Point = no_step, length: Int = 1, exit: Point = no_step }
 
 // What the eye remembers as it follows a line. `trend` is the sign of the latest turn.
 pub type Rhythm { seam: Point, previous: Run? = none, run: Run = Run {}, trend: Int = 0 }
@@ -72,26 +67,15 @@ fn Rhythm.turn(edit self, amount: Int) -> F64 {
   if is_wobble { wobble_cost } else { 0.0 }
 }
 
-// A crest is the flat top, bottom or side of a curve, where the line turns back.
-fn Run.is_crest(self) -> Bool { @entry.cross(@exit) != 0 }
-
-// Where the run is going, from the middle of one diagonal step to the middle of the next, doubled.
-fn Run.heading(self) -> Point {
-  entry = if @entry == no_step { @exit } else { @entry }
-  exit = if @exit == no_step { @entry } else { @exit }
-  inside = 2 * (@length - 1)
-  Point { x: inside * @along.x, y: inside * @along.y }.plus(entry).plus(exit)
-}
-
 // A crest spans both sides of a curve, so it should be this much longer than the runs beside it.
 // One that's any shorter makes the curve look pinched.
-fn Run.apparent_length(self) -> F64 {
-  F64(@length) / (if @is_crest() { 2.6 } else { 1.0 })
+fn apparent_length(run: Run) -> F64 {
+  F64(run.length) / (if run.is_crest() { 2.6 } else { 1.0 })
 }
 
 // The eye goes by ratios, so going from 1 to 4 is as abrupt as going from 2 to 8.
 fn change_between(a: Run, b: Run) -> F64 {
-  (first, second) = (a.apparent_length(), b.apparent_length())
+  (first, second) = (apparent_length(a), apparent_length(b))
   ratio = if a.along.cross(b.along) == 0 {
     first / second
   } else {

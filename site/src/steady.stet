@@ -2,10 +2,8 @@
 // trusted with one, since it would trade a good curve for another that scores a little better.
 import ./outline { Outline }
 import ./point { Point, side_steps }
+import ./run { Run, no_step }
 import ./sketch { Sketch }
-
-// A level or upright row of pixels. `entry` and `exit` are the diagonal steps at its two ends.
-data Run { entry: Point?, along: Point? = none, length: Int = 1, exit: Point? = none }
 
 // A line is clean if it's steady as a whole, or else from each of its corners to the next.
 // Their positions have to be in order.
@@ -33,7 +31,7 @@ fn is_steady(line: [Point]) -> Bool { runs_of(line) is some(runs) and are_steady
 
 // It's none if the line has a gap or a doubled corner.
 fn runs_of(line: [Point]) -> List<Run>? {
-  var runs = List<Run>(), run = Run { entry: none }
+  var runs = List<Run>(), run = Run {}
   for i in 1..line.size {
     if not line[i].is_near(line[i - 1]) or (i >= 2 and line[i].is_near(line[i - 2])) { return none }
     step = line[i].minus(line[i - 1])
@@ -64,9 +62,10 @@ fn are_steady(runs: [Run]) -> Bool {
 
 // How far a run goes, in half pixels. A crest, where the line turns back, counts as two halves.
 fn slopes_of(run: Run) -> List<Point> {
-  entry = run.entry else run.exit else return []
-  exit = run.exit else entry
-  along = run.along else Point { x: (entry.x + exit.x) / 2, y: (entry.y + exit.y) / 2 }
+  (entry, exit) = (run.way_in(), run.way_out())
+  if entry == no_step { return [] }
+  midway = Point { x: (entry.x + exit.x) / 2, y: (entry.y + exit.y) / 2 }
+  along = if run.along == no_step { midway } else { run.along }
   (ends, halves): (List<Point>, Int) = if entry == exit {
     ([entry], 2 * run.length)
   } else {
