@@ -3,7 +3,7 @@ import ./color { Tone }
 import ./light { Form, Light, brightnesses }
 import ./palette { Ink, Palette, clear }
 import ./point { Point }
-import ./shapes { has_lines_of, in_same_shape, is_enclosed, is_shut_in, shape_at }
+import ./shapes { in_same_shape, is_enclosed, is_shut_in, shape_at }
 import ./sprite { Pixel, Sprite }
 
 pub table Pattern | title: Str {
@@ -47,7 +47,7 @@ pub fn shade(edit sprite: Sprite, start: Point, base: Ink, shading: Shading) {
   require sprite.contains(start)
   claim succeeds == (base != clear and is_shut_in(old sprite, start))
   claim if fails { identical(sprite, old sprite) }
-  claim has_lines_of(sprite, old sprite) and sprite.palette == old sprite.palette
+  claim sprite.size == old sprite.size and sprite.palette == old sprite.palette
 
   // All of the shape is painted in the color's ramp, and no other pixel changes.
   claim every point: Point {

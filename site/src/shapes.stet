@@ -91,7 +91,6 @@ pub fn is_enclosed(shape: [Point], size: Grid) -> Bool {
 
 // Paints the shape at `start`, or recolors the line there.
 pub fn fill(edit sprite: Sprite, start: Point, ink: Ink) {
-  claim if not old sprite.is_line(start) { has_lines_of(sprite, old sprite) }
   claim sprite.size == old sprite.size and sprite.palette == old sprite.palette
 
   // All of that shape or line takes the ink, and no other pixel changes.
@@ -109,12 +108,5 @@ pub fn fill(edit sprite: Sprite, start: Point, ink: Ink) {
     sprite.stamp(line_at(sprite, start), line_pixel(ink))
   } else {
     sprite.stamp(shape_at(sprite, start), Pixel { ink })
-  }
-}
-
-// Every pixel of every line in `earlier` is still just as it was.
-pub spec fn has_lines_of(sprite: Sprite, earlier: Sprite) -> Bool {
-  sprite.size == earlier.size and every point: Point {
-    if earlier.is_line(point) { sprite.at(point) == earlier.at(point) }
   }
 }

@@ -3,7 +3,7 @@
 import ./color { Tone }
 import ./palette { Ink, Palette, clear }
 import ./point { Point, share_a_side, side_steps }
-import ./shapes { has_lines_of, line_at }
+import ./shapes { line_at }
 import ./sprite { Pixel, Sprite }
 
 // What a game will show through the clear pixels. If it's unknown, edges there stay crisp.
@@ -20,7 +20,7 @@ data Touch { point: Point, share: F64 }
 
 // Softens the whole line that passes through `start`.
 pub fn soften(edit sprite: Sprite, start: Point, scene: Scene) {
-  claim has_lines_of(sprite, old sprite) and sprite.palette == old sprite.palette
+  claim sprite.size == old sprite.size and sprite.palette == old sprite.palette
   spec line = line_at(old sprite, start)
 
   // Only paint that shares a side with that line changes, and it takes an in-between color.
