@@ -39,6 +39,11 @@ fn gives_way(sketch: Sketch, judged: Int, square: Int) -> Bool {
 // `positions`, and then each of `more` that's another corner. An open line may turn twice at one
 // pixel, but an outline's two passes become one line, so there a pixel is one corner.
 fn joined(sketch: Sketch, positions: [Int], more: [Int]) -> List<Int> {
+  claim every at in positions { result.has(at) }
+  claim every at in more {
+    any other in result { sketch.points.get(other) == sketch.points.get(at) }
+  }
+
   (line, is_closed) = (sketch.points, sketch.outline is not none)
   var all: List<Int> = positions
   for at in more {

@@ -6,12 +6,21 @@ import ./point { Point }
 pub const no_step = Point { x: 0, y: 0 }
 
 // `entry` and `exit` are the diagonal steps at its two ends, and `along` is the step within it.
-pub data Run { entry: Point = no_step, along: Point = no_step, length: Int = 1, exit: Point = no_step }
+pub data Run {
+  entry: Point = no_step,
+  along: Point = no_step,
+  length: Int = 1,
+  exit: Point = no_step,
+}
 
 // A line's first run is taken to begin the way that it ends, and its last to end the way it begins.
-pub fn Run.way_in(self) -> Point { if @entry == no_step { @exit } else { @entry } }
+pub fn Run.way_in(self) -> Point {
+  if @entry == no_step { @exit } else { @entry }
+}
 
-pub fn Run.way_out(self) -> Point { if @exit == no_step { @entry } else { @exit } }
+pub fn Run.way_out(self) -> Point {
+  if @exit == no_step { @entry } else { @exit }
+}
 
 // A crest is the flat top, bottom or side of a curve, where the line turns back.
 pub fn Run.is_crest(self) -> Bool { @entry.cross(@exit) != 0 }

@@ -55,8 +55,8 @@ pub fn best_ring(rough: [Point], joints: [Point], size: Grid, end: Int) -> List<
   best_tips(round, joints, size, kept, lead_in: middle.rhythm)[1..].map(tip => tip.point)
 }
 
-// The tips of the cheapest way along the rough line, or if no way gets to its end, those of the rough
-// line itself. Only a ring has a `lead_in`, which is the rhythm that it starts with.
+// The tips of the cheapest way along the rough line, or if no way gets to its end, those of the
+// rough line itself. Only a ring has a `lead_in`, which is the rhythm that it starts with.
 fn best_tips(
   rough: [Point],
   joints: [Point],
